@@ -1,0 +1,105 @@
+// Reads a typed tune. A word that can't be read is reported and skipped, so that the rest of the
+// tune can still be drawn while someone is in the middle of typing.
+import ./note { Length, Note, Pitch, Tick, quarter_note }
+import ./word { Mistake, Word }
+
+// Every note is compared with every other at each key press, which has to feel immediate.
+pub const most_notes = 400
+
+// A word, and where it was typed. Lines count from 1, and `column` is in bytes from 0.
+pub data Token { text: Text, line: Size, column: Size }
+pub data Problem { token: Token, mistake: Mistake }
+
+// `names` has each note's name as it was spelled, and `bar_lines` has the time of each "|".
+pub data Score {
+  notes: List<Note> = [],
+  names: List<Text> = [],
+  bar_lines: List<Tick> = [],
+  end: Tick = 0,
+  problems: List<Problem> = [],
+}
+
+// The number of the bar that a note starts in, from 1.
+pub fn Score.bar_of(self, index: Int) -> Int {
+  1 + @bar_lines.count(line => line <= @notes[index].start)
+}
+
+pub fn read(text: Str) -> Score {
+  var reader = Reader {}
+  for token in tokens(text) {
+    reader.read(token) catch mistake {
+      reader.score.problems.push(Problem { token, mistake })
+      if mistake == :too_long { return reader.score }
+    }
+  }
+
+  reader.drop_tie()
+  reader.score
+}
+
+const separators = ascii_set(" \t\r,")
+const word_ends = ascii_set(" \t\r,|")
+
+// A bar line is a word of its own, even with no space beside it.
+fn tokens(text: Str) -> List<Token> {
+  var found = List<Token>()
+  for index, typed in text.lines() {
+    // Pasted text often has no-break spaces. Each is two bytes, so this keeps the columns.
+    line = typed.replace("\u{a0}", "  ")
+    var column = line.bytes.skip(0, separators)
+    while column < line.size {
+      end = column + max(1, line.bytes[column..].find_in_or_end(word_ends))
+      found.push(Token { text: line[column..end], line: index + 1, column })
+      column = line.bytes.skip(end, separators)
+    }
+  }
+
+  found
+}
+
+// An octave and a length hold until another is written. `tie` is a word whose note isn't over.
+type Reader {
+  score: Score = Score {},
+  octave: Int = 4,
+  length: Length = quarter_note,
+  tie: Token? = none,
+}
+
+fn Reader.read(edit self, token: Token) {
+  if token.text == "|" { return @add_bar_line() }
+  Word { sound, length: written, is_tied } = word.read(token.text)
+  length = written else @length
+  end = Tick.of(@score.end + length) else fail Mistake.too_long
+  match sound {
+    :rest => @drop_tie()
+    :note(name, semitone, octave) => @add_note(name, semitone, octave else @octave, length)
+  }
+
+  @length = length
+  @score.end = end
+  @tie = if is_tied { token } else { none }
+}
+
+fn Reader.add_note(edit self, name: Str, semitone: Int, octave: Int, length: Length) {
+  pitch = Pitch.of(12 * (octave + 1) + semitone) else fail Mistake.off_the_piano
+  count = @score.notes.size
+  if @tie is not none and @score.notes[count - 1].pitch == pitch {
+    @score.notes[count - 1].length += length
+  } else {
+    if count == most_notes { fail Mistake.too_long }
+    @drop_tie()
+    @score.notes.push(Note { pitch, start: @score.end, length })
+    @score.names.push("{name}{octave}")
+  }
+
+  @octave = octave
+}
+
+// A double bar line counts once, and one before the first note doesn't count.
+fn Reader.add_bar_line(edit self) {
+  if @score.end > (@score.bar_lines.last() else 0) { @score.bar_lines.push(@score.end) }
+}
+
+fn Reader.drop_tie(edit self) {
+  if @tie.take() is some(token) { @score.problems.push(Problem { token, mistake: :loose_tie }) }
+}

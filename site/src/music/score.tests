@@ -1,0 +1,68 @@
+fn pitches(text: Str) -> List<Int> { read(text).notes.map(note => Int(note.pitch)) }
+fn lengths(text: Str) -> List<Int> { read(text).notes.map(note => Int(note.length)) }
+fn starts(text: Str) -> List<Int> { read(text).notes.map(note => Int(note.start)) }
+fn mistakes(text: Str) -> List<Mistake> { read(text).problems.map(problem => problem.mistake) }
+
+test "names, accidentals and octaves give the piano's keys" {
+  expect pitches("C4 D4 E4 F4 G4 A4 B4 C5") == [60, 62, 64, 65, 67, 69, 71, 72]
+  expect pitches("F#4 F♯4 Bb3 bb3 B♭3 b3 F♮4 Cb4 B#3") == [66, 66, 58, 58, 58, 59, 65, 59, 60]
+  expect pitches("A0 C8") == [21, 108]
+  expect read("f#5 Bb A♮3").names == ["F♯5", "B♭5", "A3"]
+}
+
+test "lengths can be dotted, or triplets" {
+  expect lengths("C/1 C/2 C/4 C/8 C/16 C/32") == [384, 192, 96, 48, 24, 12]
+  expect lengths("C/2. C/4.. C/8t C/32.. C/32t") == [288, 168, 32, 21, 8]
+}
+
+test "an octave and a length hold until another is written" {
+  expect pitches("C D5 E\nF3 G") == [60, 74, 76, 53, 55]
+  expect lengths("C D/8 E R/2 F") == [96, 48, 48, 192]
+}
+
+test "a rest leaves a gap" {
+  expect starts("R/8 C/4 r D") == [48, 240]
+  expect read("C R/2").end == 288
+}
+
+test "a tie makes one note, even over a bar line" {
+  expect lengths("C/2~ | C/4~ C/8 C") == [336, 48]
+  expect mistakes("C/2~ | C/4") == []
+  expect mistakes(each("C~ D", "C~ R C", "C~", "R~ C")) == [:loose_tie]
+  expect lengths("C~ R C") == [96, 96]
+}
+
+test "bar lines number the bars" {
+  score = read("| C D|E || F, G\u{a0}A |")
+  expect score.bar_lines == [192, 288, 576]
+  expect [0, 1, 2, 3, 5].map(index => score.bar_of(index)) == [1, 1, 2, 3, 3]
+}
+
+test "a word that can't be read is skipped, and changes nothing after it" {
+  score = read("C5/8\n  C9/2 D")
+  expect score.notes == read("C5/8 D").notes
+  expect score.problems
+    == [Problem { token: Token { text: "C9/2", line: 2, column: 2 }, mistake: :off_the_piano }]
+}
+
+test "each mistake gets its own advice" {
+  expect mistakes(each("H4", "/4", "é", "~", "R4")) == [:unknown_name]
+  expect mistakes(each("C44", "C4q", "C##", "Cé")) == [:unknown_octave]
+  expect mistakes(each("C/", "C/0", "C/3", "C/4.t")) == [:unknown_length]
+  expect mistakes(each("G#0", "C#8")) == [:off_the_piano]
+}
+
+test "a tune that's too long is cut short, with one report" {
+  expect mistakes("C ".repeat(400)) == []
+  expect mistakes("C ".repeat(450)) == [:too_long]
+  expect pitches("C ".repeat(450)).size == 400
+  expect mistakes("R/1 ".repeat(2100)) == [:too_long]
+}
+
+test "any text gives notes that follow one another" (picks: List<u8>, noise: Text) {
+  pieces = ["C", "b", "#", "5", "/8", ".", "t", "~", " ", " ", "|", "R", "\n", noise[..]]
+  score = read(picks.map(pick => pieces[pick % 14]).join(""))
+  expect score.names.size == score.notes.size
+  for i in 1..score.notes.size { expect score.notes[i - 1].end() <= score.notes[i].start }
+  expect score.notes.all(note => note.end() <= score.end)
+}
