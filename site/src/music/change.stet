@@ -1,0 +1,59 @@
+// The ways in which a phrase can be changed when it returns, and what it means to match exactly.
+import ./note { Length, Note, Pitch, Tick }
+import ./scale { Scale }
+
+// What the steps between notes are counted in.
+pub type Ruler = semitones | scale_steps(Scale)
+
+// How many units of height make one step.
+pub fn Ruler.step(self) -> Int {
+  if self is :semitones { 1 } else { 2 }
+}
+
+pub fn Ruler.height(self, pitch: Pitch) -> Int {
+  match self {
+    :semitones => pitch
+    :scale_steps(scale) => scale.rung(pitch)
+  }
+}
+
+// What lasted `from` ticks now lasts `to`.
+pub data Stretch { from: Length = 1, to: Length = 1 }
+
+// The first note moves up by `shift` steps of the ruler. If the phrase is mirrored, each step up
+// from there becomes the same step down.
+pub data Change {
+  ruler: Ruler = :semitones,
+  is_mirrored: Bool = false,
+  shift: i16 = 0,
+  stretch: Stretch = Stretch {},
+}
+
+// Whether `echo` is just what this change makes of `note`, in pitch, in length and in when it
+// comes. `head` and `echo_head` are the first notes of their two phrases.
+pub fn Change.turns(self, head: Note, note: Note, echo_head: Note, echo: Note) -> Bool {
+  @ruler.height(echo.pitch) == @height_of(head, note)
+    and echo.length * @stretch.from == note.length * @stretch.to
+    and (echo.start - echo_head.start) * @stretch.from == (note.start - head.start) * @stretch.to
+}
+
+fn Change.height_of(self, head: Note, note: Note) -> Int {
+  rise = @ruler.height(note.pitch) - @ruler.height(head.pitch)
+  @ruler.height(head.pitch) + @shift * @ruler.step() + (if @is_mirrored { -rise } else { rise })
+}
+
+// Every change that could turn a phrase that begins with `head` into one that begins with
+// `echo_head`. The plainest come first, since a match takes the name of the first that fits.
+pub fn candidates(scale: Scale, head: Note, echo_head: Note) -> [Change; 4] {
+  [
+    between(:semitones, false, head, echo_head),
+    between(:scale_steps(scale), false, head, echo_head),
+    between(:semitones, true, head, echo_head),
+    between(:scale_steps(scale), true, head, echo_head),
+  ]
+}
+
+fn between(ruler: Ruler, is_mirrored: Bool, head: Note, echo_head: Note) -> Change {
+  shift = i16((ruler.height(echo_head.pitch) - ruler.height(head.pitch)) / ruler.step())
+  Change { ruler, is_mirrored, shift, stretch: Stretch { from: head.length, to: echo_head.length } }
+}
