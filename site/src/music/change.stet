@@ -53,7 +53,16 @@ pub fn candidates(scale: Scale, head: Note, echo_head: Note) -> [Change; 4] {
   ]
 }
 
-fn between(ruler: Ruler, is_mirrored: Bool, head: Note, echo_head: Note) -> Change {
+// The change that takes one first note to the other.
+pub fn between(ruler: Ruler, is_mirrored: Bool, head: Note, echo_head: Note) -> Change {
   shift = i16((ruler.height(echo_head.pitch) - ruler.height(head.pitch)) / ruler.step())
   Change { ruler, is_mirrored, shift, stretch: Stretch { from: head.length, to: echo_head.length } }
+}
+
+// Two first notes settle the shift and the stretch, so a search needn't try any others.
+pub proof fn heads_decide(change: Change, head: Note, note: Note, echo_head: Note, echo: Note) {
+  require change.turns(head, head, echo_head, echo_head)
+  require change.turns(head, note, echo_head, echo)
+  claim between(change.ruler, change.is_mirrored, head, echo_head)
+    .turns(head, note, echo_head, echo)
 }

@@ -1,0 +1,176 @@
+// Finds the phrases of a tune that return.
+import ./change { Change }
+import ./note { Note }
+import ./scale { Scale }
+
+// The `size` notes from index `first` return at index `second`, under `change`.
+pub data Echo { first: Size, second: Size, size: Size, change: Change }
+
+// The two passages are in the tune, the first is over before the second begins, and they match note
+// for note.
+pub spec fn is_exact(notes: [Note], echo: Echo) -> Bool {
+  echo.first + echo.size <= echo.second
+    and echo.second + echo.size <= notes.size
+    and every i in 0..echo.size {
+      echo.change.turns(
+        notes[echo.first],
+        notes[echo.first + i],
+        notes[echo.second],
+        notes[echo.second + i],
+      )
+    }
+}
+
+// Any match at all that's long enough, whether or not `find` came across it.
+pub spec fn is_match(notes: [Note], scale: Scale, shortest: Int, echo: Echo) -> Bool {
+  is_exact(notes, echo)
+    and echo.size >= shortest
+    and (echo.change.ruler == :semitones or echo.change.ruler == :scale_steps(scale))
+}
+
+// Whether each end of `inner` lies within the same end of this one, whatever their changes are.
+pub fn Echo.covers(self, inner: Echo) -> Bool {
+  @first <= inner.first
+    and inner.first + inner.size <= @first + @size
+    and @second <= inner.second
+    and inner.second + inner.size <= @second + @size
+}
+
+pub fn find(notes: [Note], scale: Scale, shortest: Int) -> List<Echo> {
+  require shortest >= 1
+
+  // Every echo is exact.
+  claim every echo in result { is_match(notes, scale, shortest, echo) }
+
+  // None lies inside a longer match at both ends.
+  claim every echo in result {
+    every outer: Echo {
+      if is_match(notes, scale, shortest, outer) and outer.covers(echo) { outer.size == echo.size }
+    }
+  }
+
+  // No match is missed, unless it lies inside one that was found.
+  claim every wanted: Echo {
+    if is_match(notes, scale, shortest, wanted) { is_covered(result, wanted) }
+  }
+
+  var found = List<Echo>()
+  for first in 0..notes.size {
+    invariant every echo in found { is_match(notes, scale, shortest, echo) }
+    invariant has_no_nesting(found)
+    invariant every wanted: Echo {
+      if is_match(notes, scale, shortest, wanted) and wanted.first < first {
+        is_covered(found, wanted)
+      }
+    }
+
+    for second in first + 1..notes.size {
+      invariant every echo in found { is_match(notes, scale, shortest, echo) }
+      invariant has_no_nesting(found)
+      invariant every wanted: Echo {
+        if is_match(notes, scale, shortest, wanted)
+            and (wanted.first, wanted.second) < (first, second) {
+          is_covered(found, wanted)
+        }
+      }
+
+      echo = longest_at(notes, scale, first, second)
+      if echo.size >= shortest { keep_outermost(edit found, echo) }
+    }
+  }
+
+  found
+}
+
+pub spec fn is_covered(echoes: [Echo], inner: Echo) -> Bool {
+  any echo in echoes { echo.covers(inner) }
+}
+
+spec fn has_no_nesting(echoes: [Echo]) -> Bool {
+  every outer in echoes {
+    every inner in echoes {
+      if outer.covers(inner) { outer == inner }
+    }
+  }
+}
+
+fn keep_outermost(edit found: List<Echo>, echo: Echo) {
+  proved require has_no_nesting(found)
+  claim has_no_nesting(found)
+  claim every kept in found { kept == echo or (old found).has(kept) }
+  claim every inner: Echo {
+    if echo.covers(inner) or is_covered(old found, inner) { is_covered(found, inner) }
+  }
+
+  // An echo that covers this one was most likely found a moment ago, so look from the end.
+  if found.find_last_where(other => other.covers(echo)) is not none { return }
+  found.retain(other => not echo.covers(other))
+  found.push(echo)
+}
+
+// The longest match whose two ends begin at these notes.
+pub fn longest_at(notes: [Note], scale: Scale, first: Size, second: Size) -> Echo {
+  require first < second < notes.size
+  claim result.first == first and result.second == second and is_match(notes, scale, 0, result)
+  claim every other: Echo {
+    if other.first == first and other.second == second and is_match(notes, scale, 1, other) {
+      other.size <= result.size
+    }
+  }
+
+  candidates = change.candidates(scale, notes[first], notes[second])
+  prove every other: Echo {
+    if other.first == first and other.second == second and is_match(notes, scale, 1, other) {
+      any candidate in candidates { is_exact(notes, Echo { ..other, change: candidate }) }
+    }
+  } by {
+    is_a_candidate(notes, scale, other)
+  }
+
+  var best = Echo { first, second, size: 0, change: Change {} }
+  for tried, candidate in candidates {
+    invariant best.first == first and best.second == second and is_match(notes, scale, 0, best)
+    invariant every earlier in candidates[..tried] {
+      reach(notes, first, second, earlier) <= best.size
+    }
+
+    size = reach(notes, first, second, candidate)
+    if size > best.size { best = Echo { first, second, size, change: candidate } }
+  }
+
+  best
+}
+
+proof fn is_a_candidate(notes: [Note], scale: Scale, echo: Echo) {
+  require is_match(notes, scale, 1, echo)
+  claim any candidate in change.candidates(scale, notes[echo.first], notes[echo.second]) {
+    is_exact(notes, Echo { ..echo, change: candidate })
+  }
+
+  (head, echo_head) = (notes[echo.first], notes[echo.second])
+  tried = change.between(echo.change.ruler, echo.change.is_mirrored, head, echo_head)
+  prove every i in 0..echo.size {
+    tried.turns(head, notes[echo.first + i], echo_head, notes[echo.second + i])
+  } by {
+    change.heads_decide(echo.change, head, notes[echo.first + i], echo_head, notes[echo.second + i])
+  }
+
+  prove is_exact(notes, Echo { ..echo, change: tried })
+}
+
+// How many notes match under one change, before they differ or the ends would overlap.
+fn reach(notes: [Note], first: Size, second: Size, under: Change) -> Size {
+  require first < second < notes.size
+  claim every size: Size {
+    is_exact(notes, Echo { first, second, size, change: under }) == (size <= result)
+  }
+
+  room = min(second - first, notes.size - second)
+  for i in 0..room {
+    if not under.turns(notes[first], notes[first + i], notes[second], notes[second + i]) {
+      return i
+    }
+  }
+
+  room
+}
