@@ -17,8 +17,21 @@ pub fn Ruler.height(self, pitch: Pitch) -> Int {
   }
 }
 
+fn Ruler.pitch_at(self, height: Int) -> Pitch? {
+  claim every pitch: Pitch {
+    if @height(pitch) == height { result == pitch }
+  }
+
+  match self {
+    :semitones => Pitch.of(height)
+    :scale_steps(scale) => Pitch.of(try scale.pitch_on(height))
+  }
+}
+
 // What lasted `from` ticks now lasts `to`.
 pub data Stretch { from: Length = 1, to: Length = 1 }
+
+fn Stretch.apply(self, ticks: Int) -> Int { ticks * @to / @from }
 
 // The first note moves up by `shift` steps of the ruler. If the phrase is mirrored, each step up
 // from there becomes the same step down.
@@ -40,6 +53,43 @@ pub fn Change.turns(self, head: Note, note: Note, echo_head: Note, echo: Note) -
 fn Change.height_of(self, head: Note, note: Note) -> Int {
   rise = @ruler.height(note.pitch) - @ruler.height(head.pitch)
   @ruler.height(head.pitch) + @shift * @ruler.step() + (if @is_mirrored { -rise } else { rise })
+}
+
+// The changed phrase, beginning at `start`. A note that would fall off the piano is left out.
+pub fn Change.apply(self, phrase: [Note], start: Tick) -> List<Note> {
+  claim result == @applied(phrase, start)
+
+  phrase.filter_map(note => @apply_to(phrase[0], note, start))
+}
+
+// The same for proofs, which can't suppose that code returns if it builds a list.
+pub spec fn Change.applied(self, phrase: [Note], start: Tick) -> [Note] {
+  phrase.filter_map(note => @apply_to(phrase[0], note, start))
+}
+
+pub proof fn no_change_keeps(phrase: [Note]) {
+  require not phrase.is_empty()
+  claim Change {}.applied(phrase, phrase[0].start) == phrase
+
+  prove every note in phrase { Change {}.apply_to(phrase[0], note, phrase[0].start) == note }
+  prove every size in 0..=phrase.size {
+    phrase[..size].filter_map(note => Change {}.apply_to(phrase[0], note, phrase[0].start))
+      == phrase[..size]
+  }
+}
+
+fn Change.apply_to(self, head: Note, note: Note, start: Tick) -> Note? {
+  claim every echo_head: Note {
+    every echo: Note {
+      if echo_head.start == start and @turns(head, note, echo_head, echo) { result == echo }
+    }
+  }
+
+  Note {
+    pitch: try @ruler.pitch_at(@height_of(head, note)),
+    start: try Tick.of(start + @stretch.apply(note.start - head.start)),
+    length: try Length.of(@stretch.apply(note.length)),
+  }
 }
 
 // Every change that could turn a phrase that begins with `head` into one that begins with
