@@ -1,0 +1,68 @@
+// What the page calls things.
+import ./music/change { Change, Stretch }
+import ./music/score { Score }
+
+// An arch's color goes by the most surprising thing that its change does.
+pub table Kind | label: Str {
+  same         | "The same"
+  moved        | "Higher or lower"
+  stretched    | "Slower or faster"
+  mirrored     | "Upside down"
+}
+
+pub fn kind_of(change: Change) -> Kind {
+  if change.is_mirrored { return :mirrored }
+  if change.stretch.from != change.stretch.to { return :stretched }
+  if change.shift != 0 { :moved } else { :same }
+}
+
+// The name says all that the change does, so it's enough to work out the echo from its phrase.
+pub fn change_name(change: Change) -> Text {
+  clauses = [pitch_clause(change), speed_clause(change.stretch)].filter_map(clause => clause)
+  if clauses.is_empty() { "the same" } else { clauses.join(", ") }
+}
+
+fn pitch_clause(change: Change) -> Text? {
+  if not change.is_mirrored { return shift_clause(change) }
+  mirrored = if change.ruler is :semitones { "upside down" } else { "upside down in the scale" }
+  if shift_clause(change) is some(shift) { "{mirrored}, starting {shift}" } else { mirrored }
+}
+
+fn shift_clause(change: Change) -> Text? {
+  if change.shift == 0 { return none }
+  (unit, octave) = if change.ruler is :semitones { ("semitone", 12) } else { ("scale step", 7) }
+  steps = Int(change.shift).abs()
+  distance = if steps % octave == 0 {
+    (steps / octave).with_noun("octave", "octaves")
+  } else {
+    steps.with_noun(unit, "{unit}s")
+  }
+
+  "{distance} {if change.shift > 0 { "higher" } else { "lower" }}"
+}
+
+fn speed_clause(stretch: Stretch) -> Text? {
+  if stretch.to > stretch.from { return "{times(stretch.to, stretch.from)} as slow" }
+  if stretch.to < stretch.from { return "{times(stretch.from, stretch.to)} as fast" }
+  none
+}
+
+fn times(larger: Int, smaller: Int) -> Text {
+  if larger == 2 * smaller { return "twice" }
+  if larger % smaller == 0 { return "{larger / smaller} times" }
+  common = larger.gcd(smaller)
+  "{larger / common}/{smaller / common} times"
+}
+
+// Where a passage is: by its bars if the tune has bar lines, and otherwise by counting notes.
+pub fn place(score: Score, first: Int, size: Int) -> Text {
+  last = first + size - 1
+  if score.bar_lines.is_empty() { return span("note", first + 1, last + 1) }
+  span("bar", score.bar_of(first), score.bar_of(last))
+}
+
+fn span(noun: Str, from: Int, to: Int) -> Text {
+  if from == to { "{noun} {from}" } else { "{noun}s {from}–{to}" }
+}
+
+pub fn capitalized(text: Str) -> Text { text[..1].upper_ascii() + text[1..] }
