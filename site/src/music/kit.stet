@@ -32,7 +32,7 @@ pub spec fn unfolded(kit: Kit) -> [Note] { kit.pieces.flat_map(piece => played(k
 // Cuts the tune before each note whose index is in `cuts`, and folds the phrases that match onto
 // one another. Poor cuts make a large kit, but never a wrong one.
 pub fn fold(notes: [Note], scale: Scale, cuts: Set<Int>) -> Kit {
-  claim result.unfold() == notes
+  claim unfolded(result) == notes
 
   var kit = Kit {}, from = 0
   for to in 1..=notes.size {

@@ -1,0 +1,56 @@
+// Works out all that the page draws about a tune.
+import ./music/cuts
+import ./music/echo { Echo }
+import ./music/kit { Kit }
+import ./music/scale { Scale }
+import ./music/score { Score }
+import ./sheet { Shortest }
+
+// The page's three rules are claims on this type, and it draws from nothing else.
+pub type Analysis {
+  pub readonly score: Score,
+  pub readonly scale: Scale,
+  pub readonly shortest: Shortest,
+  pub readonly echoes: List<Echo>,
+  pub readonly kit: Kit,
+}
+  // Every echo joins passages that match exactly under its change.
+  claim every found in @echoes { echo.is_match(@score.notes, @scale, @shortest, found) }
+  // None is wholly inside a longer match at both ends.
+  claim every found in @echoes {
+    every outer: Echo {
+      if echo.is_match(@score.notes, @scale, @shortest, outer) and outer.covers(found) {
+        outer.size == found.size
+      }
+    }
+  }
+  // Unfolding the kit restores every note.
+  claim kit.unfolded(@kit) == @score.notes
+
+pub fn Analysis.new(take score: Score, scale: Scale, shortest: Shortest) -> Analysis {
+  echoes = without_slides(echo.find(score.notes, scale, shortest))
+  folded = kit.fold(score.notes, scale, cuts.choose(score.notes, scale, shortest))
+  Analysis { score, scale, shortest, echoes, kit: folded }
+}
+
+// A figure that's played three times running also matches if both ends slide along by a note, or by
+// two. This keeps one echo from each playing to the next. The echoes are in order of their first
+// notes.
+fn without_slides(echoes: [Echo]) -> List<Echo> {
+  claim every kept in result { echoes.has(kept) }
+  claim every found in echoes { is_back_to_back(found) or result.has(found) }
+
+  var kept = List<Echo>(), next_playing = Map<Size, Size>()
+  for found in echoes {
+    if is_back_to_back(found) {
+      if found.first < (next_playing.get(found.size) else 0) { continue }
+      next_playing[found.size] = found.second
+    }
+
+    kept.push(found)
+  }
+
+  kept
+}
+
+fn is_back_to_back(found: Echo) -> Bool { found.first + found.size == found.second }
