@@ -1,5 +1,6 @@
 // What the page calls things.
 import ./music/change { Change, Stretch }
+import ./music/echo { Echo }
 import ./music/score { Score }
 
 // An arch's color goes by the most surprising thing that its change does.
@@ -63,6 +64,11 @@ pub fn place(score: Score, first: Int, size: Int) -> Text {
 
 fn span(noun: Str, from: Int, to: Int) -> Text {
   if from == to { "{noun} {from}" } else { "{noun}s {from}–{to}" }
+}
+
+pub fn echo_name(score: Score, echo: Echo) -> Text {
+  (from, to) = (place(score, echo.first, echo.size), place(score, echo.second, echo.size))
+  "{capitalized(from)} to {to}: {change_name(echo.change)}"
 }
 
 pub fn capitalized(text: Str) -> Text { text[..1].upper_ascii() + text[1..] }

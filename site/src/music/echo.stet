@@ -6,6 +6,9 @@ import ./scale { Scale }
 // The `size` notes from index `first` return at index `second`, under `change`.
 pub data Echo { first: Size, second: Size, size: Size, change: Change }
 
+pub fn Echo.first_end(self, notes: [Note]) -> [Note] { notes[@first..@first + @size] }
+pub fn Echo.second_end(self, notes: [Note]) -> [Note] { notes[@second..@second + @size] }
+
 // The two passages are in the tune, the first is over before the second begins, and they match note
 // for note.
 pub spec fn is_exact(notes: [Note], echo: Echo) -> Bool {

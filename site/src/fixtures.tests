@@ -1,0 +1,29 @@
+// What the page tests share.
+import test_tabs { BrowserTab, css, open_tab }
+
+// A figure, the same figure higher, and then the figure upside down and twice as slow. It lasts for
+// 960 ticks, so in a picture with 1200 units of room an eighth note is 60 wide.
+pub const study_tune = "C4/8 E D G | D F# E A | R/2 | C5/4 Ab4 Bb F"
+
+pub const higher = "Bar 1 to bar 2: 2 semitones higher"
+pub const upside_down = "Bar 1 to bar 4: upside down, starting 1 octave higher, twice as slow"
+pub const last_echo = "Bar 2 to bar 4: upside down, starting 10 semitones higher, twice as slow"
+
+// Opens the page on a tune, at 120 quarter notes a minute and with phrases of four notes or more.
+pub fn open_tune(text: Str) -> BrowserTab {
+  tab = open_tab("/")
+  tab.type("Notes", text)
+  tab.type("Shortest phrase", "4")
+  tab
+}
+
+// One attribute of each element that matches. They have to be siblings.
+pub fn attributes(tab: BrowserTab, selector: Str, name: Str) -> List<Text> {
+  List.filled_by(tab.count(css(selector)), index => {
+    tab.attribute(css(":nth-child({index + 1} of {selector})"), name) else panic("no {name}")
+  })
+}
+
+pub fn numbers(tab: BrowserTab, selector: Str, name: Str) -> List<F64> {
+  attributes(tab, selector, name).map(text => (text.to_float() else panic("not a number")).round())
+}

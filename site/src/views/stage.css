@@ -1,0 +1,6 @@
+.picture {
+  display: block;
+  width: 100%;
+  user-select: none;
+  background: radial-gradient(ellipse 70% 62% at 50% 60%, #232a52, var(--night));
+}
