@@ -29,7 +29,7 @@ main {
   padding: 1rem 20px 3rem;
 }
 
-h1, h2 { margin: 0; color: var(--ivory); font-weight: 400; }
+h1, h2 { margin: 0; color: var(--ivory); font-family: var(--font-heading); font-weight: 400; }
 h1 { font-size: 1.9rem; }
 h2 { font-size: 1.35rem; }
 

@@ -1,7 +1,11 @@
 // A page that plays a typed melody beneath arches that join its repeated phrases.
+import ./speaker { Speaker, Synthesizer }
+import ./views/controls { Controls }
 import ./views/echo_list { EchoList }
 import ./views/editor { Editor }
 import ./views/stage { Stage }
+
+with Speaker = Synthesizer {}
 
 view Page() {
   <main class="dark">
@@ -9,7 +13,7 @@ view Page() {
       <h1>"Arches Over a Tune"</h1>
       <p>"Type a melody, and see where it repeats itself."</p>
     </header>
-    <section class="theater"><Stage/></section>
+    <section class="theater"><Controls/><Stage/></section>
     <div class="desk"><Editor/><EchoList/></div>
   </main>
 }

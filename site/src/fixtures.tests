@@ -1,5 +1,7 @@
 // What the page tests share.
 import test_tabs { BrowserTab, css, open_tab }
+import ./performance { Tone }
+import ./speaker { Speaker }
 
 // A figure, the same figure higher, and then the figure upside down and twice as slow. It lasts for
 // 960 ticks, so in a picture with 1200 units of room an eighth note is 60 wide.
@@ -14,6 +16,7 @@ pub fn open_tune(text: Str) -> BrowserTab {
   tab = open_tab("/")
   tab.type("Notes", text)
   tab.type("Shortest phrase", "4")
+  tab.type("Tempo", "120")
   tab
 }
 
@@ -26,4 +29,17 @@ pub fn attributes(tab: BrowserTab, selector: Str, name: Str) -> List<Text> {
 
 pub fn numbers(tab: BrowserTab, selector: Str, name: Str) -> List<F64> {
   attributes(tab, selector, name).map(text => (text.to_float() else panic("not a number")).round())
+}
+
+pub data SilentSpeaker {}
+
+pub SilentSpeaker is Speaker {
+  fn play(self, _tones: [Tone]) {}
+  fn hush(self) {}
+}
+
+// The pitch of each tone that was last sent to the speaker, and its delay in seconds.
+pub fn last_played() -> List<(Int, F64)> {
+  call = Speaker.play.calls.last() else panic("nothing was played")
+  call.args.tones.map(tone => (Int(tone.pitch), tone.delay_seconds))
 }

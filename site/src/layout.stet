@@ -1,5 +1,6 @@
 // Where things go in the picture. From the top, it has the sky with its arches, the roll with the
 // notes, and a strip of bar numbers. Time runs from left to right.
+import math { pi }
 import ./music/echo { Echo }
 import ./music/note { Note, whole_note }
 import ./music/score { Score }
@@ -35,7 +36,8 @@ pub fn compass(notes: [Note]) -> (F64, F64) {
   (F64(pitches.min() else 60), F64(pitches.max() else 60))
 }
 
-pub fn Layout.x(self, tick: Int) -> F64 { margin + F64(tick) * @tick_width }
+pub fn Layout.x(self, tick: Int) -> F64 { @playhead_x(F64(tick)) }
+pub fn Layout.playhead_x(self, tick: F64) -> F64 { margin + tick * @tick_width }
 
 pub fn Layout.note_rect(self, note: Note) -> Rect {
   center = (horizon + roll_bottom) / 2.0 - (F64(note.pitch) - @middle) * @semitone_height
@@ -91,4 +93,14 @@ pub fn Arch.path(self) -> Text {
 fn half_ellipse(span: Span, rise: F64, is_rightward: Bool = false) -> Text {
   (sweep, end) = if is_rightward { (1, span.right) } else { (0, span.left) }
   "A {(span.width() / 2.0).to_fixed(1)} {rise.to_fixed(1)} 0 0 {sweep} {end.to_fixed(1)} {horizon}"
+}
+
+pub fn blend(from: F64, to: F64, share: F64) -> F64 { from + (to - from) * share }
+
+// A point `share` of the way over the arch, from where its phrase begins to where its echo does.
+pub fn Arch.point(self, share: F64) -> (F64, F64) {
+  (left, right) =
+    (blend(@first.left, @first.right, share), blend(@second.right, @second.left, share))
+  rise = blend(@outer_rise, @inner_rise, share)
+  (blend(left, right, (1.0 - (pi * share).cos()) / 2.0), horizon - rise * (pi * share).sin())
 }

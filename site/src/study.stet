@@ -3,7 +3,7 @@ import ./analysis { Analysis }
 import ./examples
 import ./music/scale { Scale }
 import ./music/score
-import ./sheet { Shortest }
+import ./sheet { Shortest, Tempo }
 
 pub var sheet = examples.minuet
 
@@ -18,3 +18,4 @@ pub live findings = Analysis(@tune, @used_scale, @shortest)
 pub fn set_text(typed: Str) { @sheet.text = typed }
 pub fn set_shortest(notes: Shortest) { @sheet.shortest = notes }
 pub fn set_scale(chosen: Scale?) { @sheet.scale = chosen }
+pub fn set_tempo(tempo: Tempo) { @sheet.tempo = tempo }

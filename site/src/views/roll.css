@@ -5,3 +5,8 @@
 
 .notes { pointer-events: none; }
 .note { fill: var(--ivory); }
+.note.sounding { fill: white; stroke: #fff6; stroke-width: 7; paint-order: stroke; }
+
+.seeker { fill: transparent; cursor: pointer; }
+.playhead, .bookmark { stroke: var(--ivory); pointer-events: none; }
+.bookmark { stroke-dasharray: 3 3; stroke-opacity: 0.6; }

@@ -1,5 +1,6 @@
 // The notes of the tune, on a roll that's ruled into bars.
 import ../layout { Layout, horizon, roll_bottom }
+import ../player
 import ../study
 
 const bar_number_width = 30.0
@@ -28,7 +29,40 @@ pub view Notes(frame: Layout) {
   <g class="notes">
     for index, note in study.tune.notes key index {
       rect = frame.note_rect(note)
-      <rect class="note" x={rect.x} y={rect.y} width={rect.width} height={rect.height} rx="2.5"/>
+      <rect
+        class="note"
+        class.sounding={player.is_sounding([note])}
+        x={rect.x}
+        y={rect.y}
+        width={rect.width}
+        height={rect.height}
+        rx="2.5"
+      />
+    }
+  </g>
+}
+
+pub view Playheads(frame: Layout) {
+  // A click goes back to the start of the note that's under it, so that the note is heard.
+  fn seek_to(x: F64) {
+    player.seek(study.tune.notes.last_where(note => frame.x(note.start) <= x)?.start else 0)
+  }
+
+  <g aria-hidden="true">
+    <rect
+      class="seeker"
+      y={horizon}
+      width={frame.width}
+      height={roll_bottom - horizon}
+      on.click={seek_to(event.x * frame.width / event.width)}
+    />
+    for index, tick in player.playheads key index {
+      x = frame.playhead_x(tick)
+      <line class="playhead" x1={x} x2={x} y1={horizon} y2={roll_bottom}/>
+    }
+    if player.bookmark > 0.0 and not player.is_playing_tune {
+      x = frame.playhead_x(player.bookmark)
+      <line class="bookmark" x1={x} x2={x} y1={horizon} y2={roll_bottom}/>
     }
   </g>
 }

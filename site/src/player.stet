@@ -1,0 +1,81 @@
+// What's playing, and how far it has got.
+import ./music/echo { Echo }
+import ./music/note { Note }
+import ./performance { Performance }
+import ./speaker { Speaker }
+import ./study
+
+var playing: Performance? = none
+var position = 0.0
+
+// The tick from which the tune will go on.
+pub var bookmark = 0.0
+
+pub live is_playing_tune = @playing?.subject == :tune
+pub live playheads: List<F64> = @playing?.playheads(@position) else []
+
+pub fn toggle_tune() {
+  if @is_playing_tune { return pause() }
+  if not study.tune.notes.is_empty() { perform(performance.whole(study.tune), @bookmark) }
+}
+
+pub fn seek(tick: Int) {
+  was_playing = @is_playing_tune
+  pause()
+  @bookmark = F64(tick)
+  if was_playing { toggle_tune() }
+}
+
+fn pause() {
+  if @playing is none { return }
+  if @is_playing_tune { @bookmark = @position }
+  perform.stop()
+  Speaker.hush()
+  @playing = none
+}
+
+action perform(piece: Performance, from: F64) {
+  restart if running
+
+  (@playing, @position) = (piece, from)
+  began = await Window.next_frame()
+  rate = performance.ticks_per_second(study.sheet.tempo)
+  Speaker.play(piece.tones(from, study.sheet.tempo))
+  while @position < F64(piece.length()) {
+    // The sound goes on in a hidden tab, so a long gap between frames counts in full.
+    seconds = (await Window.next_frame() - began) / 1000.0 - speaker.lead_seconds
+    @position = from + max(seconds, 0.0) * rate
+  }
+
+  if @is_playing_tune { @bookmark = 0.0 }
+  @playing = none
+}
+
+task stop_when_tune_changes {
+  restart on study.tune.notes, study.tune.end
+
+  pause()
+  @bookmark = 0.0
+}
+
+task follow_tempo {
+  restart on study.sheet.tempo
+
+  // This waits for the slider to settle, since each new start damps the notes that are sounding.
+  if @playing is none { return }
+  await sleep(150ms)
+  if @playing is some(piece) { perform(piece, @position) }
+}
+
+pub fn is_sounding(passage: [Note]) -> Bool {
+  @playheads.any(tick => F64(passage[0].start) <= tick < F64(passage[passage.size - 1].end()))
+}
+
+// In the tune, an arch is lit for as long as its echo lasts.
+pub fn is_lit(echo: Echo) -> Bool {
+  match @playing?.subject {
+    some(:tune) => is_sounding(echo.second_end(study.tune.notes))
+    some(:arch(heard)) => heard == echo
+    some(:passage) | none => false
+  }
+}

@@ -1,0 +1,92 @@
+import test_tabs { css, wait }
+import ./fixtures {
+  SilentSpeaker, attributes, higher, last_echo, last_played, numbers, open_tune, study_tune,
+  upside_down,
+}
+
+with test_tabs, Speaker = SilentSpeaker {}
+
+test "Play sounds every note on time, and the tune ends by itself" {
+  tab = open_tune(study_tune)
+  tab.click("Play")
+  wait(4.9s)
+  expect last_played().map(tone => tone.0) == [60, 64, 62, 67, 62, 66, 64, 69, 72, 68, 70, 65]
+  expect last_played()[6..10].map(tone => tone.1) == [1.5, 1.75, 3.0, 3.5]
+  expect tab.is_visible("Pause")
+  wait(400ms)
+  expect tab.is_visible("Play") and tab.count(css(".playhead, .bookmark, .lit")) == 0
+  expect Speaker.play.calls.size == 1
+}
+
+test "each arch lights as its echo arrives, and not before" {
+  tab = open_tune(study_tune)
+  tab.click("Play")
+  wait(1s)
+  expect tab.count(css(".arch.lit")) == 0 and tab.count(css(".spark")) == 2
+  expect numbers(tab, ".note.sounding", "x") == [200]
+  expect 250 < numbers(tab, ".spark.kind-moved", "cx")[0] < 290
+  wait(200ms)
+  expect attributes(tab, ".arch.lit", "aria-label") == [higher]
+  expect 275 < numbers(tab, ".playhead", "x1")[0] < 295
+  wait(1.3s)
+  expect tab.count(css(".arch.lit, .note.sounding")) == 0
+  wait(1s)
+  expect attributes(tab, ".arch.lit", "aria-label") == [upside_down, last_echo]
+}
+
+test "Pause silences the tune, and Play goes on from there" {
+  tab = open_tune(study_tune)
+  tab.click("Play")
+  wait(2.5s)
+  tab.click("Pause")
+  expect Speaker.hush.calls.size == 1 and tab.count(css(".bookmark")) == 1
+  wait(10s)
+  tab.click("Play")
+  wait(50ms)
+  expect last_played().map(tone => tone.0) == [72, 68, 70, 65]
+  tab.click("Back to the start")
+  wait(50ms)
+  expect last_played().size == 12 and tab.is_visible("Pause")
+}
+
+test "a click on the roll moves to the note that's there" {
+  tab = open_tune(study_tune)
+  tab.point_at(css(".picture"), 900.0, 380.0)
+  tab.pointer_down()
+  tab.pointer_up()
+  expect numbers(tab, ".bookmark", "x1") == [860]
+  tab.click("Play")
+  wait(50ms)
+  expect last_played() == [(68, 0.0), (70, 0.5), (65, 1.0)]
+}
+
+test "a new tempo takes over in the middle of the tune" {
+  tab = open_tune(study_tune)
+  tab.click("Play")
+  wait(2.5s)
+  tab.type("Tempo", "60")
+  wait(300ms)
+  [first, second, _, _] = last_played() else panic("four notes are left")
+  expect (second.1 - first.1 - 1.0).abs() < 0.001
+}
+
+test "changing the notes stops the tune, and an empty one can't be played" {
+  tab = open_tune(study_tune)
+  tab.click("Play")
+  wait(3.5s)
+  tab.type("Notes", "")
+  wait(50ms)
+  expect Speaker.hush.calls.size == 1 and tab.is_disabled("Play")
+  expect tab.count(css(".playhead, .bookmark")) == 0
+}
+
+test "the picture catches up with the sound after the tab was hidden" {
+  tab = open_tune(study_tune)
+  tab.click("Play")
+  wait(500ms)
+  tab.hide()
+  wait(3.2s)
+  tab.show()
+  wait(50ms)
+  expect numbers(tab, ".note.sounding", "x") == [860]
+}

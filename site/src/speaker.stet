@@ -1,0 +1,123 @@
+// The page's sound, which is synthesized with Web Audio.
+import browser
+import random
+import ./performance { Tone, Voice }
+
+// Tones are scheduled this far ahead, so that the first isn't clipped.
+pub const lead_seconds = 0.08
+
+pub port Speaker {
+  // Plays these in place of whatever was playing.
+  play(tones: [Tone])
+  hush()
+}
+
+pub data Synthesizer {}
+
+pub Synthesizer is Speaker {
+  fn play(self, tones: [Tone]) { schedule(tones) }
+  fn hush(self) { fade_out() }
+}
+
+data Room { context: AudioContext, input: GainNode }
+
+// A browser allows sound only after a click or a key press, so this is made for the first tone.
+var room: Room? = none
+
+// What's been scheduled, and the fader that it all goes through.
+var oscillators: List<OscillatorNode> = []
+var fader: GainNode? = none
+
+// It's all scheduled at once on the audio clock, so a busy or hidden page still keeps time.
+fn schedule(tones: [Tone]) {
+  if @room is none and window.supports("AudioContext") { @room = build_room() }
+  Room { context, input } = @room else return
+  fade_out()
+  wake(context)
+  output = GainNode(context)
+  output.connect(input)
+  now = context.current_time + lead_seconds
+  @oscillators = tones.map(tone => strike(context, output, tone, now + tone.delay_seconds))
+  @fader = output
+}
+
+// A phone suspends sound for a call, and doesn't always bring it back by itself.
+action wake(context: AudioContext) {
+  restart if running
+
+  await context.resume()
+}
+
+// Cutting a tone off at once would click.
+fn fade_out() {
+  output = @fader.take() else return
+  now = output.context.current_time
+  output.gain.set_target_at_time(0.0, now, 0.03)
+  for oscillator in @oscillators { oscillator.stop(now + 0.2) }
+  @oscillators = []
+}
+
+// The strength of each harmonic, from the zeroth. The answer is hollower, like a music box.
+fn harmonics(voice: Voice) -> List<F32> {
+  if voice == :answer { return [0.0, 1.0, 0.03, 0.22, 0.0, 0.09] }
+  [0.0, 1.0, 0.55, 0.26, 0.18, 0.1, 0.06, 0.02, 0.02]
+}
+
+table pan(voice: Voice) -> F64 {
+  :solo   => 0.0
+  :call   => -0.6
+  :answer => 0.6
+}
+
+// A struck string: it starts at once, and grows softer and duller until it's damped.
+fn strike(context: AudioContext, output: GainNode, tone: Tone, start: F64) -> OscillatorNode {
+  frequency = 440.0 * 2.0.pow(F64(tone.pitch - 69) / 12.0)
+  attack = min(0.006, tone.seconds / 2.0)
+  release = start + tone.seconds * 0.94
+
+  oscillator = OscillatorNode(context, frequency: frequency)
+  oscillator.set_periodic_wave(PeriodicWave(context, imag: harmonics(tone.voice)))
+  filter = BiquadFilterNode(context, type: :lowpass, frequency: min(frequency * 9.0, 12_000.0))
+  filter.frequency.set_target_at_time(frequency * 2.0, start, 0.35)
+  volume = GainNode(context, gain: 0.0)
+  volume.gain.set_value_at_time(0.0, start)
+  volume.gain.linear_ramp_to_value_at_time(0.36, start + attack)
+  volume.gain.set_target_at_time(0.04, start + attack, 0.45)
+  volume.gain.set_target_at_time(0.0, release, 0.06)
+  panner = StereoPannerNode(context, pan: pan(tone.voice))
+
+  oscillator.connect(filter)
+  filter.connect(volume)
+  volume.connect(panner)
+  panner.connect(output)
+  oscillator.start(start)
+  oscillator.stop(release + 0.5)
+  oscillator
+}
+
+// Sound goes straight to the speakers, and also through a little reverberation.
+fn build_room() -> Room {
+  context = AudioContext()
+  input = GainNode(context)
+  reverberation = ConvolverNode(context, buffer: fading_noise(context))
+  wetness = GainNode(context, gain: 0.3)
+  input.connect(context.destination)
+  input.connect(reverberation)
+  reverberation.connect(wetness)
+  wetness.connect(context.destination)
+  Room { context, input }
+}
+
+// This is roughly how a hall answers a clap.
+fn fading_noise(context: AudioContext) -> AudioBuffer {
+  size = (context.sample_rate * 1.4).to_int_clamped(1, 1_000_000)
+  buffer = context.create_buffer(2, size, context.sample_rate)
+  var noise = random.new(1)
+  for channel in 0..2 {
+    samples =
+      List.filled_by(size, i => F32((noise.float() - 0.5) * (1.0 - F64(i) / F64(size)).pow(4.0)))
+    buffer.copy_to_channel(Float32Array(samples), channel)
+  }
+
+  buffer
+}

@@ -1,0 +1,14 @@
+.controls {
+  display: flex;
+  flex-wrap: wrap;
+  align-items: center;
+  gap: 0.5rem;
+  padding: 0.7rem 1rem;
+  border-bottom: 1px solid var(--border);
+}
+
+.play { min-width: 6rem; }
+
+.tempo { display: flex; align-items: center; gap: 0.5rem; margin-right: auto; }
+.tempo span { min-width: 3.6rem; color: var(--faint); white-space: nowrap; }
+.tempo input { width: 7rem; }
