@@ -20,6 +20,16 @@
 .kind-stretched { --kind: #9aa5ff; }
 .kind-mirrored { --kind: #ff7fa5; }
 
+.swatch {
+  display: inline-block;
+  flex: none;
+  width: 18px;
+  height: 10px;
+  border: 4px solid var(--kind);
+  border-bottom: 0;
+  border-radius: 10px 10px 0 0;
+}
+
 main {
   display: grid;
   grid-template-columns: minmax(0, 1fr);

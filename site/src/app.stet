@@ -1,5 +1,6 @@
 // A page that plays a typed melody beneath arches that join its repeated phrases.
 import ./speaker { Speaker, Synthesizer }
+import ./views/caption { Caption }
 import ./views/controls { Controls }
 import ./views/echo_list { EchoList }
 import ./views/editor { Editor }
@@ -13,7 +14,7 @@ view Page() {
       <h1>"Arches Over a Tune"</h1>
       <p>"Type a melody, and see where it repeats itself."</p>
     </header>
-    <section class="theater"><Controls/><Stage/></section>
+    <section class="theater"><Controls/><Stage/><Caption/></section>
     <div class="desk"><Editor/><EchoList/></div>
   </main>
 }

@@ -43,3 +43,10 @@ pub fn last_played() -> List<(Int, F64)> {
   call = Speaker.play.calls.last() else panic("nothing was played")
   call.args.tones.map(tone => (Int(tone.pitch), tone.delay_seconds))
 }
+
+// Clicks a point of the picture, in its own units.
+pub fn click_at(tab: BrowserTab, x: F64, y: F64) {
+  tab.point_at(css(".picture"), x, y)
+  tab.pointer_down()
+  tab.pointer_up()
+}

@@ -54,6 +54,11 @@ pub fn note_at(x: F64, center: F64, width: F64) -> Rect {
   }
 }
 
+// The points of a line through the middle of each note.
+pub fn outline(notes: [Rect]) -> Text {
+  notes.map(rect => "{rect.x + rect.width / 2.0},{rect.y + rect.height / 2.0}").join(" ")
+}
+
 // The left and right edges of a passage, or of half an ellipse that stands on the horizon.
 pub data Span { left: F64, right: F64 }
 

@@ -16,7 +16,21 @@ pub live playheads: List<F64> = @playing?.playheads(@position) else []
 
 pub fn toggle_tune() {
   if @is_playing_tune { return pause() }
-  if not study.tune.notes.is_empty() { perform(performance.whole(study.tune), @bookmark) }
+  if study.tune.notes.is_empty() { return }
+  study.choose(none)
+  perform(performance.whole(study.tune), @bookmark)
+}
+
+pub fn play_together(echo: Echo) {
+  study.choose(echo)
+  interrupt_with(performance.together(study.tune.notes, echo))
+}
+
+pub fn play_in_turn(echo: Echo) { interrupt_with(performance.in_turn(study.tune.notes, echo)) }
+
+fn interrupt_with(excerpt: Performance) {
+  pause()
+  perform(excerpt, 0.0)
 }
 
 pub fn seek(tick: Int) {
@@ -24,6 +38,11 @@ pub fn seek(tick: Int) {
   pause()
   @bookmark = F64(tick)
   if was_playing { toggle_tune() }
+}
+
+pub fn let_go() {
+  study.choose(none)
+  pause()
 }
 
 fn pause() {

@@ -1,7 +1,7 @@
 import test_tabs { css, wait }
 import ./fixtures {
-  SilentSpeaker, attributes, higher, last_echo, last_played, numbers, open_tune, study_tune,
-  upside_down,
+  SilentSpeaker, attributes, click_at, higher, last_echo, last_played, numbers, open_tune,
+  study_tune, upside_down,
 }
 
 with test_tabs, Speaker = SilentSpeaker {}
@@ -51,9 +51,7 @@ test "Pause silences the tune, and Play goes on from there" {
 
 test "a click on the roll moves to the note that's there" {
   tab = open_tune(study_tune)
-  tab.point_at(css(".picture"), 900.0, 380.0)
-  tab.pointer_down()
-  tab.pointer_up()
+  click_at(tab, 900.0, 380.0)
   expect numbers(tab, ".bookmark", "x1") == [860]
   tab.click("Play")
   wait(50ms)

@@ -71,4 +71,11 @@ pub fn echo_name(score: Score, echo: Echo) -> Text {
   "{capitalized(from)} to {to}: {change_name(echo.change)}"
 }
 
+const most_names_listed = 9
+
+pub fn note_names(score: Score, first: Int, size: Int) -> Text {
+  listed = score.names[first..first + min(size, most_names_listed)].join(" ")
+  if size > most_names_listed { "{listed} …" } else { listed }
+}
+
 pub fn capitalized(text: Str) -> Text { text[..1].upper_ascii() + text[1..] }

@@ -4,6 +4,7 @@
   stroke: var(--kind);
   stroke-opacity: 0.45;
   stroke-width: 0.75;
+  cursor: pointer;
   transition: fill-opacity 0.6s, stroke-opacity 0.6s;
 }
 
@@ -11,6 +12,7 @@
 .arch:where(.kind-same) { fill-opacity: 0.28; }
 
 :where(.dimmed) .arch { fill-opacity: 0.06; stroke-opacity: 0.22; }
+.arch.featured { fill-opacity: 0.4; stroke-opacity: 1; transition-duration: 0.15s; }
 .arch.lit { fill-opacity: 0.6; stroke-opacity: 1; stroke-width: 1.5; transition-duration: 0.08s; }
 
 .sparks { pointer-events: none; }

@@ -6,15 +6,14 @@ import ../study
 import ../words
 
 pub view Arches(frame: Layout) {
-  // The broadest are drawn first, so that they don't cover the slim ones.
-  live echoes = study.findings.echoes.sorted_by(echo => -echo.size)
-
-  <g class="arches" class.dimmed={player.is_playing_tune}>
-    for echo in @echoes key (echo.first, echo.second) { <EchoArch frame={frame} echo={echo}/> }
+  <g class="arches" class.dimmed={player.is_playing_tune or study.featured is not none}>
+    for echo in study.shown_echoes key (echo.first, echo.second) {
+      <EchoArch frame={frame} echo={echo}/>
+    }
   </g>
   if player.is_playing_tune and player.playheads.first() is some(tick) {
     <g class="sparks">
-      for echo in @echoes key (echo.first, echo.second) {
+      for echo in study.shown_echoes key (echo.first, echo.second) {
         <Spark frame={frame} echo={echo} tick={tick}/>
       }
     </g>
@@ -27,9 +26,13 @@ view EchoArch(frame: Layout, echo: Echo) {
   <path
     class="arch kind-{words.kind_of(echo.change).name}"
     class.lit={player.is_lit(echo)}
+    class.featured={study.featured == echo}
     d={@arch.path()}
     role="img"
     aria-label={words.echo_name(study.tune, echo)}
+    on.click={player.play_together(echo)}
+    on.pointerenter={study.point_at(echo)}
+    on.pointerleave={study.point_at(none)}
   />
 }
 

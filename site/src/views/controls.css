@@ -12,3 +12,8 @@
 .tempo { display: flex; align-items: center; gap: 0.5rem; margin-right: auto; }
 .tempo span { min-width: 3.6rem; color: var(--faint); white-space: nowrap; }
 .tempo input { width: 7rem; }
+
+.legend { display: flex; flex-wrap: wrap; }
+.legend button:not(:hover) { background: none; }
+.legend [aria-pressed="true"] { color: var(--ivory); }
+.legend [aria-pressed="false"] { --kind: #555b80; color: var(--faint); text-decoration: line-through; }

@@ -3,6 +3,7 @@ import icons { Icon }
 import ../player
 import ../sheet
 import ../study
+import ../words { Kind }
 
 pub view Controls() {
   live is_empty = study.tune.notes.is_empty()
@@ -34,5 +35,25 @@ pub view Controls() {
         on.input={study.set_tempo(value)}
       />
     </label>
+    <Legend/>
+  </div>
+}
+
+// Says what each color means, and hides or shows its arches.
+view Legend() {
+  <div class="legend" role="group" aria-label="Kinds of arch to show">
+    for kind in Kind.all {
+      <button
+        class="ghost small kind-{kind.name}"
+        aria-pressed={not study.hidden_kinds.has(kind)}
+        on.click={study.toggle_kind(kind)}
+      >
+        <span class="swatch"></span>
+        "{kind.label} "
+        <span class="muted">
+          "{study.findings.echoes.count(echo => words.kind_of(echo.change) == kind)}"
+        </span>
+      </button>
+    }
   </div>
 }

@@ -10,3 +10,7 @@
 .seeker { fill: transparent; cursor: pointer; }
 .playhead, .bookmark { stroke: var(--ivory); pointer-events: none; }
 .bookmark { stroke-dasharray: 3 3; stroke-opacity: 0.6; }
+
+.ends { pointer-events: none; }
+.passage { fill: var(--kind); fill-opacity: 0.16; }
+.outline { fill: none; stroke: var(--kind); stroke-width: 1.5; stroke-linejoin: round; }

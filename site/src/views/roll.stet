@@ -1,7 +1,9 @@
 // The notes of the tune, on a roll that's ruled into bars.
 import ../layout { Layout, horizon, roll_bottom }
+import ../music/note { Note }
 import ../player
 import ../study
+import ../words
 
 const bar_number_width = 30.0
 
@@ -65,4 +67,27 @@ pub view Playheads(frame: Layout) {
       <line class="bookmark" x1={x} x2={x} y1={horizon} y2={roll_bottom}/>
     }
   </g>
+}
+
+// Marks the two ends of the featured arch, and traces their outlines for the eye to compare.
+pub view Ends(frame: Layout) {
+  echo = study.featured else return
+
+  <g class="ends kind-{words.kind_of(echo.change).name}">
+    <Passage frame={frame} notes={echo.first_end(study.tune.notes)}/>
+    <Passage frame={frame} notes={echo.second_end(study.tune.notes)}/>
+  </g>
+}
+
+view Passage(frame: Layout, notes: [Note]) {
+  span = frame.span(notes)
+
+  <rect
+    class="passage"
+    x={span.left}
+    y={horizon}
+    width={span.width()}
+    height={roll_bottom - horizon}
+  />
+  <polyline class="outline" points={layout.outline(notes.map(note => frame.note_rect(note)))}/>
 }

@@ -3,7 +3,7 @@ import extra/zoomable { Zoomable }
 import ../layout { Layout }
 import ../study
 import ./arches { Arches }
-import ./roll { Bars, Notes, Playheads }
+import ./roll { Bars, Ends, Notes, Playheads }
 
 // The picture is laid out at about the size that it's shown, so that a phone can read its labels.
 var window_width = Window.size().0
@@ -21,6 +21,7 @@ pub view Stage() {
     <svg class="picture" viewBox="0 0 {@frame.width} {layout.height}">
       <Bars frame={@frame}/>
       <Arches frame={@frame}/>
+      <Ends frame={@frame}/>
       <Playheads frame={@frame}/>
       <Notes frame={@frame}/>
     </svg>

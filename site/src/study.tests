@@ -1,0 +1,78 @@
+import test_tabs { css, wait }
+import ./fixtures {
+  SilentSpeaker, attributes, click_at, higher, last_played, numbers, open_tune, study_tune,
+  upside_down,
+}
+import ./speaker { Speaker }
+
+with test_tabs, Speaker = SilentSpeaker {}
+
+const caption = css(".caption p > *")
+
+test "pointing at an arch names it and marks its ends, without a sound" {
+  tab = open_tune(study_tune)
+  tab.point_at(css(".picture"), 620.0, 20.0)
+  expect tab.texts(caption) == [upside_down, "C4 E4 D4 G4 → C5 A♭4 B♭4 F4"]
+  expect numbers(tab, ".passage", "x") == [20, 740]
+  expect numbers(tab, ".passage", "width") == [240, 480]
+  tab.hover("Play")
+  expect tab.texts(caption)[0] == "12 notes, 3 echoes"
+  expect Speaker.play.calls.is_empty()
+}
+
+test "clicking an arch plays both ends together, and then they can be heard in turn" {
+  tab = open_tune(study_tune)
+  click_at(tab, 620.0, 20.0)
+  wait(700ms)
+  expect last_played()
+    == [(60, 0.0), (64, 0.25), (62, 0.5), (67, 0.75), (72, 0.0), (68, 0.5), (70, 1.0), (65, 1.5)]
+  expect numbers(tab, ".note.sounding", "x") == [140, 860]
+  expect attributes(tab, ".arch.lit", "aria-label") == [upside_down]
+  tab.click("In turn")
+  wait(50ms)
+  expect last_played()[3..5] == [(67, 0.75), (72, 1.5)]
+  tab.click("Let go of this arch")
+  expect tab.count(css(".passage, .playhead")) == 0 and not tab.is_visible("In turn")
+}
+
+test "an arch interrupts the tune, which keeps its place" {
+  tab = open_tune(study_tune)
+  tab.click("Play")
+  wait(1.2s)
+  expect tab.texts(caption)[0] == higher
+  click_at(tab, 620.0, 20.0)
+  wait(200ms)
+  tab.click("Play")
+  wait(50ms)
+  expect last_played().map(tone => tone.0) == [66, 64, 69, 72, 68, 70, 65]
+}
+
+test "an arch that's typed away while it plays is forgotten" {
+  tab = open_tune(study_tune)
+  click_at(tab, 620.0, 20.0)
+  wait(200ms)
+  tab.type("Notes", "C D")
+  expect tab.texts(caption)
+    == ["2 notes, 0 echoes", "No phrase of 4 notes or more has come back yet."]
+  expect tab.count(css(".passage, .playhead")) == 0
+}
+
+test "the legend counts each kind, and hides it" {
+  tab = open_tune(study_tune)
+  expect tab.texts(css(".legend button"))
+    == ["The same 0", "Higher or lower 1", "Slower or faster 0", "Upside down 2"]
+  tab.click("Upside down 2")
+  expect attributes(tab, ".arch", "aria-label") == [higher]
+  tab.click("Higher or lower 1")
+  expect tab.texts(caption)[1] == "They’re all hidden. Press a color above to show them."
+  tab.click("Upside down 2")
+  expect tab.count(css(".arch")) == 2
+}
+
+test "the page says when it leaves out the shorter arches" {
+  tab = test_tabs.open_tab("/")
+  tab.type("Shortest phrase", "3")
+  expect tab.count(css(".arch")) == 120
+  expect tab.attribute(css(".arch:first-child"), "aria-label") == "Bars 1–6 to bars 9–14: the same"
+  expect tab.has_text(caption, "Only the longest 120 are shown.")
+}

@@ -1,0 +1,13 @@
+.caption {
+  display: flex;
+  flex-wrap: wrap;
+  align-items: center;
+  gap: 0.5rem 1rem;
+  min-height: 4.25rem;
+  padding: 0.5rem 1.25rem;
+  border-top: 1px solid var(--border);
+}
+
+p { display: grid; flex: 1 1 18rem; margin: 0; }
+strong { color: var(--kind, var(--ivory)); font: 1.2rem / 1.3 var(--font-heading); }
+span { color: var(--faint); }

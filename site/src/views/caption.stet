@@ -1,0 +1,66 @@
+// The line under the picture, which names the arch that's pointed at, chosen or lit.
+import icons { Icon }
+import ../music/echo { Echo }
+import ../player
+import ../study
+import ../words
+
+pub view Caption() {
+  live newest_lit =
+    study.shown_echoes.filter(echo => player.is_lit(echo)).min_by(echo => -echo.second)
+
+  <div class="caption">
+    if study.featured is some(echo) {
+      <EchoCaption echo={echo}/>
+    } else if @newest_lit is some(echo) {
+      <EchoCaption echo={echo}/>
+    } else {
+      <p><strong>{headline()}</strong> <span>{hint()}</span></p>
+    }
+    if study.chosen is some(echo) and study.featured == echo { <EchoButtons echo={echo}/> }
+  </div>
+}
+
+fn headline() -> Text {
+  notes = study.tune.notes.size.with_noun("note", "notes")
+  "{notes}, {study.findings.echoes.size.with_noun("echo", "echoes")}"
+}
+
+fn hint() -> Text {
+  if study.tune.notes.is_empty() { return "Type some notes below, such as C D E C." }
+  if study.findings.echoes.is_empty() {
+    return "No phrase of {study.sheet.shortest} notes or more has come back yet."
+  }
+
+  if study.shown_echoes.is_empty() {
+    return "They’re all hidden. Press a color above to show them."
+  }
+
+  if study.wanted_echoes.size > study.most_arches {
+    return "Only the longest {study.most_arches} are shown. Raise the shortest phrase to thin them out."
+  }
+
+  "Each arch joins a phrase to its return. Click one to hear both ends together."
+}
+
+view EchoCaption(echo: Echo) {
+  phrase = words.note_names(study.tune, echo.first, echo.size)
+  answer = words.note_names(study.tune, echo.second, echo.size)
+
+  <p class="kind-{words.kind_of(echo.change).name}">
+    <strong>{words.echo_name(study.tune, echo)}</strong>
+    <span>"{phrase} → {answer}"</span>
+  </p>
+}
+
+view EchoButtons(echo: Echo) {
+  <div class="row">
+    <button on.click={player.play_together(echo)}><Icon name={icons.equal}/>"Together"</button>
+    <button on.click={player.play_in_turn(echo)}>
+      <Icon name={icons.chevrons_right}/>"In turn"
+    </button>
+    <button class="ghost icon" aria-label="Let go of this arch" on.click={player.let_go()}>
+      <Icon name={icons.x}/>
+    </button>
+  </div>
+}
