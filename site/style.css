@@ -10,6 +10,9 @@
   --card: #141833;
   --popover: #1a1f40;
   --muted: #181c38;
+  --secondary: #232849;
+  --accent: #232849;
+  --muted-foreground: var(--faint);
   --border: #282d52;
   --font-heading: "Iowan Old Style", Palatino, "Palatino Linotype", Georgia, "Liberation Serif", serif;
 }
@@ -60,3 +63,8 @@ h2 { font-size: 1.35rem; }
   main { padding-inline: 10px; }
   .desk { grid-template-columns: minmax(0, 1fr); }
 }
+
+/* The bottom of the picture is full, and the corners of its sky are always empty. */
+.theater .zoomable-buttons { inset: 0.6rem 0.6rem auto auto; }
+
+.desk tr:has([aria-current="true"]) { --row-background: var(--accent); }

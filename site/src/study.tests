@@ -76,3 +76,20 @@ test "the page says when it leaves out the shorter arches" {
   expect tab.attribute(css(".arch:first-child"), "aria-label") == "Bars 1–6 to bars 9–14: the same"
   expect tab.has_text(caption, "Only the longest 120 are shown.")
 }
+
+test "the table lists each arch, and plays it from the keyboard" {
+  tab = open_tune(study_tune)
+  expect tab.texts(css("tbody tr:has(.hear)")) == [
+    "2 semitones higher bar 1 bar 2 4 notes",
+    "Upside down, starting 1 octave higher, twice as slow bar 1 bar 4 4 notes",
+    "Upside down, starting 10 semitones higher, twice as slow bar 2 bar 4 4 notes",
+  ]
+
+  tab.press_in("Hear {higher}", "enter")
+  wait(50ms)
+  expect last_played().filter(tone => tone.1 == 0.0) == [(60, 0.0), (62, 0.0)]
+  tab.hover("Hear {upside_down}")
+  expect attributes(tab, ".arch.featured", "aria-label") == [upside_down]
+  tab.type("Notes", "C")
+  expect tab.is_visible("There are no arches to list.")
+}

@@ -1,12 +1,18 @@
-// What counts as an echo.
+// The arches as a table, which a keyboard or a screen reader can use, and what counts as an echo.
+import fields { Fields }
+import extra/data_table
+import ../music/echo { Echo }
 import ../music/scale { Scale }
+import ../player
 import ../sheet
 import ../study
+import ../words
 
 pub view EchoList() {
   <section class="stack">
     <h2>"The echoes"</h2>
     <Settings/>
+    <EchoTable/>
   </section>
 }
 
@@ -31,4 +37,65 @@ view Settings() {
       </select>
     </label>
   </div>
+}
+
+// The table sorts by these fields. No two echoes have the same `first` and `second`.
+pub data Row { change: Text, first: Int, second: Int, size: Int }
+pub Row is Fields
+
+fn row_of(echo: Echo) -> Row {
+  change = words.capitalized(words.change_name(echo.change))
+  Row { change, first: echo.first, second: echo.second, size: echo.size }
+}
+
+fn echo_of(row: Row) -> Echo? {
+  study.shown_echoes.first_where(echo => echo.first == row.first and echo.second == row.second)
+}
+
+view EchoTable() {
+  live columns = [
+    data_table.column("change", "How it returns", cell_class: "wrap"),
+    data_table.column("first", "Phrase", width: 108),
+    data_table.column("second", "Echo", width: 108),
+    data_table.column("size", "Length", width: 92),
+  ]
+  live rows = study.shown_echoes.map(row_of)
+  live table = data_table.table(@rows, row => "{row.first}-{row.second}", @columns, is_paged: false)
+
+  <data_table.Table
+    table={@table}
+    label="Echoes"
+    empty="There are no arches to list."
+    style.max-height="22rem"
+  >
+    view row(index, row) {
+      <data_table.TableRow
+        table={@table}
+        index={index}
+        row={row}
+        cell={Cell}
+        on.pointerenter={study.point_at(echo_of(row.record))}
+        on.pointerleave={study.point_at(none)}
+      />
+    }
+  </data_table.Table>
+}
+
+view Cell(row: Row, field: Text) {
+  echo = echo_of(row) else return
+
+  match field {
+    "first" => "{words.place(study.tune, echo.first, echo.size)}"
+    "second" => "{words.place(study.tune, echo.second, echo.size)}"
+    "size" => "{echo.size} notes"
+    else => <button
+      class="plain row-link hear kind-{words.kind_of(echo.change).name}"
+      aria-label="Hear {words.echo_name(study.tune, echo)}"
+      aria-current={study.chosen == echo}
+      on.click={player.play_together(echo)}
+    >
+      <span class="swatch"></span>
+      {row.change}
+    </button>
+  }
 }
