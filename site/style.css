@@ -4,6 +4,7 @@
 
 :root {
   --night: #0f1226;
+  --ground: #0a0c1b;
   --ivory: #f3ecdc;
   --faint: #a3a9c9;
   --background: #0b0d1c;
@@ -22,6 +23,7 @@
 .kind-moved { --kind: #4fd6c8; }
 .kind-stretched { --kind: #9aa5ff; }
 .kind-mirrored { --kind: #ff7fa5; }
+.original { --kind: var(--ivory); }
 
 .swatch {
   display: inline-block;

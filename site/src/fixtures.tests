@@ -14,6 +14,7 @@ pub const last_echo = "Bar 2 to bar 4: upside down, starting 10 semitones higher
 // Opens the page on a tune, at 120 quarter notes a minute and with phrases of four notes or more.
 pub fn open_tune(text: Str) -> BrowserTab {
   tab = open_tab("/")
+  tab.set_frame_rate(30)
   tab.type("Notes", text)
   tab.type("Shortest phrase", "4")
   tab.type("Tempo", "120")

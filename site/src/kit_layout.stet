@@ -6,7 +6,7 @@ import ./music/note { Note }
 const margin = 14.0
 const top = 46.0
 const gap = 6.0
-const label_height = 30.0
+const label_height = 42.0
 
 // A piece with its notes. `first` is its first note's index in the tune, and `layer` counts the
 // earlier pieces that have the same part.
@@ -31,7 +31,7 @@ pub fn cards(kit: Kit, width: F64) -> List<Card> {
     frame = cell(part, kit.parts.size, width)
     layers = kit.pieces.count(piece => piece.part == part)
     label = min(label_height, frame.height * 0.4)
-    room = (frame.height - label) * 0.8
+    room = (frame.height - label) * 0.85
     lift = min(5.0, room * 0.45 / F64(layers))
     thickness = lift * F64(layers - 1)
     area = Rect {

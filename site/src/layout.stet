@@ -1,5 +1,5 @@
 // Where things go in the picture. From the top, it has the sky with its arches, the roll with the
-// notes, and a strip of bar numbers. Time runs from left to right.
+// notes, and the strip of pieces. Time runs from left to right.
 import math { pi }
 import ./music/echo { Echo }
 import ./music/note { Note, whole_note }
@@ -8,6 +8,8 @@ import ./music/score { Score }
 pub const height = 460.0
 pub const horizon = 270.0
 pub const roll_bottom = 410.0
+pub const strip_top = 428.0
+pub const strip_height = 24.0
 
 const margin = 20.0
 const roll_padding = 12.0

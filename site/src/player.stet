@@ -28,6 +28,8 @@ pub fn play_together(echo: Echo) {
 
 pub fn play_in_turn(echo: Echo) { interrupt_with(performance.in_turn(study.tune.notes, echo)) }
 
+pub fn play_passage(notes: [Note]) { interrupt_with(performance.passage(notes)) }
+
 fn interrupt_with(excerpt: Performance) {
   pause()
   perform(excerpt, 0.0)

@@ -1,4 +1,5 @@
 // What the page calls things.
+import ./kit_layout { Use }
 import ./music/change { Change, Stretch }
 import ./music/echo { Echo }
 import ./music/score { Score }
@@ -69,6 +70,21 @@ fn span(noun: Str, from: Int, to: Int) -> Text {
 pub fn echo_name(score: Score, echo: Echo) -> Text {
   (from, to) = (place(score, echo.first, echo.size), place(score, echo.second, echo.size))
   "{capitalized(from)} to {to}: {change_name(echo.change)}"
+}
+
+// From a to z, and then from aa. Capitals would look like the names of notes.
+pub fn part_name(part: Size) -> Text {
+  letter = "abcdefghijklmnopqrstuvwxyz"[part % 26..part % 26 + 1]
+  letter.repeat(part / 26 + 1)
+}
+
+pub fn part_summary(part: Size, size: Int, uses: Int) -> Text {
+  "Part {part_name(part)}: {size.with_noun("note", "notes")}, used {uses.with_noun("time", "times")}"
+}
+
+pub fn use_name(score: Score, use: Use) -> Text {
+  how = if use.layer == 0 { "the original" } else { change_name(use.piece.change) }
+  "{capitalized(place(score, use.first, use.notes.size))}: part {part_name(use.piece.part)}, {how}"
 }
 
 const most_names_listed = 9

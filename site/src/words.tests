@@ -34,3 +34,7 @@ test "a passage is placed by its bars, or else by its notes" {
   expect place(score.read("C D | E F | G"), 1, 4) == "bars 1–3"
   expect place(score.read("C D E F G"), 1, 3) == "notes 2–4"
 }
+
+test "parts don't run out of names" {
+  expect [part_name(0), part_name(25), part_name(26), part_name(53)] == ["a", "z", "aa", "bbb"]
+}

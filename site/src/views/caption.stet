@@ -1,5 +1,7 @@
-// The line under the picture, which names the arch that's pointed at, chosen or lit.
+// The line under the picture, which names whatever is pointed at, chosen or lit.
 import icons { Icon }
+import ../folding
+import ../kit_layout { Use }
 import ../music/echo { Echo }
 import ../player
 import ../study
@@ -12,6 +14,10 @@ pub view Caption() {
   <div class="caption">
     if study.featured is some(echo) {
       <EchoCaption echo={echo}/>
+    } else if not folding.pointed.is_empty() {
+      <PieceCaption uses={folding.pointed}/>
+    } else if folding.is_folded and not study.tune.notes.is_empty() {
+      <KitCaption/>
     } else if @newest_lit is some(echo) {
       <EchoCaption echo={echo}/>
     } else {
@@ -63,4 +69,34 @@ view EchoButtons(echo: Echo) {
       <Icon name={icons.x}/>
     </button>
   </div>
+}
+
+view KitCaption() {
+  parts = study.findings.kit.parts
+
+  <p>
+    <strong>
+      "{study.tune.notes.size.with_noun("note", "notes")} folded down to "
+      "{parts.sum(part => part.size)}, in {parts.size.with_noun("part", "parts")}"
+    </strong>
+    <span>
+      "The strip of letters puts them back together. Click a part or a letter to hear it."
+    </span>
+  </p>
+}
+
+// Names one piece, or the part that several share.
+view PieceCaption(uses: [Use]) {
+  use = uses.first() else return
+
+  <p>
+    <strong>
+      if uses.size == 1 {
+        "{words.use_name(study.tune, use)}"
+      } else {
+        "{words.part_summary(use.piece.part, use.notes.size, uses.size)}"
+      }
+    </strong>
+    <span>{words.note_names(study.tune, use.first, use.notes.size)}</span>
+  </p>
 }

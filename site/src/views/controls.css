@@ -7,7 +7,7 @@
   border-bottom: 1px solid var(--border);
 }
 
-.play { min-width: 6rem; }
+.play, .fold { min-width: 6rem; }
 
 .tempo { display: flex; align-items: center; gap: 0.5rem; margin-right: auto; }
 .tempo span { min-width: 3.6rem; color: var(--faint); white-space: nowrap; }

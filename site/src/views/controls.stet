@@ -1,5 +1,6 @@
 // The row of buttons above the picture.
 import icons { Icon }
+import ../folding
 import ../player
 import ../sheet
 import ../study
@@ -36,6 +37,13 @@ pub view Controls() {
       />
     </label>
     <Legend/>
+    <button class="fold" disabled={@is_empty and not folding.is_folded} on.click={folding.toggle()}>
+      if folding.is_folded {
+        <Icon name={icons.unfold_horizontal}/>"Unfold"
+      } else {
+        <Icon name={icons.layers}/>"Fold"
+      }
+    </button>
   </div>
 }
 

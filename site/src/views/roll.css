@@ -1,10 +1,11 @@
-.ground { fill: #0a0c1b; }
+.ground { fill: var(--ground); }
 .horizon { stroke: #ffffff40; }
 .bar-line { stroke: #ffffff14; }
 .bar-number { fill: var(--faint); font-size: 11px; }
 
 .notes { pointer-events: none; }
 .note { fill: var(--ivory); }
+:where(.folded) .note { fill: var(--kind); stroke: var(--night); stroke-width: 1.5; paint-order: stroke; }
 .note.sounding { fill: white; stroke: #fff6; stroke-width: 7; paint-order: stroke; }
 
 .seeker { fill: transparent; cursor: pointer; }

@@ -1,4 +1,6 @@
 // The notes of the tune, on a roll that's ruled into bars.
+import ../folding
+import ../kit_layout { Card, Use }
 import ../layout { Layout, horizon, roll_bottom }
 import ../music/note { Note }
 import ../player
@@ -27,46 +29,61 @@ pub view Bars(frame: Layout) {
   </g>
 }
 
-pub view Notes(frame: Layout) {
-  <g class="notes">
-    for index, note in study.tune.notes key index {
-      rect = frame.note_rect(note)
-      <rect
-        class="note"
-        class.sounding={player.is_sounding([note])}
-        x={rect.x}
-        y={rect.y}
-        width={rect.width}
-        height={rect.height}
-        rx="2.5"
-      />
+// These are drawn from the kit even when the tune is open, so unfolding really does rebuild it.
+pub view Notes(frame: Layout, cards: [Card]) {
+  <g class="notes" class.folded={folding.is_folded}>
+    for order, use in folding.uses key use.first {
+      card = cards.get(use.piece.part) else continue
+      <PieceNotes frame={frame} use={use} card={card} turn={F64(order) / F64(folding.uses.size)}/>
     }
   </g>
 }
 
-pub view Playheads(frame: Layout) {
-  // A click goes back to the start of the note that's under it, so that the note is heard.
+view PieceNotes(frame: Layout, use: Use, card: Card, turn: F64) {
+  for index, note in use.notes key index {
+    stacked = card.place(index, use.layer)
+    rect = kit_layout.in_flight(frame.note_rect(note), stacked, folding.progress, turn)
+    <rect
+      class="note kind-{words.kind_of(use.piece.change).name}"
+      class.original={use.layer == 0}
+      class.sounding={player.is_sounding([note])}
+      x={rect.x}
+      y={rect.y}
+      width={rect.width}
+      height={rect.height}
+      rx="2.5"
+    />
+  }
+}
+
+// A click on the roll goes back to the start of the note that's there, so that the note is heard.
+pub view Seeker(frame: Layout) {
   fn seek_to(x: F64) {
     player.seek(study.tune.notes.last_where(note => frame.x(note.start) <= x)?.start else 0)
   }
 
-  <g aria-hidden="true">
-    <rect
-      class="seeker"
-      y={horizon}
-      width={frame.width}
-      height={roll_bottom - horizon}
-      on.click={seek_to(event.x * frame.width / event.width)}
-    />
-    for index, tick in player.playheads key index {
-      x = frame.playhead_x(tick)
-      <line class="playhead" x1={x} x2={x} y1={horizon} y2={roll_bottom}/>
-    }
-    if player.bookmark > 0.0 and not player.is_playing_tune {
-      x = frame.playhead_x(player.bookmark)
-      <line class="bookmark" x1={x} x2={x} y1={horizon} y2={roll_bottom}/>
-    }
-  </g>
+  <rect
+    class="seeker"
+    aria-hidden="true"
+    y={horizon}
+    width={frame.width}
+    height={roll_bottom - horizon}
+    on.click={seek_to(event.x * frame.width / event.width)}
+  />
+}
+
+// Once the tune is folded, only the strip still runs in time.
+pub view Playheads(frame: Layout) {
+  top = layout.blend(horizon, roll_bottom + 10.0, folding.progress)
+
+  for index, tick in player.playheads key index {
+    x = frame.playhead_x(tick)
+    <line class="playhead" x1={x} x2={x} y1={top} y2={layout.height}/>
+  }
+  if player.bookmark > 0.0 and not player.is_playing_tune {
+    x = frame.playhead_x(player.bookmark)
+    <line class="bookmark" x1={x} x2={x} y1={top} y2={layout.height}/>
+  }
 }
 
 // Marks the two ends of the featured arch, and traces their outlines for the eye to compare.
@@ -77,6 +94,15 @@ pub view Ends(frame: Layout) {
     <Passage frame={frame} notes={echo.first_end(study.tune.notes)}/>
     <Passage frame={frame} notes={echo.second_end(study.tune.notes)}/>
   </g>
+}
+
+// Marks the pieces that are being pointed at.
+pub view PointedPieces(frame: Layout) {
+  for use in folding.pointed key use.first {
+    <g class="ends kind-{words.kind_of(use.piece.change).name}" class.original={use.layer == 0}>
+      <Passage frame={frame} notes={use.notes}/>
+    </g>
+  }
 }
 
 view Passage(frame: Layout, notes: [Note]) {

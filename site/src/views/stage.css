@@ -4,3 +4,5 @@
   user-select: none;
   background: radial-gradient(ellipse 70% 62% at 50% 60%, #232a52, var(--night));
 }
+
+.leaving { pointer-events: none; }

@@ -1,9 +1,12 @@
 // The picture of the tune.
 import extra/zoomable { Zoomable }
+import ../folding
+import ../kit_layout
 import ../layout { Layout }
 import ../study
 import ./arches { Arches }
-import ./roll { Bars, Ends, Notes, Playheads }
+import ./kit_view { Cards, Strip }
+import ./roll
 
 // The picture is laid out at about the size that it's shown, so that a phone can read its labels.
 var window_width = Window.size().0
@@ -17,13 +20,26 @@ task follow_window {
 }
 
 pub view Stage() {
+  live cards = kit_layout.cards(study.findings.kit, @frame.width)
+  live openness = max(1.0 - 2.5 * folding.progress, 0.0)
+
   <Zoomable label="The tune and its arches">
     <svg class="picture" viewBox="0 0 {@frame.width} {layout.height}">
-      <Bars frame={@frame}/>
-      <Arches frame={@frame}/>
-      <Ends frame={@frame}/>
-      <Playheads frame={@frame}/>
-      <Notes frame={@frame}/>
+      if @openness > 0.0 {
+        <g opacity={@openness} class.leaving={folding.is_folded}>
+          <roll.Bars frame={@frame}/>
+          <Arches frame={@frame}/>
+          <roll.Ends frame={@frame}/>
+          <roll.PointedPieces frame={@frame}/>
+          <roll.Seeker frame={@frame}/>
+        </g>
+      }
+      if folding.progress > 0.0 {
+        <g class.leaving={not folding.is_folded}><Cards cards={@cards}/></g>
+      }
+      <Strip frame={@frame}/>
+      <roll.Playheads frame={@frame}/>
+      <roll.Notes frame={@frame} cards={@cards}/>
     </svg>
   </Zoomable>
 }

@@ -1,0 +1,53 @@
+// Whether the tune is folded, and which bit of the kit is being pointed at.
+import ./kit_layout { Use }
+import ./study
+
+const fold_milliseconds = 1800.0
+
+pub type Target = part(Size) | piece(Size)
+
+pub var is_folded = false
+
+// This goes from 0 to 1 as the tune folds, and can turn back at any point.
+pub var progress = 0.0
+
+var target: Target? = none
+
+pub live uses = kit_layout.uses(study.findings.kit)
+
+// The uses of the part that's pointed at, or just the one piece.
+pub live pointed: List<Use> = match @target {
+  some(:part(part)) => @uses.filter(use => use.piece.part == part)
+  some(:piece(first)) => @uses.filter(use => use.first == first)
+  none => []
+}
+
+pub fn point_at(pointed_target: Target?) { @target = pointed_target }
+
+pub fn toggle() {
+  @is_folded = not @is_folded
+  @target = none
+  study.choose(none)
+  study.point_at(none)
+}
+
+task animate {
+  restart on @is_folded
+
+  goal = if @is_folded { 1.0 } else { 0.0 }
+  if Window.matches_media("(prefers-reduced-motion: reduce)") { @progress = goal }
+  var last_frame = await Window.next_frame()
+  while @progress != goal {
+    now = await Window.next_frame()
+    step = (now - last_frame) / fold_milliseconds
+    @progress = (if @is_folded { @progress + step } else { @progress - step }).clamp(0.0, 1.0)
+    last_frame = now
+  }
+}
+
+// An arch that's chosen from the table can only be seen on the open tune.
+task unfold_for_arch {
+  run while study.chosen is not none
+
+  @is_folded = false
+}
