@@ -48,7 +48,7 @@ h1, h2 { margin: 0; color: var(--ivory); font-family: var(--font-heading); font-
 h1 { font-size: 1.9rem; }
 h2 { font-size: 1.35rem; }
 
-.masthead { display: flex; flex-wrap: wrap; align-items: baseline; gap: 0.25rem 1rem; }
+.masthead { display: flex; flex-wrap: wrap; align-items: center; gap: 0.5rem 1rem; }
 .masthead p { margin: 0 auto 0 0; color: var(--faint); }
 
 .theater { overflow: hidden; border: 1px solid var(--border); border-radius: 14px; background: var(--night); }

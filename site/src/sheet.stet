@@ -25,3 +25,5 @@ pub data Sheet {
 }
 
 pub Sheet is Json
+
+pub fn Sheet.name(self) -> Str { if @title.is_blank() { "Untitled" } else { @title.trim() } }

@@ -1,16 +1,20 @@
 // The tune that's being studied, and what's been found in it.
+import storage
 import ./analysis { Analysis }
 import ./examples
 import ./music/echo { Echo }
 import ./music/scale { Scale }
 import ./music/score
-import ./sheet { Shortest, Tempo }
+import ./sheet { Sheet, Shortest, Tempo }
+import ./shelf { Shelf }
 import ./words { Kind }
 
 // More arches than this are only a blur.
 pub const most_arches = 120
 
-pub var sheet = examples.minuet
+live saved = storage.slot("shelf", Shelf { open: examples.minuet })
+pub live sheet = @saved.value.open
+pub live other_sheets = @saved.value.others
 
 // Each of these is a value of its own, so that a new title or tempo doesn't start a new search.
 live text = @sheet.text
@@ -45,7 +49,16 @@ pub fn toggle_kind(kind: Kind) {
   if @hidden_kinds.has(kind) { @hidden_kinds.swap_remove(kind) } else { @hidden_kinds.add(kind) }
 }
 
-pub fn set_text(typed: Str) { @sheet.text = typed }
-pub fn set_shortest(notes: Shortest) { @sheet.shortest = notes }
-pub fn set_scale(chosen: Scale?) { @sheet.scale = chosen }
-pub fn set_tempo(tempo: Tempo) { @sheet.tempo = tempo }
+pub fn open(next: Sheet) {
+  @saved.change(it => it.turn_to(next))
+  @hidden_kinds = Set()
+  @last_chosen = none
+}
+
+pub fn discard() { @saved.change(it => it.open = Sheet {}) }
+
+pub fn set_title(title: Str) { @saved.change(it => it.open.title = title) }
+pub fn set_text(typed: Str) { @saved.change(it => it.open.text = typed) }
+pub fn set_shortest(notes: Shortest) { @saved.change(it => it.open.shortest = notes) }
+pub fn set_scale(wanted: Scale?) { @saved.change(it => it.open.scale = wanted) }
+pub fn set_tempo(tempo: Tempo) { @saved.change(it => it.open.tempo = tempo) }

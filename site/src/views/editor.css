@@ -3,6 +3,9 @@
   --code-max-height: 22rem;
 }
 
+header { display: flex; align-items: center; justify-content: space-between; gap: 1rem; }
+header input { width: min(15rem, 60%); }
+
 #problems { margin: 0; padding: 0; list-style: none; color: #ffb4a8; overflow-wrap: anywhere; }
 
 .guide {

@@ -10,8 +10,18 @@ pub view Editor() {
 
   live problems = study.tune.problems
 
+  // The text also changes when a tune is opened, here or in another tab.
+  task follow_sheet {
+    restart on study.sheet.text
+
+    @draft = study.sheet.text
+  }
+
   <section class="editor stack">
-    <h2>"The notes"</h2>
+    <header>
+      <h2>"The notes"</h2>
+      <input aria-label="Title" placeholder="Give it a title" value={study.sheet.title} on.input={study.set_title(value)}/>
+    </header>
     <CodeField
       id="notes"
       aria-label="Notes"

@@ -1,0 +1,1 @@
+.title { max-width: 12rem; overflow: hidden; text-overflow: ellipsis; white-space: nowrap; }

@@ -1,0 +1,56 @@
+import test_tabs { BrowserTab, css, open_tab, role }
+
+with test_tabs
+
+fn pick(tab: BrowserTab, item: Str) {
+  tab.click("Tunes")
+  tab.click(role(:menuitem, item))
+}
+
+fn open_lullaby() -> BrowserTab {
+  tab = open_tab("/")
+  tab.click("New tune")
+  expect tab.is_focused("Notes") and tab.value("Notes") == ""
+  tab.type("Notes", "E E G")
+  tab.type("Title", "Lullaby")
+  tab
+}
+
+test "a typed tune outlasts a look at an example, and a reload" {
+  tab = open_lullaby()
+  pick(tab, "Frère Jacques")
+  expect tab.count(css(".note")) == 32 and tab.value("Notes").starts_with("F4/4 G A F")
+  tab.reload()
+  pick(tab, "Lullaby yours")
+  expect tab.count(css(".note")) == 3 and tab.value("Notes") == "E E G"
+}
+
+test "undoing a deletion keeps what's been typed since" {
+  tab = open_lullaby()
+  pick(tab, "Delete this tune")
+  expect tab.value("Notes") == ""
+  tab.type("Notes", "A B")
+  tab.click("Undo")
+  expect tab.value("Notes") == "E E G"
+  pick(tab, "Untitled yours")
+  expect tab.value("Notes") == "A B"
+}
+
+test "two tabs show the same tune, and neither loses the other's work" {
+  first = open_lullaby()
+  second = open_tab("/")
+  second.click("New tune")
+  second.type("Notes", "A B")
+  expect first.value("Notes") == "A B"
+  pick(first, "Lullaby yours")
+  expect second.value("Notes") == "E E G"
+  pick(second, "Untitled yours")
+  expect first.value("Notes") == "A B"
+}
+
+test "a tune is still drawn when it can't be saved" {
+  tab = open_lullaby()
+  tab.set_storage_full(true)
+  tab.type("Notes", "E E G E E G")
+  expect tab.count(css(".note")) == 6
+}
