@@ -3,6 +3,7 @@ import icons { Icon }
 import widgets/menus { Menu, MenuItem }
 import widgets/toasts
 import ../examples
+import ../sharing
 import ../sheet { Sheet }
 import ../shelf
 import ../study
@@ -29,6 +30,7 @@ pub view TuneMenu() {
     }
   </Menu>
   <button on.click={start_tune()}><Icon name={icons.plus}/>"New tune"</button>
+  <button on.click={sharing.copy_link()}><Icon name={icons.link}/>"Copy link"</button>
 }
 
 fn start_tune() {
