@@ -1,4 +1,4 @@
-import test_tabs { css, open_tab, role }
+import test_tabs { css, open_tab, role, wait }
 import ./fixtures { attributes, higher, last_echo, numbers, open_tune, study_tune, upside_down }
 
 with test_tabs
@@ -51,4 +51,16 @@ test "the scale is guessed, and can be chosen" {
   expect attributes(tab, ".arch", "aria-label") == ["Bar 1 to bar 2: 1 scale step higher"]
   tab.type("Scale", "C major / A minor")
   expect tab.count(css(".arch")) == 0
+}
+
+test "the longest tune is drawn, and follows the typing after a pause" {
+  tab = open_tab("/")
+  tab.click("New tune")
+  tab.paste("Notes", "C ".repeat(401))
+  expect tab.count(css(".note")) == 400
+  expect tab.texts(css("#problems li"))
+    == ["Line 1, C: The tune is too long, so it stops before this."]
+  tab.type("Notes", "C D")
+  wait(300ms)
+  expect tab.count(css(".note")) == 2
 }

@@ -59,9 +59,9 @@ action perform(piece: Performance, from: F64) {
   restart if running
 
   (@playing, @position) = (piece, from)
-  began = await Window.next_frame()
   rate = performance.ticks_per_second(study.sheet.tempo)
   Speaker.play(piece.tones(from, study.sheet.tempo))
+  began = await Window.next_frame()
   while @position < F64(piece.length()) {
     // The sound goes on in a hidden tab, so a long gap between frames counts in full.
     seconds = (await Window.next_frame() - began) / 1000.0 - speaker.lead_seconds

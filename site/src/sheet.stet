@@ -26,4 +26,6 @@ pub data Sheet {
 
 pub Sheet is Json
 
-pub fn Sheet.name(self) -> Str { if @title.is_blank() { "Untitled" } else { @title.trim() } }
+pub fn Sheet.name(self) -> Str {
+  if @title.is_blank() { "Untitled" } else { @title.trim() }
+}

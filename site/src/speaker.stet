@@ -19,7 +19,8 @@ pub Synthesizer is Speaker {
   fn hush(self) { fade_out() }
 }
 
-data Room { context: AudioContext, input: GainNode }
+// A wave takes over a millisecond to make, so every tone shares these two.
+data Room { context: AudioContext, input: GainNode, piano: PeriodicWave, music_box: PeriodicWave }
 
 // A browser allows sound only after a click or a key press, so this is made for the first tone.
 var room: Room? = none
@@ -31,13 +32,14 @@ var fader: GainNode? = none
 // It's all scheduled at once on the audio clock, so a busy or hidden page still keeps time.
 fn schedule(tones: [Tone]) {
   if @room is none and window.supports("AudioContext") { @room = build_room() }
-  Room { context, input } = @room else return
+  hall = @room else return
+  context = hall.context
   fade_out()
   wake(context)
   output = GainNode(context)
-  output.connect(input)
+  output.connect(hall.input)
   now = context.current_time + lead_seconds
-  @oscillators = tones.map(tone => strike(context, output, tone, now + tone.delay_seconds))
+  @oscillators = tones.map(tone => strike(hall, output, tone, now + tone.delay_seconds))
   @fader = output
 }
 
@@ -57,11 +59,9 @@ fn fade_out() {
   @oscillators = []
 }
 
-// The strength of each harmonic, from the zeroth. The answer is hollower, like a music box.
-fn harmonics(voice: Voice) -> List<F32> {
-  if voice == :answer { return [0.0, 1.0, 0.03, 0.22, 0.0, 0.09] }
-  [0.0, 1.0, 0.55, 0.26, 0.18, 0.1, 0.06, 0.02, 0.02]
-}
+// The strength of each harmonic, from the zeroth.
+const piano_harmonics: List<F32> = [0.0, 1.0, 0.55, 0.26, 0.18, 0.1, 0.06, 0.02, 0.02]
+const music_box_harmonics: List<F32> = [0.0, 1.0, 0.03, 0.22, 0.0, 0.09]
 
 table pan(voice: Voice) -> F64 {
   :solo   => 0.0
@@ -70,13 +70,14 @@ table pan(voice: Voice) -> F64 {
 }
 
 // A struck string: it starts at once, and grows softer and duller until it's damped.
-fn strike(context: AudioContext, output: GainNode, tone: Tone, start: F64) -> OscillatorNode {
+fn strike(hall: Room, output: GainNode, tone: Tone, start: F64) -> OscillatorNode {
+  context = hall.context
   frequency = 440.0 * 2.0.pow(F64(tone.pitch - 69) / 12.0)
   attack = min(0.006, tone.seconds / 2.0)
   release = start + tone.seconds * 0.94
 
   oscillator = OscillatorNode(context, frequency: frequency)
-  oscillator.set_periodic_wave(PeriodicWave(context, imag: harmonics(tone.voice)))
+  oscillator.set_periodic_wave(if tone.voice == :answer { hall.music_box } else { hall.piano })
   filter = BiquadFilterNode(context, type: :lowpass, frequency: min(frequency * 9.0, 12_000.0))
   filter.frequency.set_target_at_time(frequency * 2.0, start, 0.35)
   volume = GainNode(context, gain: 0.0)
@@ -105,7 +106,12 @@ fn build_room() -> Room {
   input.connect(reverberation)
   reverberation.connect(wetness)
   wetness.connect(context.destination)
-  Room { context, input }
+  Room {
+    context,
+    input,
+    piano: PeriodicWave(context, imag: piano_harmonics),
+    music_box: PeriodicWave(context, imag: music_box_harmonics),
+  }
 }
 
 // This is roughly how a hall answers a clap.

@@ -11,13 +11,23 @@ import ./words { Kind }
 
 // More arches than this are only a blur.
 pub const most_arches = 120
+const most_notes_at_each_key = 150
 
 live saved = storage.slot("shelf", Shelf { open: examples.minuet })
 pub live sheet = @saved.value.open
 pub live other_sheets = @saved.value.others
 
+// A long tune takes a moment to search, so its picture waits for a pause in the typing.
+var text = @sheet.text
+
+task follow_typing {
+  restart on @sheet.text
+
+  if @tune.notes.size > most_notes_at_each_key { await sleep(300ms) }
+  @text = @sheet.text
+}
+
 // Each of these is a value of its own, so that a new title or tempo doesn't start a new search.
-live text = @sheet.text
 live shortest = @sheet.shortest
 pub live tune = score.read(@text)
 pub live guessed_scale = scale.guess(@tune.notes)
@@ -51,6 +61,7 @@ pub fn toggle_kind(kind: Kind) {
 
 pub fn open(next: Sheet) {
   @saved.change(it => it.turn_to(next))
+  @text = next.text
   @hidden_kinds = Set()
   @last_chosen = none
 }

@@ -137,6 +137,7 @@ pub fn longest_at(notes: [Note], scale: Scale, first: Size, second: Size) -> Ech
       reach(notes, first, second, earlier) <= best.size
     }
 
+    if best.size == room(notes, first, second) { return best }
     size = reach(notes, first, second, candidate)
     if size > best.size { best = Echo { first, second, size, change: candidate } }
   }
@@ -161,19 +162,24 @@ proof fn is_a_candidate(notes: [Note], scale: Scale, echo: Echo) {
   prove is_exact(notes, Echo { ..echo, change: tried })
 }
 
-// How many notes match under one change, before they differ or the ends would overlap.
+// How many notes match under one change.
 fn reach(notes: [Note], first: Size, second: Size, under: Change) -> Size {
   require first < second < notes.size
   claim every size: Size {
     is_exact(notes, Echo { first, second, size, change: under }) == (size <= result)
   }
 
-  room = min(second - first, notes.size - second)
-  for i in 0..room {
+  most = room(notes, first, second)
+  for i in 0..most {
     if not under.turns(notes[first], notes[first + i], notes[second], notes[second + i]) {
       return i
     }
   }
 
-  room
+  most
+}
+
+// A longer match would run into its own echo, or off the end of the tune.
+fn room(notes: [Note], first: Size, second: Size) -> Int {
+  min(second - first, notes.size - second)
 }

@@ -3,7 +3,7 @@
 import ./note { Length, Note, Pitch, Tick, quarter_note }
 import ./word { Mistake, Word }
 
-// Every note is compared with every other at each key press, which has to feel immediate.
+// Every note is compared with every other whenever the tune changes, which has to stay quick.
 pub const most_notes = 400
 
 // A word, and where it was typed. Lines count from 1, and `column` is in bytes from 0.

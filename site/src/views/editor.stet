@@ -20,7 +20,12 @@ pub view Editor() {
   <section class="editor stack">
     <header>
       <h2>"The notes"</h2>
-      <input aria-label="Title" placeholder="Give it a title" value={study.sheet.title} on.input={study.set_title(value)}/>
+      <input
+        aria-label="Title"
+        placeholder="Give it a title"
+        value={study.sheet.title}
+        on.input={study.set_title(value)}
+      />
     </header>
     <CodeField
       id="notes"
