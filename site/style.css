@@ -8,6 +8,7 @@
   --ivory: #f3ecdc;
   --faint: #a3a9c9;
   --background: #0b0d1c;
+  --foreground: #eceaf2;
   --card: #141833;
   --popover: #1a1f40;
   --muted: #181c38;

@@ -1,5 +1,9 @@
 // A page that plays a typed melody beneath arches that join its repeated phrases.
+import widgets/shortcuts { Command }
 import widgets/toasts { ToastList }
+import widgets/tooltips { Tooltips }
+import ./folding
+import ./player
 import ./speaker { Speaker, Synthesizer }
 import ./views/caption { Caption }
 import ./views/controls { Controls }
@@ -10,8 +14,30 @@ import ./views/tune_menu { TuneMenu }
 
 with Speaker = Synthesizer {}
 
+type Shortcut = play | fold | let_go
+
+// Space isn't one of these, since it belongs to whichever control has the focus.
+const commands = [
+  Command { id: Shortcut.play, label: "Play or pause", keys: "p" },
+  Command { id: Shortcut.fold, label: "Fold or unfold", keys: "f" },
+  Command { id: Shortcut.let_go, label: "Stop", keys: "escape" },
+]
+
+fn run(shortcut: Shortcut) {
+  match shortcut {
+    :play => player.toggle_tune()
+    :fold => folding.toggle()
+    :let_go => player.let_go()
+  }
+}
+
 view Page() {
-  <main class="dark">
+  var listener = shortcuts.Listener()
+
+  <main
+    class="dark"
+    on.keydown={if @listener.press(event, commands) is some(shortcut) { run(shortcut) }}
+  >
     <header class="masthead">
       <h1>"Arches Over a Tune"</h1>
       <p>"Type a melody, and see where it repeats itself."</p>
@@ -20,5 +46,6 @@ view Page() {
     <section class="theater"><Controls/><Stage/><Caption/></section>
     <div class="desk"><Editor/><EchoList/></div>
     <ToastList/>
+    <Tooltips/>
   </main>
 }

@@ -1,13 +1,16 @@
-import test_tabs { css, open_tab, role, wait }
-import ./fixtures { attributes, higher, last_echo, numbers, open_tune, study_tune, upside_down }
+import test_tabs { css, open_tab, wait }
+import ./fixtures {
+  SilentSpeaker, attributes, higher, last_echo, numbers, open_tune, study_tune, upside_down,
+}
+import ./speaker { Speaker }
 
 with test_tabs
 
 test "the page opens on the minuet, under its arches" {
   tab = open_tab("/")
   expect tab.count(css(".note")) == 126
-  expect tab.is_visible(role(:img, "Bars 1–6 to bars 9–14: the same"))
-  expect tab.is_visible(role(:img, "Bar 5 to bar 6: 1 scale step lower"))
+  expect tab.is_visible("Bars 1–6 to bars 9–14: the same")
+  expect tab.is_visible("Bar 5 to bar 6: 1 scale step lower")
 }
 
 test "notes are drawn by their times and pitches" {
@@ -23,7 +26,7 @@ test "each arch is named, and stands on its two passages" {
   tab = open_tune(study_tune)
   expect attributes(tab, ".arch.kind-moved", "aria-label") == [higher]
   expect attributes(tab, ".arch.kind-mirrored", "aria-label") == [upside_down, last_echo]
-  expect tab.attribute(role(:img, upside_down), "d")
+  expect tab.attribute(upside_down, "d")
     == "M 20.0 270 A 600.0 260.0 0 0 1 1220.0 270 H 740.0 A 240.0 150.0 0 0 0 260.0 270 Z"
 }
 
@@ -63,4 +66,36 @@ test "the longest tune is drawn, and follows the typing after a pause" {
   tab.type("Notes", "C D")
   wait(300ms)
   expect tab.count(css(".note")) == 2
+}
+
+test "keys play and fold, except where they have another job" with Speaker = SilentSpeaker {} {
+  tab = open_tab("/")
+  tab.press("p")
+  tab.press("f")
+  expect tab.is_visible("Pause") and tab.is_visible("Unfold")
+  tab.press("escape")
+  tab.press_in("Notes", "p")
+  tab.press_in("Notes", "f")
+  expect tab.is_visible("Play") and tab.is_visible("Unfold")
+  tab.press_in("Bar 1: part a, the original", "space")
+  expect tab.is_visible("Play")
+  tab.press_in("Unfold", "space")
+  expect tab.is_visible("Play") and tab.is_visible("Fold")
+}
+
+test "the page fits a phone" {
+  tab = open_tab("/")
+  tab.resize(360, 740)
+  expect not tab.overflows_horizontally(css("html"))
+}
+
+test "the real synthesizer plays, and stands up to random use" {
+  set_time_limit(3m)
+  tab = open_tune(study_tune)
+  tab.set_frame_rate(4)
+  tab.click("Play")
+  tab.click("Hear {higher}")
+  wait(500ms)
+  expect tab.count(css(".playhead")) == 2
+  tab.run_random_steps(60)
 }

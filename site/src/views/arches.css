@@ -4,6 +4,7 @@
   stroke: var(--kind);
   stroke-opacity: 0.45;
   stroke-width: 0.75;
+  outline: none;
   cursor: pointer;
   transition: fill-opacity 0.6s, stroke-opacity 0.6s;
 }

@@ -20,6 +20,7 @@ pub view Arches(frame: Layout) {
   }
 }
 
+// Tab passes over the arches, since the table has a button for each.
 view EchoArch(frame: Layout, echo: Echo) {
   live arch = frame.arch(study.tune.notes, echo)
 
@@ -28,9 +29,11 @@ view EchoArch(frame: Layout, echo: Echo) {
     class.lit={player.is_lit(echo)}
     class.featured={study.featured == echo}
     d={@arch.path()}
-    role="img"
+    role="button"
+    tabindex="-1"
     aria-label={words.echo_name(study.tune, echo)}
     on.click={player.play_together(echo)}
+    on.keydown.enter={player.play_together(echo)}
     on.pointerenter={study.point_at(echo)}
     on.pointerleave={study.point_at(none)}
   />

@@ -64,7 +64,7 @@ pub view Seeker(frame: Layout) {
 
   <rect
     class="seeker"
-    aria-hidden="true"
+    role="presentation"
     y={horizon}
     width={frame.width}
     height={roll_bottom - horizon}
