@@ -2,13 +2,13 @@
 
 @palette { color: #f0c36a; gray: cool }
 
-:root {
+/* The page is always dark, so that its arches can glow. */
+:root:has(.dark) {
   --night: #0f1226;
   --ground: #0a0c1b;
   --ivory: #f3ecdc;
   --faint: #a3a9c9;
   --background: #0b0d1c;
-  --foreground: #eceaf2;
   --card: #141833;
   --popover: #1a1f40;
   --muted: #181c38;
@@ -20,7 +20,7 @@
 }
 
 /* Whatever stands for an echo takes its color from the kind of change. */
-.kind-same { --kind: #f5c662; }
+.kind-same { --kind: #ffc94d; }
 .kind-moved { --kind: #4fd6c8; }
 .kind-stretched { --kind: #9aa5ff; }
 .kind-mirrored { --kind: #ff7fa5; }
@@ -47,7 +47,7 @@ main {
 
 h1, h2 { margin: 0; color: var(--ivory); font-family: var(--font-heading); font-weight: 400; }
 h1 { font-size: 1.9rem; }
-h2 { font-size: 1.35rem; }
+h2 { font-size: 1.35rem; line-height: 2rem; }
 
 .masthead { display: flex; flex-wrap: wrap; align-items: center; gap: 0.5rem 1rem; }
 .masthead p { margin: 0 auto 0 0; color: var(--faint); }

@@ -28,6 +28,8 @@ test "each arch is named, and stands on its two passages" {
   expect attributes(tab, ".arch.kind-mirrored", "aria-label") == [upside_down, last_echo]
   expect tab.attribute(upside_down, "d")
     == "M 20.0 270 A 600.0 260.0 0 0 1 1220.0 270 H 740.0 A 240.0 150.0 0 0 0 260.0 270 Z"
+  expect tab.attribute(higher, "d")
+    == "M 20.0 270 A 240.0 150.0 0 0 1 500.0 270 H 288.8 A 28.8 42.0 0 0 0 231.2 270 Z"
 }
 
 test "a mistake is explained, and the rest of the tune is still drawn" {

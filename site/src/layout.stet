@@ -79,7 +79,15 @@ fn Layout.rise(self, span: Span) -> F64 {
 pub data Arch { first: Span, second: Span, outer_rise: F64, inner_rise: F64 }
 
 pub fn Layout.arch(self, notes: [Note], echo: Echo) -> Arch {
-  (first, second) = (@span(echo.first_end(notes)), @span(echo.second_end(notes)))
+  var first = @span(echo.first_end(notes)), second = @span(echo.second_end(notes))
+
+  // Passages that touch would make a solid dome, so a doorway is cut between them.
+  if first.right == second.left {
+    doorway = min(first.width(), second.width()) * 0.12
+    first.right -= doorway
+    second.left += doorway
+  }
+
   Arch {
     first,
     second,

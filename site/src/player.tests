@@ -24,7 +24,7 @@ test "each arch lights as its echo arrives, and not before" {
   wait(1s)
   expect tab.count(css(".arch.lit")) == 0 and tab.count(css(".spark")) == 2
   expect numbers(tab, ".note.sounding", "x") == [200]
-  expect 250 < numbers(tab, ".spark.kind-moved", "cx")[0] < 290
+  expect 279 < numbers(tab, ".spark.kind-moved", "cx")[0] < 319
   wait(200ms)
   expect attributes(tab, ".arch.lit", "aria-label") == [higher]
   expect 275 < numbers(tab, ".playhead", "x1")[0] < 295

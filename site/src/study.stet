@@ -36,7 +36,7 @@ pub live findings = Analysis(@tune, @used_scale, @shortest)
 
 pub var hidden_kinds = Set<Kind>()
 
-// These are longest first, which also draws the broad arches behind the slim ones.
+// These are longest first.
 pub live wanted_echoes = @findings.echoes
   .filter(echo => not @hidden_kinds.has(words.kind_of(echo.change)))
   .sorted_by(echo => -echo.size)

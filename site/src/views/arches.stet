@@ -3,11 +3,22 @@ import ../layout { Layout }
 import ../music/echo { Echo }
 import ../player
 import ../study
-import ../words
+import ../words { Kind }
 
 pub view Arches(frame: Layout) {
+  // Broad and tall arches go behind, so that the others can still be clicked.
+  live back_to_front = study.shown_echoes.sorted_by(echo => (-echo.size, echo.first - echo.second))
+
+  <defs>
+    for kind in Kind.all {
+      <linearGradient id="glow-{kind.name}" class="kind-{kind.name}" x2="0" y2="1">
+        <stop offset="0" stop-opacity="0.25"/>
+        <stop offset="1"/>
+      </linearGradient>
+    }
+  </defs>
   <g class="arches" class.dimmed={player.is_playing_tune or study.featured is not none}>
-    for echo in study.shown_echoes key (echo.first, echo.second) {
+    for echo in @back_to_front key (echo.first, echo.second) {
       <EchoArch frame={frame} echo={echo}/>
     }
   </g>

@@ -17,3 +17,15 @@
 .legend button:not(:hover) { background: none; }
 .legend [aria-pressed="true"] { color: var(--ivory); }
 .legend [aria-pressed="false"] { --kind: #555b80; color: var(--faint); text-decoration: line-through; }
+
+@media (max-width: 1080px) {
+  .legend { order: 1; width: 100%; }
+}
+
+@media (max-width: 520px) {
+  .controls { gap: 0.4rem; padding-inline: 0.6rem; }
+  .play, .fold { min-width: 5.5rem; }
+  .tempo { flex: 1 1 0; flex-direction: column; gap: 0; font-size: 0.75rem; }
+  .tempo input { width: 100%; }
+  .legend { display: grid; grid-template-columns: 1fr 1fr; justify-items: start; }
+}

@@ -10,7 +10,13 @@ pub view Controls() {
   live is_empty = study.tune.notes.is_empty()
 
   <div class="controls">
-    <button class="primary play" data-tip="Play or pause" data-tip-keys="P" disabled={@is_empty} on.click={player.toggle_tune()}>
+    <button
+      class="primary play"
+      data-tip="Play or pause"
+      data-tip-keys="P"
+      disabled={@is_empty}
+      on.click={player.toggle_tune()}
+    >
       if player.is_playing_tune {
         <Icon name={icons.pause}/>"Pause"
       } else {
@@ -19,7 +25,8 @@ pub view Controls() {
     </button>
     <button
       class="ghost icon"
-      aria-label="Back to the start" data-tip="Back to the start"
+      aria-label="Back to the start"
+      data-tip="Back to the start"
       disabled={@is_empty}
       on.click={player.seek(0)}
     >
@@ -37,7 +44,13 @@ pub view Controls() {
       />
     </label>
     <Legend/>
-    <button class="fold" data-tip="Stack the phrases into a kit, or lay them out again" data-tip-keys="F" disabled={@is_empty and not folding.is_folded} on.click={folding.toggle()}>
+    <button
+      class="fold"
+      data-tip="Stack the phrases into a kit, or lay them out again"
+      data-tip-keys="F"
+      disabled={@is_empty and not folding.is_folded}
+      on.click={folding.toggle()}
+    >
       if folding.is_folded {
         <Icon name={icons.unfold_horizontal}/>"Unfold"
       } else {

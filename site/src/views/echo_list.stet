@@ -74,7 +74,7 @@ view EchoTable() {
         index={index}
         row={row}
         cell={Cell}
-        on.pointerenter={study.point_at(echo_of(row.record))}
+        on.pointerenter={if not event.touch { study.point_at(echo_of(row.record)) }}
         on.pointerleave={study.point_at(none)}
       />
     }

@@ -6,3 +6,4 @@
 }
 
 .leaving { pointer-events: none; }
+.invitation { fill: var(--faint); font: italic 22px var(--font-heading); text-anchor: middle; }

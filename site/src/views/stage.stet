@@ -37,6 +37,11 @@ pub view Stage() {
       if folding.progress > 0.0 {
         <g class.leaving={not folding.is_folded}><Cards cards={@cards}/></g>
       }
+      if study.tune.notes.is_empty() {
+        <text class="invitation" x={@frame.width / 2.0} y="160">
+          "Type a phrase twice, and an arch will rise."
+        </text>
+      }
       <Strip frame={@frame}/>
       <roll.Playheads frame={@frame}/>
       <roll.Notes frame={@frame} cards={@cards}/>
