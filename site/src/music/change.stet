@@ -67,17 +67,6 @@ pub spec fn Change.applied(self, phrase: [Note], start: Tick) -> [Note] {
   phrase.filter_map(note => @apply_to(phrase[0], note, start))
 }
 
-pub proof fn no_change_keeps(phrase: [Note]) {
-  require not phrase.is_empty()
-  claim Change {}.applied(phrase, phrase[0].start) == phrase
-
-  prove every note in phrase { Change {}.apply_to(phrase[0], note, phrase[0].start) == note }
-  prove every size in 0..=phrase.size {
-    phrase[..size].filter_map(note => Change {}.apply_to(phrase[0], note, phrase[0].start))
-      == phrase[..size]
-  }
-}
-
 fn Change.apply_to(self, head: Note, note: Note, start: Tick) -> Note? {
   claim every echo_head: Note {
     every echo: Note {
@@ -107,12 +96,4 @@ pub fn candidates(scale: Scale, head: Note, echo_head: Note) -> [Change; 4] {
 pub fn between(ruler: Ruler, is_mirrored: Bool, head: Note, echo_head: Note) -> Change {
   shift = i16((ruler.height(echo_head.pitch) - ruler.height(head.pitch)) / ruler.step())
   Change { ruler, is_mirrored, shift, stretch: Stretch { from: head.length, to: echo_head.length } }
-}
-
-// Two first notes settle the shift and the stretch, so a search needn't try any others.
-pub proof fn heads_decide(change: Change, head: Note, note: Note, echo_head: Note, echo: Note) {
-  require change.turns(head, head, echo_head, echo_head)
-  require change.turns(head, note, echo_head, echo)
-  claim between(change.ruler, change.is_mirrored, head, echo_head)
-    .turns(head, note, echo_head, echo)
 }

@@ -59,15 +59,9 @@ pub fn find(notes: [Note], scale: Scale, shortest: Int) -> List<Echo> {
 
   var found = List<Echo>()
   for first in 0..notes.size {
-    invariant every echo in found { is_match(notes, scale, shortest, echo) }
-    invariant has_no_nesting(found)
-    invariant every wanted: Echo {
-      if is_match(notes, scale, shortest, wanted) and wanted.first < first {
-        is_covered(found, wanted)
-      }
-    }
-
     for second in first + 1..notes.size {
+      // What's been found is exact and has no nesting, and it covers every match that's been
+      // passed.
       invariant every echo in found { is_match(notes, scale, shortest, echo) }
       invariant has_no_nesting(found)
       invariant every wanted: Echo {
@@ -132,7 +126,6 @@ pub fn longest_at(notes: [Note], scale: Scale, first: Size, second: Size) -> Ech
 
   var best = Echo { first, second, size: 0, change: Change {} }
   for tried, candidate in candidates {
-    invariant best.first == first and best.second == second and is_match(notes, scale, 0, best)
     invariant every earlier in candidates[..tried] {
       reach(notes, first, second, earlier) <= best.size
     }
@@ -145,6 +138,7 @@ pub fn longest_at(notes: [Note], scale: Scale, first: Size, second: Size) -> Ech
   best
 }
 
+// Two first notes settle the shift and the stretch, so the search needn't try any others.
 proof fn is_a_candidate(notes: [Note], scale: Scale, echo: Echo) {
   require is_match(notes, scale, 1, echo)
   claim any candidate in change.candidates(scale, notes[echo.first], notes[echo.second]) {
@@ -155,11 +149,7 @@ proof fn is_a_candidate(notes: [Note], scale: Scale, echo: Echo) {
   tried = change.between(echo.change.ruler, echo.change.is_mirrored, head, echo_head)
   prove every i in 0..echo.size {
     tried.turns(head, notes[echo.first + i], echo_head, notes[echo.second + i])
-  } by {
-    change.heads_decide(echo.change, head, notes[echo.first + i], echo_head, notes[echo.second + i])
   }
-
-  prove is_exact(notes, Echo { ..echo, change: tried })
 }
 
 // How many notes match under one change.

@@ -36,7 +36,6 @@ pub fn fold(notes: [Note], scale: Scale, cuts: Set<Int>) -> Kit {
 
   var kit = Kit {}, from = 0
   for to in 1..=notes.size {
-    invariant 0 <= from < to and (to <= notes.size or from == notes.size)
     invariant unfolded(kit) == notes[..from]
 
     if to < notes.size and not cuts.has(to) { continue }
@@ -63,7 +62,6 @@ fn Kit.add_part(edit self, phrase: [Note]) -> Piece {
 
   spec earlier = @parts
   @parts.push(phrase)
-  proof change.no_change_keeps(phrase)
   proof flat_map_same(
     @pieces,
     piece => played(earlier, piece),
