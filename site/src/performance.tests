@@ -20,6 +20,7 @@ test "both ends begin together, and each keeps its own speed" {
   expect heard(both) == [
     (60, 0.0, 0.5), (64, 0.5, 0.5), (62, 1.0, 0.5), (67, 0.0, 1.0), (71, 1.0, 1.0), (69, 2.0, 1.0),
   ]
+  expect both.tones(0.0, 60)[2..4].map(tone => tone.voice) == [:call, :answer]
   expect both.length() == 288
   expect both.playheads(10.0) == [106.0, 298.0]
   expect both.playheads(144.0) == [432.0]

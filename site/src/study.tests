@@ -31,6 +31,8 @@ test "clicking an arch plays both ends together, and then they can be heard in t
   tab.click("In turn")
   wait(50ms)
   expect last_played()[3..5] == [(67, 0.75), (72, 1.5)]
+  tab.click("Together")
+  expect last_played()[3..5] == [(67, 0.75), (72, 0.0)]
   tab.click("Let go of this arch")
   expect tab.count(css(".passage, .playhead")) == 0 and not tab.is_visible("In turn")
 }
@@ -45,6 +47,17 @@ test "an arch interrupts the tune, which keeps its place" {
   tab.click("Play")
   wait(50ms)
   expect last_played().map(tone => tone.0) == [66, 64, 69, 72, 68, 70, 65]
+}
+
+test "while several arches are lit, the caption names the newest" {
+  tab = open_tune("C4/8 E D G | D F# E A | B/4 | C4/8 E D G | D F# E A")
+  tab.set_frame_rate(10)
+  tab.click("Play")
+  wait(3.2s)
+  expect tab.texts(caption)[0] == "Bars 1–2 to bars 4–5: the same"
+  wait(1s)
+  expect tab.count(css(".arch.lit")) == 2
+  expect tab.texts(caption)[0] == "Bar 4 to bar 5: 2 semitones higher"
 }
 
 test "an arch that's typed away while it plays is forgotten" {
