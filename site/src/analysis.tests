@@ -28,6 +28,40 @@ test "a broken chord that's played three times has an echo between each two bars
     == ["bar 1 to bar 2: the same", "bar 1 to bar 3: the same", "bar 2 to bar 3: the same"]
 }
 
+test "a figure that's played four times has its arches on the playings, with no bar lines" {
+  expect describe("C4/8 G E G ".repeat(4), 4) == [
+    "notes 1–4 to notes 5–8: the same",
+    "notes 1–8 to notes 9–16: the same",
+    "notes 9–12 to notes 13–16: the same",
+  ]
+}
+
+test "two playings are hidden by a longer match, even one that only slides" {
+  // Bar 3 to bar 4 is inside bars 2–3 to bars 4–5.
+  expect describe(broken_chord.repeat(5), 4) == [
+    "bar 1 to bar 2: the same",
+    "bars 1–2 to bars 3–4: the same",
+    "bars 1–2 to bars 4–5: the same",
+    "bar 4 to bar 5: the same",
+  ]
+}
+
+test "groups of playings are counted from the run's first note too" {
+  expect describe(broken_chord.repeat(8), 4) == [
+    "bar 1 to bar 2: the same",
+    "bars 1–2 to bars 3–4: the same",
+    "bars 1–3 to bars 4–6: the same",
+    "bars 1–4 to bars 5–8: the same",
+    "bars 5–6 to bars 7–8: the same",
+    "bar 7 to bar 8: the same",
+  ]
+}
+
+test "the count starts at the run's first note, and not at the tune's" {
+  expect describe("A3/4. B/8 | {broken_chord.repeat(4)} F/2 |", 4)
+    == ["bar 2 to bar 3: the same", "bars 2–3 to bars 4–5: the same", "bar 4 to bar 5: the same"]
+}
+
 test "a playing that's cut short gets no arch" {
   expect describe("C/8 E D G/4 | C/8 E D G/4 | C/8 E", 4) == ["bar 1 to bar 2: the same"]
 }
@@ -37,6 +71,20 @@ test "a run goes on though its figure changes in a different way each time" {
     "bar 1 to bar 2: upside down, starting 2 semitones higher",
     "bar 1 to bar 3: upside down, starting 3 semitones lower",
     "bar 2 to bar 3: 5 semitones lower",
+  ]
+}
+
+test "a group starts where a playing does, though it would match a note sooner" {
+  // Bars 1–2 don't match bars 3–4, but notes 4–11 match notes 12–19.
+  expect describe("{changing_run} B3 D/8 E/4 G | F A2/8 B/4 D3 |", 4) == [
+    "bar 1 to bar 2: upside down, starting 2 semitones higher",
+    "bar 1 to bar 3: upside down, starting 3 semitones lower",
+    "bar 1 to bar 4: upside down, starting 8 semitones lower",
+    "bar 1 to bar 5: upside down in the scale, starting 8 scale steps lower",
+    "bars 1–2 to bars 4–5: 9 scale steps lower",
+    "bar 2 to bar 3: 5 semitones lower",
+    "bars 2–3 to bars 4–5: 6 scale steps lower",
+    "bar 4 to bar 5: 3 scale steps lower",
   ]
 }
 

@@ -37,6 +37,22 @@ test "clicking an arch plays both ends together, and then they can be heard in t
   expect tab.count(css(".passage, .playhead")) == 0 and not tab.is_visible("In turn")
 }
 
+test "a sequence has its arches on its bars, and the last plays the last two" {
+  tab = open_tune("E5/4 F/8 E D C | D/4 E/8 D C B4 | C5/4 D/8 C B4 A | B/4 C5/8 B4 A G |")
+  expect attributes(tab, ".arch", "aria-label") == [
+    "Bars 1–2 to bars 3–4: 2 scale steps lower",
+    "Bar 1 to bar 2: 1 scale step lower",
+    "Bar 3 to bar 4: 1 scale step lower",
+  ]
+
+  click_at(tab, 1100.0, 230.0)
+  wait(50ms)
+  expect tab.texts(caption)
+    == ["Bar 3 to bar 4: 1 scale step lower", "C5 D5 C5 B4 A4 → B4 C5 B4 A4 G4"]
+  expect last_played()[..5] == [(72, 0.0), (74, 0.5), (72, 0.75), (71, 1.0), (69, 1.25)]
+  expect last_played()[5..] == [(71, 0.0), (72, 0.5), (71, 0.75), (69, 1.0), (67, 1.25)]
+}
+
 test "an arch interrupts the tune, which keeps its place" {
   tab = open_tune(study_tune)
   tab.click("Play")
