@@ -2,11 +2,13 @@
 import ./music/cuts
 import ./music/echo { Echo }
 import ./music/kit { Kit }
+import ./music/note { Note }
+import ./music/run
 import ./music/scale { Scale }
 import ./music/score { Score }
 import ./sheet { Shortest }
 
-// The page's three rules are claims on this type, and it draws from nothing else.
+// The page's rules are claims on this type, and it draws from nothing else.
 pub type Analysis {
   pub readonly score: Score,
   pub readonly scale: Scale,
@@ -24,8 +26,29 @@ pub type Analysis {
       }
     }
   }
+  // None only slides along a run, by starting partway through a playing of its own size.
+  claim every found in @echoes {
+    every first in found.first - found.size + 1..found.first {
+      if is_back_to_back(found) { not run.is_playing(@score.notes, @scale, first, found.size) }
+    }
+  }
+  // Neighboring playings have their echo unless a longer match hides it, and so do any two passages
+  // that match without touching.
+  claim every wanted: Echo {
+    if is_owed_an_arch(@score.notes, @scale, @shortest, wanted) { echo.is_covered(@echoes, wanted) }
+  }
   // Unfolding the kit restores every note.
   claim kit.unfolded(@kit) == @score.notes
+
+spec fn is_owed_an_arch(notes: [Note], scale: Scale, shortest: Int, wanted: Echo) -> Bool {
+  echo.is_match(notes, scale, shortest, wanted)
+    and (not is_back_to_back(wanted) or run.is_playing(notes, scale, wanted.first, wanted.size))
+    and every outer: Echo {
+      if echo.is_match(notes, scale, shortest, outer) and outer.covers(wanted) {
+        outer.size == wanted.size
+      }
+    }
+}
 
 pub fn Analysis.new(take score: Score, scale: Scale, shortest: Shortest) -> Analysis {
   echoes = without_slides(echo.find(score.notes, scale, shortest))

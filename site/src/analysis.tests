@@ -1,4 +1,5 @@
 import ./examples
+import ./music/note { Length }
 import ./words
 
 fn describe(text: Str, shortest: Shortest) -> List<Text> {
@@ -110,5 +111,74 @@ test "the examples have no mistakes, and their bars are all full" {
     read = score.read(example.text)
     expect read.problems == []
     for index, line in read.bar_lines { expect line == (index + 1) * read.bar_lines[0] }
+  }
+}
+
+// Generated runs are built a playing at a time, so the tests know where each one starts. A figure
+// has just one long note, which keeps it from holding a run of some other figure by chance.
+type Step = Int where -2 <= it <= 2
+type Few = Int where 0 <= it <= 5
+type Times = Int where 2 <= it <= 12
+type Steps = List<Step> where 3 <= it.size <= 6
+data Figure { steps: Steps, long_note: Few }
+data Playing { shift: Step, is_mirrored: Bool }
+type Playings = List<Playing> where 2 <= it.size <= 9
+
+// `step` counts white keys from middle C.
+fn add_note(edit notes: List<Note>, step: Int, length: Length) {
+  pitch = 60 + 12 * step.floor_div(7) + [0, 2, 4, 5, 7, 9, 11][step.floor_mod(7)]
+  notes.push(Note { pitch, start: notes.sum(note => note.length), length })
+}
+
+fn add_playing(edit notes: List<Note>, figure: Figure, shift: Int, is_mirrored: Bool = false) {
+  for index, step in figure.steps {
+    length = if index == figure.long_note % figure.steps.size { 96 } else { 48 }
+    add_note(edit notes, shift + (if is_mirrored { -step } else { step }), length)
+  }
+}
+
+// Each of these has a length of its own, so they match nothing.
+fn add_strays(edit notes: List<Note>, count: Int) {
+  for _ in 0..count { add_note(edit notes, 0, 100 + notes.size) }
+}
+
+fn arches(notes: [Note]) -> List<Echo> { Analysis(Score { notes }, :c, 3).echoes }
+
+test "a steady run is counted from its first note, in playings and in groups of them" (
+  before: Few,
+  figure: Figure,
+  times: Times,
+  shift: Step,
+  missing: Few,
+  after: Few,
+) {
+  var notes = List<Note>()
+  add_strays(edit notes, before)
+  for time in 0..times { add_playing(edit notes, figure, (time - times / 2) * shift) }
+  notes.truncate(notes.size - missing % figure.steps.size)
+  add_strays(edit notes, after)
+
+  expect arches(notes) == echo.find(notes, :c, 3).filter(found => {
+    found.first + found.size < found.second or (found.first - before) % found.size == 0
+  })
+}
+
+test "however a run's figure changes, an arch whose ends touch starts where a playing does" (
+  before: Few,
+  figure: Figure,
+  playings: Playings,
+) {
+  var notes = List<Note>()
+  add_strays(edit notes, before)
+  for playing in playings {
+    add_playing(edit notes, figure, playing.shift, is_mirrored: playing.is_mirrored)
+  }
+
+  drawn = arches(notes)
+  for found in echo.find(notes, :c, 3) {
+    if found.first + found.size < found.second { continue }
+    is_on_a_playing = (found.first - before) % figure.steps.size == 0
+    if not is_on_a_playing { expect not drawn.has(found) }
+    if is_on_a_playing and found.size == figure.steps.size { expect drawn.has(found) }
   }
 }
