@@ -51,29 +51,29 @@ spec fn is_owed_an_arch(notes: [Note], scale: Scale, shortest: Int, wanted: Echo
 }
 
 pub fn Analysis.new(take score: Score, scale: Scale, shortest: Shortest) -> Analysis {
-  echoes = without_slides(echo.find(score.notes, scale, shortest))
+  echoes = without_slides(score.notes, scale, echo.find(score.notes, scale, shortest))
   folded = kit.fold(score.notes, scale, cuts.choose(score.notes, scale, shortest))
   Analysis { score, scale, shortest, echoes, kit: folded }
 }
 
 // A figure that's played three times running also matches if both ends slide along by a note, or by
-// two. This keeps one echo from each playing to the next. The echoes are in order of their first
-// notes.
-fn without_slides(echoes: [Echo]) -> List<Echo> {
+// two. So an echo whose ends touch is only kept if it goes from one playing to the next.
+fn without_slides(notes: [Note], scale: Scale, echoes: [Echo]) -> List<Echo> {
   claim every kept in result { echoes.has(kept) }
-  claim every found in echoes { is_back_to_back(found) or result.has(found) }
-
-  var kept = List<Echo>(), next_playing = Map<Size, Size>()
-  for found in echoes {
-    if is_back_to_back(found) {
-      if found.first < (next_playing.get(found.size) else 0) { continue }
-      next_playing[found.size] = found.second
+  claim every kept in result {
+    every first in kept.first - kept.size + 1..kept.first {
+      if is_back_to_back(kept) { not run.is_playing(notes, scale, first, kept.size) }
     }
-
-    kept.push(found)
   }
 
-  kept
+  claim every found in echoes {
+    if not is_back_to_back(found) or run.is_playing(notes, scale, found.first, found.size) {
+      result.has(found)
+    }
+  }
+
+  playings = run.count(notes, scale, echoes.filter(is_back_to_back).map(found => Int(found.size)))
+  echoes.filter(found => not is_back_to_back(found) or playings[found.size].has(found.first))
 }
 
 fn is_back_to_back(found: Echo) -> Bool { found.first + found.size == found.second }

@@ -33,3 +33,89 @@ spec fn returns_at_once(notes: [Note], scale: Scale, first: Int, size: Int) -> B
       and echo.is_match(notes, scale, 1, found)
   }
 }
+
+// For each size of figure, the first note of each playing that another follows.
+pub type Playings = Map<Int, Set<Int>>
+
+// Counts the figures of these sizes, and any that they could be groups of.
+pub fn count(notes: [Note], scale: Scale, sizes: [Int]) -> Playings {
+  claim every size in sizes {
+    if shortest_figure <= size <= notes.size / 2 { result.has(size) }
+  }
+
+  claim every size, starts in result { is_count(notes, scale, size, starts) }
+
+  var playings: Playings = Map()
+  for size in shortest_figure..=notes.size / 2 {
+    invariant every figure, starts in playings {
+      shortest_figure <= figure < size and is_count(notes, scale, figure, starts)
+    }
+
+    invariant every done in sizes {
+      if shortest_figure <= done < size { playings.has(done) }
+    }
+
+    if sizes.any(group => group % size == 0) {
+      playings[size] = count_size(notes, scale, size, playings)
+    }
+  }
+
+  playings
+}
+
+// Each of `starts` begins a figure that returns at once, none overlap, and no playing is missed.
+spec fn is_count(notes: [Note], scale: Scale, size: Int, starts: Set<Int>) -> Bool {
+  every first in starts { returns_at_once(notes, scale, first, size) }
+    and every first in starts {
+      every earlier in first - size + 1..first { not starts.has(earlier) }
+    }
+    and every first in 0..notes.size {
+      if is_playing(notes, scale, first, size) { starts.has(first) }
+    }
+}
+
+// This goes by the notes and not by the echoes, since a playing counts even if its echo is hidden.
+fn count_size(notes: [Note], scale: Scale, size: Int, shorter: Playings) -> Set<Int> {
+  require shortest_figure <= size <= notes.size / 2
+  proved require every figure, starts in shorter {
+    shortest_figure <= figure < size and is_count(notes, scale, figure, starts)
+  }
+
+  claim is_count(notes, scale, size, result)
+
+  var starts = Set<Int>(), next = 0
+  for first in 0..=notes.size - 2 * size {
+    invariant next == 0 or (next - size < first and starts.has(next - size))
+    invariant every start in starts {
+      start + size <= next and returns_at_once(notes, scale, start, size)
+    }
+
+    invariant every start in starts {
+      every earlier in start - size + 1..start { not starts.has(earlier) }
+    }
+
+    invariant every start in 0..first {
+      if is_playing(notes, scale, start, size) { starts.has(start) }
+    }
+
+    if first < next or echo.longest_at(notes, scale, first, first + size).size < size { continue }
+
+    // A run that's under way keeps its count, whatever shorter runs begin inside it.
+    if starts.has(first - size) or not is_sliding_group(shorter, first, size) {
+      starts.add(first)
+      next = first + size
+    }
+  }
+
+  starts
+}
+
+// Whether this passage and its echo lie within a shorter figure's run, and are each as long as a
+// group of its playings, but start partway through one.
+fn is_sliding_group(shorter: Playings, first: Int, size: Int) -> Bool {
+  any figure, starts in shorter {
+    size % figure == 0 and any start in first - figure + 1..first {
+      starts.has(start) and every i in 1..2 * size / figure { starts.has(start + i * figure) }
+    }
+  }
+}
