@@ -89,6 +89,36 @@ test "a group starts where a playing does, though it would match a note sooner" 
   ]
 }
 
+test "a group starts where a playing does, even if one playing is too short for an arch" {
+  expect describe("C4/4 D/8 F | A/4 G/8 E | G/4 F/8 D | F/4 E/8 C | E/4 D/8 B3", 4)
+    == ["bars 1–2 to bars 4–5: 5 semitones lower", "bars 2–3 to bars 4–5: 2 scale steps lower"]
+}
+
+test "an upbeat that fits the figure is its run's first note" {
+  expect describe("G4/8 C G E G C G E G", 4) == ["notes 1–4 to notes 5–8: the same"]
+}
+
+test "a run that begins in another's last playing has its own count" {
+  expect describe("C4/8 D E F G A | {"B C5 A4 F | ".repeat(4)}", 4) == [
+    "bar 1 to bars 1–2: 7 semitones higher",
+    "bar 2 to bar 3: the same",
+    "bars 2–3 to bars 4–5: the same",
+    "bar 4 to bar 5: the same",
+  ]
+}
+
+test "a run keeps its count, though a shorter figure's run begins inside it" {
+  // From the third note on, D A F A takes turns with C G E G.
+  names = describe("{"E4/8 G/4 D/8 A F A/4 C/8 G | ".repeat(3)} E/8 G/4", 8)
+  expect names
+    == ["bar 1 to bar 2: the same", "bars 1–2 to bars 3–4: the same", "bar 2 to bar 3: the same"]
+}
+
+test "a repeat keeps its arch within the run of a figure that it isn't a group of" {
+  // These are also four playings of three notes, starting with E D C.
+  expect describe("E D | C D E F | D E F G | A B", 3).has("bar 2 to bar 3: 1 scale step higher")
+}
+
 test "each example has its number of arches, and these are the ones whose ends touch" {
   (index, count, touching) = each(
     (0, 22, "16+5 48+5 53+5"),
