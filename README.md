@@ -29,6 +29,8 @@ Where [the brief](SPEC.md) was silent, this is what was decided:
 - Pitches are the piano's keys, so A♯ matches B♭. A tune has one voice, and up to 400 notes.
 - An arch's two ends never overlap, and each has at least the "shortest phrase" of notes. The second rule holds even if the longer match has another transformation.
 - When a figure of three notes or more is played several times running, its playings are counted from the run's first note, with or without bar lines. The figure may change in a different way each time, and may itself be a group of playings. Two neighboring playings get their arch unless a longer match hides it. A match that only slides along the run, with ends that touch but start partway through a playing, gets no arch.
+- A run begins as early as it can. So an upbeat that fits the figure is its first note, even if that note also ends the run before.
+- Where two runs overlap, the earlier keeps its count. A figure of another size that repeats inside a run has its own count, unless it's as long as a group of that run's playings. Then its count waits for a playing to start.
 - At most the longest 120 arches are drawn, and the page says when there are more.
 - Notes that are left over between repeats become parts too, however few they are. Any single note is a transformation of any other, so lone notes share a part.
 
@@ -39,7 +41,7 @@ These hold for every list of notes, in calls that return. The first five are cla
 - In each echo, every note's pitch, length and time is what its transformation makes of the matching note in the phrase.
 - No echo lies, at both ends, inside any longer match, whether or not that one is drawn.
 - In a run, no echo whose ends touch, and are each as long as the figure, starts partway through a playing.
-- Two neighboring playings have their echo unless a longer match hides it, and so do any two passages that match without touching. This and the line above leave out a run that begins partway through another's playing.
+- Two neighboring playings have their echo unless a longer match hides it, and so do any two passages that match without touching. This and the line above leave out a run that begins in the middle of another.
 - Unfolding the kit gives back every note, with its pitch, its length and its start.
 - The search misses no match, other than those inside one that it returns.
 - Opening a tune keeps every other one whose notes someone typed. Saving them in the browser is only tested.
@@ -47,7 +49,7 @@ These hold for every list of notes, in calls that return. The first five are cla
 ## What's only tested
 
 - That the proofs' definition of a match is the musical one. The search is compared with a slow model that works from steps and rhythms, on generated tunes of white keys. Sharps and flats have handwritten cases.
-- Whose count holds when one run begins partway through another's playing. That includes starting a group where one of its playings does.
+- Whose count holds when one run begins in the middle of another. That includes starting a group where one of its playings does.
 - Reading the typed text, guessing the scale, and the words that name a transformation.
 - That the kit is small. The cuts are a greedy guess, so it isn't always the smallest.
 - Picking the longest 120 echoes, the drawing, the controls, links, and which tones are sent to the synthesizer and when. A test runs the synthesizer, but none listens to it.

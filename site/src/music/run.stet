@@ -15,8 +15,8 @@ pub spec fn is_playing(notes: [Note], scale: Scale, first: Int, size: Int) -> Bo
     and (starts_afresh(notes, scale, first, size) or is_playing(notes, scale, first - size, size))
 }
 
-// Whether `first` is clear of every earlier figure that's about to return, and that `size` notes
-// would hold a whole number of times.
+// It's false if `first` is partway through a figure that returns at once, and `size` notes are as
+// long as that figure or a group of them.
 spec fn starts_afresh(notes: [Note], scale: Scale, first: Int, size: Int) -> Bool {
   every figure in shortest_figure..=size {
     every earlier in first - figure + 1..first {
