@@ -66,3 +66,97 @@ test "any text gives notes that follow one another" (picks: List<u8>, noise: Tex
   for i in 1..score.notes.size { expect score.notes[i - 1].end() <= score.notes[i].start }
   expect score.notes.all(note => note.end() <= score.end)
 }
+
+// These tunes are made up as music first and then typed, so the test knows every note without
+// reading anything.
+table Value    | typed: Str | ticks: Length {
+  quarter      | "/4"       | 96
+  eighth       | "/8"       | 48
+  whole        | "/1"       | 384
+  dotted_half  | "/2."      | 288
+  twice_dotted | "/32.."    | 21
+  triplet      | "/16t"     | 16
+}
+
+table Gap       | typed: Str {
+  space         | " "
+  comma         | ","
+  tab           | "\t"
+  no_break      | "\u{a0}"
+  new_line      | "\r\n"
+  bar           | "|"
+  double_bar    | " ||\n"
+  bad_name      | " H2/2~ "
+  bad_length    | " D2/3~ "
+  off_the_piano | " D9/2~ "
+}
+
+// Most notes are near middle C, so that an octave often carries on and a pitch often repeats.
+type Near = Int where 58 <= it <= 62
+type Tone = near(Near) | anywhere(Pitch) | silence
+
+// One word. If it's terse, it leaves out an octave or a length that hasn't changed.
+data Written { value: Value, has_flats: Bool, is_terse: Bool, gap: Gap }
+
+// A note that has several words is tied.
+type Words = List<Written> where 1 <= it.size <= 3
+data Event { tone: Tone, words: Words }
+type Events = List<Event> where it.size <= 30
+
+// B♯ and C♭ are numbered by their letter's octave, and not their key's.
+fn spell(pitch: Int, has_flats: Bool) -> (Text, Int) {
+  flats = ["Cb", "C", "Db", "D", "Eb", "Fb", "F", "Gb", "G", "Ab", "A", "Bb"]
+  sharps = ["C#", "D", "D#", "E", "E#", "F#", "G", "G#", "A", "A#", "B", "B#"]
+  (names, above_first) = if has_flats { (flats, pitch - 11) } else { (sharps, pitch - 13) }
+  (names[above_first % 12], above_first / 12)
+}
+
+// `meant` is the music that has been typed so far, with none of its problems.
+data Typist { text: Text = "", meant: Score = Score {}, octave: Int = 4, value: Value = :quarter }
+
+fn Typist.add_word(edit self, name: Str, written: Written, is_tied: Bool) {
+  length = if written.is_terse and written.value == @value { "" } else { written.value.typed }
+  @text.add("{name}{length}{if is_tied { "~" } else { "" }}{written.gap.typed}")
+  @value = written.value
+  @meant.end += written.value.ticks
+  if written.gap is :bar | :double_bar { @meant.bar_lines.push(@meant.end) }
+}
+
+fn Typist.add_note(edit self, pitch: Pitch, words: [Written]) {
+  length = words.sum(written => written.value.ticks)
+  @meant.notes.push(Note { pitch, start: @meant.end, length })
+  for index, written in words {
+    (name, octave) = spell(pitch, written.has_flats)
+    if index == 0 {
+      @meant.names.push("{name.replace("#", "♯").replace("b", "♭")}{octave}")
+    }
+
+    typed = if written.is_terse and octave == @octave { name } else { "{name}{octave}" }
+    @add_word(typed, written, index < words.size - 1)
+    @octave = octave
+  }
+}
+
+test "a tune reads back as it was meant, however it's typed" (events: Events) {
+  var typist = Typist {}
+  for event in events {
+    match event.tone {
+      :near(pitch) => typist.add_note(pitch, event.words)
+      :anywhere(pitch) => typist.add_note(pitch, event.words)
+      :silence => for written in event.words { typist.add_word("R", written, false) }
+    }
+  }
+
+  score = read(typist.text)
+  expect Score { ..score, problems: [] } == typist.meant
+
+  // Just the bad words are reported, each at the place where it was typed.
+  gaps = events.flat_map(event => event.words.map(written => written.gap))
+  bad_words = gaps.filter(gap => gap is :bad_name | :bad_length | :off_the_piano)
+  expect score.problems.size == bad_words.size
+  for index, problem in score.problems {
+    Token { text, line, column } = problem.token
+    expect text == bad_words[index].typed.trim()
+    expect typist.text.lines()[line - 1][column..].starts_with(text)
+  }
+}
