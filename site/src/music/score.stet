@@ -24,9 +24,23 @@ pub fn Score.bar_of(self, index: Int) -> Int {
   1 + @bar_lines.count(line => line <= @notes[index].start)
 }
 
+// It has one voice, a name for each note, and no more notes than the page can search.
+spec fn is_melody(score: Score) -> Bool {
+  score.names.size == score.notes.size
+    and score.notes.size <= most_notes
+    and every note in score.notes { note.start + note.length <= score.end }
+    and every i in 1..score.notes.size {
+      score.notes[i - 1].start + score.notes[i - 1].length <= score.notes[i].start
+    }
+}
+
 pub fn read(text: Str) -> Score {
+  claim is_melody(result)
+
   var reader = Reader {}
   for token in tokens(text) {
+    invariant reader.is_between_words()
+
     reader.read(token) catch mistake {
       reader.score.problems.push(Problem { token, mistake })
       if mistake == :too_long { return reader.score }
@@ -65,19 +79,79 @@ type Reader {
   tie: Token? = none,
 }
 
+spec fn Reader.is_between_words(self) -> Bool {
+  is_melody(@score) and (@tie is none or @score.notes.last()?.end() == @score.end)
+}
+
 fn Reader.read(edit self, token: Token) {
-  if token.text == "|" { return @add_bar_line() }
-  Word { sound, length: written, is_tied } = word.read(token.text)
-  length = written else @length
+  proved require @is_between_words()
+  claim @is_between_words()
+
+  if token.text == "|" { @add_bar_line() } else { @add_word(word.read(token.text), token) }
+}
+
+fn Reader.add_word(edit self, written: Word, token: Token) {
+  proved require @is_between_words()
+  claim @is_between_words()
+
+  // A word is only refused if it's off the piano or the tune is full, and then it changes nothing.
+  spec is_off_the_piano = written.sound is :note(_, semitone, octave)
+    and not 21 <= key_of(semitone, octave else old @octave) <= 108
+  claim if fails {
+    is_off_the_piano
+      or old @score.notes.size == most_notes
+      or old @score.end + (written.length else old @length) > note.last_tick
+  }
+
+  claim if fails { identical(self, old self) }
+
+  // Any other takes up its length, which carries on.
+  claim if succeeds {
+    @length == (written.length else old @length)
+      and @score.end == old @score.end + @length
+      and (@tie is not none) == written.is_tied
+  }
+
+  // A rest leaves the notes alone.
+  claim if succeeds and written.sound is :rest {
+    @score.notes == old @score.notes and @octave == old @octave
+  }
+
+  // A name sounds its key for all of that time.
+  claim if succeeds and written.sound is :note(_, semitone, octave) {
+    @octave == (octave else old @octave) and adds_key(old self, @score, key_of(semitone, @octave))
+  }
+
+  length = written.length else @length
   end = Tick.of(@score.end + length) else fail Mistake.too_long
-  match sound {
+  match written.sound {
     :rest => @drop_tie()
     :note(name, semitone, octave) => @add_note(name, semitone, octave else @octave, length)
   }
 
   @length = length
   @score.end = end
-  @tie = if is_tied { token } else { none }
+  @tie = if written.is_tied { token } else { none }
+}
+
+// C4 is middle C.
+spec fn key_of(semitone: Int, octave: Int) -> Int { 60 + 12 * (octave - 4) + semitone }
+
+// The key is held on if a tie led to it, and otherwise struck anew. No earlier note changes.
+spec fn adds_key(before: Reader, after: Score, pitch: Int) -> Bool {
+  newest = after.notes.last() else return false
+  (earlier, start) = if before.tie is not none
+      and before.score.notes.last() is some(held)
+      and held.pitch == pitch {
+    (before.score.notes[..before.score.notes.size - 1], held.start)
+  } else {
+    (before.score.notes[..], before.score.end)
+  }
+
+  after.notes == earlier + [newest]
+    and newest.pitch == pitch
+    and newest.start == start
+    and newest.length == after.end - start
 }
 
 fn Reader.add_note(edit self, name: Str, semitone: Int, octave: Int, length: Length) {

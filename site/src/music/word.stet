@@ -12,7 +12,9 @@ pub table Mistake | advice: Str {
 
 // What a word leaves out is none. `semitone` counts up from C, so it's -1 for C flat.
 pub type Sound = rest | note(name: Text, semitone: Int, octave: Int?)
+
 pub data Word { sound: Sound, length: Length?, is_tied: Bool }
+  where not (sound is :rest and is_tied)
 
 pub fn read(text: Str) -> Word {
   untied = text.strip_suffix("~")
