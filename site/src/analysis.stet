@@ -2,6 +2,7 @@
 import ./music/cuts
 import ./music/echo { Echo }
 import ./music/kit { Kit }
+import ./music/meaning
 import ./music/note { Note }
 import ./music/run
 import ./music/scale { Scale }
@@ -18,6 +19,8 @@ pub type Analysis {
 }
   // Every echo joins passages that match exactly under its change.
   claim every found in @echoes { echo.is_match(@score.notes, @scale, @shortest, found) }
+  // That's so by its steps and rhythm too, in words that share nothing with the code.
+  claim every found in @echoes { meaning.is_true_echo(@score.notes, found) }
   // None is wholly inside a longer match at both ends.
   claim every found in @echoes {
     every outer: Echo {
@@ -51,7 +54,13 @@ spec fn is_owed_an_arch(notes: [Note], scale: Scale, shortest: Int, wanted: Echo
 }
 
 pub fn Analysis.new(take score: Score, scale: Scale, shortest: Shortest) -> Analysis {
+  claim result.score == score and result.scale == scale and result.shortest == shortest
+
   echoes = without_slides(score.notes, scale, echo.find(score.notes, scale, shortest))
+  prove every found in echoes { meaning.is_true_echo(score.notes, found) } by {
+    meaning.is_what_the_search_means(score.notes, found)
+  }
+
   folded = kit.fold(score.notes, scale, cuts.choose(score.notes, scale, shortest))
   Analysis { score, scale, shortest, echoes, kit: folded }
 }

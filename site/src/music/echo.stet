@@ -33,6 +33,13 @@ pub spec fn is_match(notes: [Note], scale: Scale, shortest: Int, echo: Echo) -> 
 
 // Whether each end of `inner` lies within the same end of this one, whatever their changes are.
 pub fn Echo.covers(self, inner: Echo) -> Bool {
+  // The claims about hiding call this too, so here it's told another way, note by note.
+  claim if inner.size >= 1 {
+    result == every i in 0..inner.size {
+      @first <= inner.first + i < @first + @size and @second <= inner.second + i < @second + @size
+    }
+  }
+
   @first <= inner.first
     and inner.first + inner.size <= @first + @size
     and @second <= inner.second
