@@ -1,4 +1,5 @@
-import ./samples { Phrasing, tune_of }
+import ./musician
+import ./samples { Phrasing, Variations, tune_of }
 import ./score
 
 // Each echo's first note, second note and size, in C major.
@@ -38,51 +39,14 @@ test "a plain repeat is named as one, though it would also match upside down" {
   expect not echo.change.is_mirrored and echo.change.ruler == :semitones
 }
 
-// This model works from the steps between neighbors, as a musician would, and shares no code with
-// the search. It knows only the white keys.
-fn white_key(pitch: Int) -> Int {
-  7 * (pitch / 12) + ([0, 2, 4, 5, 7, 9, 11].find(pitch % 12) else panic("a black key"))
-}
-
-fn steps(heights: [Int], sign: Int) -> List<Int> {
-  List.filled_by(heights.size - 1, i => sign * (heights[i + 1] - heights[i]))
-}
-
-fn has_same_shape(a: [Int], b: [Int]) -> Bool {
-  steps(a, 1) == steps(b, 1) or steps(a, -1) == steps(b, 1)
-}
-
-fn rhythm(phrase: [Note], times: Int) -> List<Int> {
-  phrase.map(note => note.length * times) + steps(phrase.map(note => Int(note.start)), times)
-}
-
-fn sound_alike(a: [Note], b: [Note]) -> Bool {
-  if rhythm(a, b[0].length) != rhythm(b, a[0].length) { return false }
-  has_same_shape(a.map(note => Int(note.pitch)), b.map(note => Int(note.pitch)))
-    or has_same_shape(a.map(note => white_key(note.pitch)), b.map(note => white_key(note.pitch)))
-}
-
-fn every_match(notes: [Note]) -> List<(Size, Size, Size)> {
-  var all = List<(Size, Size, Size)>()
-  for a in 0..notes.size {
-    for b in a..notes.size {
-      for size in 3..=min(b - a, notes.size - b) {
-        if sound_alike(notes[a..a + size], notes[b..b + size]) { all.push((a, b, size)) }
-      }
-    }
-  }
-
-  all
-}
-
 test "the search agrees with trying every pair of passages" (phrasing: Phrasing) {
   notes = tune_of(phrasing)
-  all = every_match(notes)
-  outermost = all.filter(((a, b, size)) => {
-    not all.any(
-      ((x, y, n)) => n > size and x <= a and a + size <= x + n and y <= b and b + size <= y + n
-    )
-  })
+  expect find(notes, :c, 3) == musician.outermost_matches(notes, :c, 3)
+}
 
-  expect find(notes, :c, 3).map(echo => (echo.first, echo.second, echo.size)) == outermost
+type FewNotes = Int where 3 <= it <= 5
+
+test "it agrees on black keys too, in any scale" (variations: Variations, shortest: FewNotes) {
+  (notes, scale) = (variations.notes(), variations.scale)
+  expect find(notes, scale, shortest) == musician.outermost_matches(notes, scale, shortest)
 }

@@ -1,7 +1,11 @@
-// Generated tunes. They have few pitches and lengths, so that phrases often return by chance.
+// Generated tunes.
+import ./change { Ruler }
+import ./musician
 import ./note { Note }
+import ./scale { Scale }
 import ./score
 
+// These have few pitches and lengths, so that phrases often return by chance.
 pub table Figure | text: Str {
   c              | "C/4"
   d              | "D/4"
@@ -17,4 +21,51 @@ pub type Phrasing = List<Figure> where it.size <= 14
 
 pub fn tune_of(phrasing: Phrasing) -> List<Note> {
   score.read(phrasing.map(figure => figure.text).join(" ")).notes
+}
+
+// These have a motif on any keys, which returns under every kind of change, and sometimes just
+// misses.
+type Key = Int where 60 <= it < 72
+type Sixteenths = Int where 1 <= it <= 3
+type Shift = Int where -8 <= it <= 8
+type Slowness = Int where 1 <= it <= 4
+data Beat { key: Key, length: Sixteenths, has_rest: Bool }
+type Motif = List<Beat> where 3 <= it.size <= 5
+type Flaw = sharp(u8) | long(u8) | late(u8)
+
+data Variation {
+  is_in_scale: Bool,
+  is_mirrored: Bool,
+  shift: Shift,
+  slowness: Slowness,
+  flaw: Flaw?,
+}
+
+type Several = List<Variation> where 2 <= it.size <= 5
+pub type Variations { pub readonly scale: Scale, motif: Motif, variations: Several }
+
+pub fn Variations.notes(self) -> List<Note> {
+  var notes = List<Note>(), start = 0
+  for variation in @variations {
+    ruler = if variation.is_in_scale { Ruler.scale_steps(@scale) } else { :semitones }
+    sixteenth = 12 * variation.slowness
+    for index, beat in @motif {
+      rise = musician.interval(ruler, @motif[0].key, beat.key)
+      halves = 2 * variation.shift + (if variation.is_mirrored { -rise } else { rise })
+      var pitch = musician.key_above(ruler, @motif[0].key, halves)
+        else (musician.key_above(ruler, @motif[0].key, halves + 1) else panic("no key is near"))
+      var length = beat.length * sixteenth
+      match variation.flaw {
+        some(:sharp(at)) if at % @motif.size == index => pitch += 1
+        some(:long(at)) if at % @motif.size == index => length += 1
+        some(:late(at)) if at % @motif.size == index => start += 1
+        else => {}
+      }
+
+      notes.push(Note { pitch, start, length })
+      start += length + (if beat.has_rest { sixteenth } else { 0 })
+    }
+  }
+
+  notes
 }

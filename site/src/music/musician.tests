@@ -1,0 +1,93 @@
+// A slow model of the search. It works from the steps between neighbors, as a musician would, and
+// shares no code with the page.
+import ./change { Change, Ruler, Stretch }
+import ./echo { Echo }
+import ./note { Note }
+import ./scale { Scale }
+
+// A scale's keys from the bottom up. Between each two of them is the key that it skips, or none.
+fn climb(scale: Scale) -> List<Int?> {
+  tonics = ["C", "D♭", "D", "E♭", "E", "F", "F♯", "G", "A♭", "A", "B♭", "B"]
+  var key = tonics.find(scale.label.cut(' ').0) else panic("an unknown tonic")
+  var keys = List<Int?>()
+  while key < 120 {
+    for semitones in [2, 2, 1, 2, 2, 2, 1] {
+      keys.push(key)
+      keys.push(if semitones == 2 { key + 1 } else { none })
+      key += semitones
+    }
+  }
+
+  keys
+}
+
+const ladders: List<List<Int?>> = Scale.all.map(climb)
+
+const places: List<List<Int?>> =
+  ladders.map(ladder => List.filled_by(120, key => ladder.find(key).map(place => Int(place))))
+
+// This counts in halves of the ruler's step.
+pub fn interval(ruler: Ruler, from: Int, to: Int) -> Int {
+  :scale_steps(scale) = ruler else return 2 * (to - from)
+  (some(low), some(high)) = (places[Int(scale)][from], places[Int(scale)][to]) else panic("no key")
+  high - low
+}
+
+// It's none where there's no such key.
+pub fn key_above(ruler: Ruler, from: Int, halves: Int) -> Int? {
+  :scale_steps(scale) = ruler else return from + halves / 2
+  try ladders[Int(scale)].get((try places[Int(scale)][from]) + halves)
+}
+
+pub fn steps(ruler: Ruler, phrase: [Note]) -> List<Int> {
+  List.filled_by(phrase.size - 1, i => interval(ruler, phrase[i].pitch, phrase[i + 1].pitch))
+}
+
+// The lengths of the notes, and then of the rests between them.
+pub fn rhythm(phrase: [Note], times: Int) -> List<Int> {
+  rests =
+    List.filled_by(phrase.size - 1, i => phrase[i + 1].start - phrase[i].start - phrase[i].length)
+  phrase.map(note => note.length * times) + rests.map(rest => rest * times)
+}
+
+// Of the changes that fit, this prefers one that's the right way up, and then one in semitones.
+pub fn plainest_change(scale: Scale, a: [Note], b: [Note]) -> Change? {
+  if rhythm(a, b[0].length) != rhythm(b, a[0].length) { return none }
+  stretch = Stretch { from: a[0].length, to: b[0].length }
+  for sign in [1, -1] {
+    for ruler in [Ruler.semitones, :scale_steps(scale)] {
+      halves = interval(ruler, a[0].pitch, b[0].pitch)
+      if halves % 2 == 0 and steps(ruler, a).map(step => sign * step) == steps(ruler, b) {
+        return Change { ruler, is_mirrored: sign < 0, shift: i16(halves / 2), stretch }
+      }
+    }
+  }
+
+  none
+}
+
+fn every_match(notes: [Note], scale: Scale, shortest: Int) -> List<Echo> {
+  var all = List<Echo>()
+  for a in 0..notes.size {
+    for b in a..notes.size {
+      for size in shortest..=min(b - a, notes.size - b) {
+        change = plainest_change(scale, notes[a..a + size], notes[b..b + size]) else continue
+        all.push(Echo { first: a, second: b, size, change })
+      }
+    }
+  }
+
+  all
+}
+
+fn hides(outer: Echo, inner: Echo) -> Bool {
+  spare = outer.size - inner.size
+  spare > 0
+    and 0 <= inner.first - outer.first <= spare
+    and 0 <= inner.second - outer.second <= spare
+}
+
+pub fn outermost_matches(notes: [Note], scale: Scale, shortest: Int) -> List<Echo> {
+  all = every_match(notes, scale, shortest)
+  all.filter(inner => not all.any(outer => hides(outer, inner)))
+}
