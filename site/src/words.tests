@@ -1,5 +1,10 @@
+import ./examples
+import ./music/change { Ruler }
 import ./music/echo
+import ./music/samples { Variations }
+import ./music/scale { Scale }
 import ./music/score
+import ./student
 
 // The change that's found between two phrases of three notes, in C major.
 fn change_between(phrase: Str, answer: Str) -> Change {
@@ -27,6 +32,47 @@ test "a change's name says all that it does" {
 
   expect change_name(change_between("C D E", answer)) == name
   expect kind_of(change_between("C D E", answer)) == kind
+}
+
+fn check_labels(tune: Score, scale: Scale) {
+  for found in echo.find(tune.notes, scale, 3) {
+    expect student.is_true(echo_name(tune, found), tune.notes, scale)
+  }
+}
+
+test "an arch's label is enough to work out its second end" (variations: Variations) {
+  check_labels(Score { notes: variations.notes() }, variations.scale)
+}
+
+test "that goes for the examples too, whichever scale is chosen" {
+  notes = score.read(examples.all[each(0..examples.all.size)].text).notes
+  for scale in Scale.all { check_labels(Score { notes }, scale) }
+}
+
+test "every move that fits on a piano reads back from its name" {
+  (ruler, steps_in_octave) = each((Ruler.semitones, 12), (Ruler.scale_steps(:d), 7))
+  is_mirrored = each(false, true)
+  (longer, shorter) = each((1, 1), (2, 3))
+  for shift in -87..=87 {
+    stretch = Stretch { from: shorter, to: longer }
+    said = student.read(change_name(Change { ruler, is_mirrored, shift: i16(shift), stretch }), :d)
+    expect said.mirror == if is_mirrored { some(ruler) } else { none }
+    expect (said.longer, said.shorter) == (longer, shorter)
+
+    // An octave is the same by either ruler.
+    expect (said.ruler, said.rise)
+      == if shift % steps_in_octave == 0 {
+        (Ruler.semitones, shift / steps_in_octave * 12)
+      } else {
+        (ruler, shift)
+      }
+  }
+}
+
+test "a ratio reads back from its name, in its lowest terms" (stretch: Stretch) {
+  said = student.read(change_name(Change { stretch }), :c)
+  expect stretch.from * said.longer == stretch.to * said.shorter
+  expect said.longer.gcd(said.shorter) == 1
 }
 
 test "a passage is placed by its bars, or else by its notes" {
