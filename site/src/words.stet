@@ -1,8 +1,9 @@
 // What the page calls things.
 import ./kit_layout { Use }
-import ./music/change { Change, Stretch }
+import ./music/change { Change, Ruler, Stretch }
 import ./music/echo { Echo }
 import ./music/score { Score }
+import ./wording
 
 // An arch's color goes by the most surprising thing that its change does.
 pub table Kind | label: Str {
@@ -20,36 +21,58 @@ pub fn kind_of(change: Change) -> Kind {
 
 // The name says all that the change does, so it's enough to work out the echo from its phrase.
 pub fn change_name(change: Change) -> Text {
+  claim wording.tells(result, change)
+
   clauses = [pitch_clause(change), speed_clause(change.stretch)].filter_map(clause => clause)
   if clauses.is_empty() { "the same" } else { clauses.join(", ") }
 }
 
 fn pitch_clause(change: Change) -> Text? {
+  claim (result is none) == (not change.is_mirrored and change.shift == 0)
+  claim if result is some(text) {
+    wording.tells_pitch(text, change) and not wording.ends_in_speed(text)
+  }
+
   if not change.is_mirrored { return shift_clause(change) }
   mirrored = if change.ruler is :semitones { "upside down" } else { "upside down in the scale" }
   if shift_clause(change) is some(shift) { "{mirrored}, starting {shift}" } else { mirrored }
 }
 
 fn shift_clause(change: Change) -> Text? {
+  claim (result is none) == (change.shift == 0)
+  claim if result is some(text) { wording.tells_move(text, change) and text[0].is_digit() }
+
   if change.shift == 0 { return none }
-  (unit, octave) = if change.ruler is :semitones { ("semitone", 12) } else { ("scale step", 7) }
-  steps = Int(change.shift).abs()
-  distance = if steps % octave == 0 {
+  direction = if change.shift > 0 { "higher" } else { "lower" }
+  "{distance(Int(change.shift).abs(), change.ruler)} {direction}"
+}
+
+fn distance(steps: Size, ruler: Ruler) -> Text {
+  claim wording.steps_in(result, ruler) == steps and result[0].is_digit()
+
+  (unit, octave) = if ruler is :semitones { ("semitone", 12) } else { ("scale step", 7) }
+  proof decimal_without_commas(steps)
+  proof decimal_without_commas(steps / octave)
+  if steps % octave == 0 {
     (steps / octave).with_noun("octave", "octaves")
   } else {
     steps.with_noun(unit, "{unit}s")
   }
-
-  "{distance} {if change.shift > 0 { "higher" } else { "lower" }}"
 }
 
 fn speed_clause(stretch: Stretch) -> Text? {
+  claim (result is none) == (stretch.from == stretch.to)
+  claim if result is some(text) { wording.tells_speed(text, stretch) and not text.has(',') }
+
   if stretch.to > stretch.from { return "{times(stretch.to, stretch.from)} as slow" }
   if stretch.to < stretch.from { return "{times(stretch.from, stretch.to)} as fast" }
   none
 }
 
 fn times(larger: Int, smaller: Int) -> Text {
+  require larger > smaller >= 1
+  claim wording.tells_ratio(result, larger, smaller) and not result.has(',')
+
   if larger == 2 * smaller { return "twice" }
   if larger % smaller == 0 { return "{larger / smaller} times" }
   common = larger.gcd(smaller)
