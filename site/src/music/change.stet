@@ -50,6 +50,11 @@ pub fn Change.turns(self, head: Note, note: Note, echo_head: Note, echo: Note) -
     and (echo.start - echo_head.start) * @stretch.from == (note.start - head.start) * @stretch.to
 }
 
+pub fn Change.turns_all(self, phrase: [Note], echo: [Note]) -> Bool {
+  phrase.size == echo.size
+    and every i in 0..phrase.size { @turns(phrase[0], phrase[i], echo[0], echo[i]) }
+}
+
 fn Change.height_of(self, head: Note, note: Note) -> Int {
   rise = @ruler.height(note.pitch) - @ruler.height(head.pitch)
   @ruler.height(head.pitch) + @shift * @ruler.step() + (if @is_mirrored { -rise } else { rise })
@@ -65,6 +70,15 @@ pub fn Change.apply(self, phrase: [Note], start: Tick) -> List<Note> {
 // The same for proofs, which can't suppose that code returns if it builds a list.
 pub spec fn Change.applied(self, phrase: [Note], start: Tick) -> [Note] {
   phrase.filter_map(note => @apply_to(phrase[0], note, start))
+}
+
+pub proof fn applies_exactly(change: Change, phrase: [Note], echo: [Note]) {
+  require not echo.is_empty() and change.turns_all(phrase, echo)
+  claim change.applied(phrase, echo[0].start) == echo
+
+  prove every i in 0..phrase.size {
+    change.apply_to(phrase[0], phrase[i], echo[0].start) == echo[i]
+  }
 }
 
 fn Change.apply_to(self, head: Note, note: Note, start: Tick) -> Note? {

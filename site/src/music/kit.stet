@@ -9,6 +9,10 @@ pub data Piece { part: Size, change: Change, start: Tick }
 pub type Kit { pub readonly parts: List<List<Note>> = [], pub readonly pieces: List<Piece> = [] }
   claim every piece in @pieces { piece.part < @parts.size }
   claim every part in @parts { not part.is_empty() }
+  // A piece is named by its change, so it has to match its part as exactly as an arch's ends do.
+  claim every piece in @pieces {
+    piece.part < @parts.size and piece.change.turns_all(@parts[piece.part], played(@parts, piece))
+  }
 
 pub fn Kit.notes_of(self, piece: Piece) -> List<Note> {
   require piece.part < @parts.size
@@ -75,12 +79,15 @@ fn Kit.add_part(edit self, phrase: [Note]) -> Piece {
 fn Kit.piece_for(self, phrase: [Note], scale: Scale) -> Piece? {
   require not phrase.is_empty()
   claim if result is some(piece) { piece.part < @parts.size and played(@parts, piece) == phrase }
+  claim if result is some(piece) { piece.change.turns_all(@parts[piece.part], phrase) }
 
   for part, original in @parts {
     if original.size != phrase.size { continue }
     for candidate in change.candidates(scale, original[0], phrase[0]) {
-      piece = Piece { part, change: candidate, start: phrase[0].start }
-      if @notes_of(piece) == phrase { return piece }
+      if candidate.turns_all(original, phrase) {
+        proof change.applies_exactly(candidate, original, phrase)
+        return Piece { part, change: candidate, start: phrase[0].start }
+      }
     }
   }
 

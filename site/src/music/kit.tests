@@ -1,5 +1,6 @@
 import ./change { Stretch }
-import ./samples { Phrasing, tune_of }
+import ./musician
+import ./samples { Phrasing, Variations, tune_of }
 import ./score
 
 test "phrases that match share a part, and each piece says how it differs" {
@@ -13,6 +14,12 @@ test "phrases that match share a part, and each piece says how it differs" {
   expect kit.unfold() == notes
 }
 
+test "phrases whose rhythms only match when they're rounded don't share a part" {
+  // Two thirds of a triplet eighth is 21⅓ ticks, and a thirty-second with two dots is 21.
+  notes = score.read(each("A/4. B/8t  A/4 B/32..", "A/4. R/8t B/4.  A/4 R/32.. B/4")).notes
+  expect fold(notes, :c, Set.of([2])).parts.size == 2
+}
+
 test "an empty tune folds into an empty kit" { expect fold([], :c, Set.of([0, 5])) == Kit {} }
 
 test "unfolding restores the tune, wherever it was cut" (
@@ -22,4 +29,26 @@ test "unfolding restores the tune, wherever it was cut" (
 ) {
   notes = tune_of(phrasing)
   expect fold(notes, scale, Set.of(cuts.map(cut => Int(cut)))).unfold() == notes
+}
+
+type FewNotes = Int where 1 <= it <= 5
+
+test "each piece matches its part, and no two parts match" (
+  variations: Variations,
+  size: FewNotes,
+) {
+  (notes, scale) = (variations.notes(), variations.scale)
+  kit = fold(notes, scale, Set.of(List.filled_by(notes.size, index => index * size)))
+  for piece in kit.pieces {
+    (part, phrase) = (kit.parts[piece.part], kit.notes_of(piece))
+    if phrase != part {
+      expect musician.plainest_change(scale, part, phrase) == piece.change
+    }
+  }
+
+  for index, part in kit.parts {
+    for earlier in kit.parts[..index].filter(other => other.size == part.size) {
+      expect musician.plainest_change(scale, earlier, part) is none
+    }
+  }
 }
