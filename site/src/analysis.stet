@@ -29,6 +29,12 @@ pub type Analysis {
       }
     }
   }
+  // One whose ends touch goes from a playing to the next.
+  claim every found in @echoes {
+    if is_back_to_back(found) {
+      run.is_playing(@score.notes, @scale, found.first, found.size)
+    }
+  }
   // None only slides along a run, by starting partway through a playing of its own size.
   claim every found in @echoes {
     every first in found.first - found.size + 1..found.first {
@@ -70,9 +76,7 @@ pub fn Analysis.new(take score: Score, scale: Scale, shortest: Shortest) -> Anal
 fn without_slides(notes: [Note], scale: Scale, echoes: [Echo]) -> List<Echo> {
   claim every kept in result { echoes.has(kept) }
   claim every kept in result {
-    every first in kept.first - kept.size + 1..kept.first {
-      if is_back_to_back(kept) { not run.is_playing(notes, scale, first, kept.size) }
-    }
+    if is_back_to_back(kept) { run.is_playing(notes, scale, kept.first, kept.size) }
   }
 
   claim every found in echoes {

@@ -7,12 +7,53 @@ import ./scale { Scale }
 // Two notes match so many others that a run of them says nothing about where a phrase starts.
 const shortest_figure = 3
 
-// Whether the `size` notes from `first` are a playing, and another follows. This leaves out a run
-// that begins in the middle of another, since the two have to settle whose count holds.
+// Whether the `size` notes from `first` are a playing, and another follows. Where two runs of one
+// size overlap, the earlier keeps its count. A run of groups waits for a playing to start.
 pub spec fn is_playing(notes: [Note], scale: Scale, first: Int, size: Int) -> Bool {
+  decreases (max(size, 0), 1, max(first + 1, 0))
+
   if first < 0 or size < shortest_figure { return false }
   returns_at_once(notes, scale, first, size)
-    and (starts_afresh(notes, scale, first, size) or is_playing(notes, scale, first - size, size))
+    and every earlier in first - size + 1..first { not is_playing(notes, scale, earlier, size) }
+    and (is_playing(notes, scale, first - size, size) or not has_to_wait(notes, scale, first, size))
+}
+
+// Whether `first` is partway through a shorter figure's playing, `size` notes are a group of those,
+// and their run lasts for all of the passage and its echo.
+spec fn has_to_wait(notes: [Note], scale: Scale, first: Int, size: Int) -> Bool {
+  decreases (max(size, 0), 0, 0)
+
+  any figure in shortest_figure..size {
+    size % figure == 0 and any start in first - figure + 1..first {
+      goes_on(notes, scale, start, figure, 2 * size / figure)
+    }
+  }
+}
+
+// Whether a playing starts at `start`, and at least this many more follow it.
+spec fn goes_on(notes: [Note], scale: Scale, start: Int, figure: Int, more: Int) -> Bool {
+  decreases (max(figure, 0), 2, 0)
+
+  is_playing(notes, scale, start, figure)
+    and every i in 1..more { is_playing(notes, scale, start + i * figure, figure) }
+}
+
+// A run that doesn't begin in the middle of another is counted, however overlaps are settled.
+pub proof fn counts_an_undisputed_run(notes: [Note], scale: Scale, first: Int, size: Int) {
+  require is_undisputed(notes, scale, first, size)
+  claim is_playing(notes, scale, first, size)
+  decreases first
+
+  if not starts_afresh(notes, scale, first, size) {
+    counts_an_undisputed_run(notes, scale, first - size, size)
+  }
+}
+
+spec fn is_undisputed(notes: [Note], scale: Scale, first: Int, size: Int) -> Bool {
+  if first < 0 or size < shortest_figure { return false }
+  returns_at_once(notes, scale, first, size)
+    and (starts_afresh(notes, scale, first, size)
+      or is_undisputed(notes, scale, first - size, size))
 }
 
 // It's false if `first` is partway through a figure that returns at once, and `size` notes are as
@@ -51,11 +92,19 @@ pub fn count(notes: [Note], scale: Scale, sizes: [Int]) -> Playings {
       shortest_figure <= figure < size and is_count(notes, scale, figure, starts)
     }
 
-    invariant every done in sizes {
-      if shortest_figure <= done < size { playings.has(done) }
+    invariant every group in sizes {
+      every done in shortest_figure..size {
+        if group % done == 0 { playings.has(done) }
+      }
     }
 
     if sizes.any(group => group % size == 0) {
+      prove every group in sizes {
+        every figure in shortest_figure..size {
+          if group % size == 0 and size % figure == 0 { group % figure == 0 }
+        }
+      }
+
       playings[size] = count_size(notes, scale, size, playings)
     }
   }
@@ -63,35 +112,34 @@ pub fn count(notes: [Note], scale: Scale, sizes: [Int]) -> Playings {
   playings
 }
 
-// Each of `starts` begins a figure that returns at once, none overlap, and no playing is missed.
+// `starts` has just the playings of this size.
 spec fn is_count(notes: [Note], scale: Scale, size: Int, starts: Set<Int>) -> Bool {
-  every first in starts { returns_at_once(notes, scale, first, size) }
-    and every first in starts {
-      every earlier in first - size + 1..first { not starts.has(earlier) }
-    }
-    and every first in 0..notes.size {
-      if is_playing(notes, scale, first, size) { starts.has(first) }
+  every first in starts { is_playing(notes, scale, first, size) } and every first in 0..notes.size {
+    if is_playing(notes, scale, first, size) { starts.has(first) }
+  }
+}
+
+// `shorter` has the count of each figure that `size` notes could be a group of, and no wrong one.
+spec fn has_figures(notes: [Note], scale: Scale, size: Int, shorter: Playings) -> Bool {
+  every figure, starts in shorter {
+    shortest_figure <= figure < size and is_count(notes, scale, figure, starts)
+  }
+    and every figure in shortest_figure..size {
+      if size % figure == 0 { shorter.has(figure) }
     }
 }
 
 // This goes by the notes and not by the echoes, since a playing counts even if its echo is hidden.
 fn count_size(notes: [Note], scale: Scale, size: Int, shorter: Playings) -> Set<Int> {
   require shortest_figure <= size <= notes.size / 2
-  proved require every figure, starts in shorter {
-    shortest_figure <= figure < size and is_count(notes, scale, figure, starts)
-  }
-
+  proved require has_figures(notes, scale, size, shorter)
   claim is_count(notes, scale, size, result)
 
   var starts = Set<Int>(), next = 0
   for first in 0..=notes.size - 2 * size {
     invariant next == 0 or (next - size < first and starts.has(next - size))
     invariant every start in starts {
-      start + size <= next and returns_at_once(notes, scale, start, size)
-    }
-
-    invariant every start in starts {
-      every earlier in start - size + 1..start { not starts.has(earlier) }
+      start + size <= next and is_playing(notes, scale, start, size)
     }
 
     invariant every start in 0..first {
@@ -99,6 +147,8 @@ fn count_size(notes: [Note], scale: Scale, size: Int, shorter: Playings) -> Set<
     }
 
     if first < next or echo.longest_at(notes, scale, first, first + size).size < size { continue }
+
+    proof slides_just_when_it_has_to_wait(notes, scale, shorter, first, size)
 
     // A run that's under way keeps its count, whatever shorter runs begin inside it.
     if starts.has(first - size) or not is_sliding_group(shorter, first, size) {
@@ -116,6 +166,25 @@ fn is_sliding_group(shorter: Playings, first: Int, size: Int) -> Bool {
   any figure, starts in shorter {
     size % figure == 0 and any start in first - figure + 1..first {
       starts.has(start) and every i in 1..2 * size / figure { starts.has(start + i * figure) }
+    }
+  }
+}
+
+proof fn slides_just_when_it_has_to_wait(
+  notes: [Note],
+  scale: Scale,
+  shorter: Playings,
+  first: Size,
+  size: Size,
+) {
+  require has_figures(notes, scale, size, shorter)
+  claim is_sliding_group(shorter, first, size) == has_to_wait(notes, scale, first, size)
+
+  prove every figure, starts in shorter {
+    every start in first - figure + 1..first {
+      goes_on(notes, scale, start, figure, 2 * size / figure)
+        == (starts.has(start)
+          and every i in 1..2 * size / figure { starts.has(start + i * figure) })
     }
   }
 }
