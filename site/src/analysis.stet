@@ -31,14 +31,14 @@ pub type Analysis {
   }
   // One whose ends touch goes from a playing to the next.
   claim every found in @echoes {
-    if is_back_to_back(found) {
+    if run.ends_touch(found) {
       run.is_playing(@score.notes, @scale, found.first, found.size)
     }
   }
   // None only slides along a run, by starting partway through a playing of its own size.
   claim every found in @echoes {
     every first in found.first - found.size + 1..found.first {
-      if is_back_to_back(found) { not run.is_playing(@score.notes, @scale, first, found.size) }
+      if run.ends_touch(found) { not run.is_playing(@score.notes, @scale, first, found.size) }
     }
   }
   // Neighboring playings have their echo unless a longer match hides it, and so do any two passages
@@ -46,17 +46,57 @@ pub type Analysis {
   claim every wanted: Echo {
     if is_owed_an_arch(@score.notes, @scale, @shortest, wanted) { echo.is_covered(@echoes, wanted) }
   }
+  // These two hold however runs are counted. No two echoes are one repeat, slid along.
+  claim every found in @echoes {
+    every other in @echoes {
+      not (other.size == found.size and run.is_slide_of(found, other))
+    }
+  }
+  // And a repeat only loses its echo to an earlier one that doesn't lose its own.
+  claim every wanted: Echo {
+    if is_passed_over(@score.notes, @scale, @shortest, @echoes, wanted) {
+      has_a_rival(@score.notes, @scale, @shortest, @echoes, wanted)
+    }
+  }
   // Unfolding the kit restores every note.
   claim kit.unfolded(@kit) == @score.notes
 
-spec fn is_owed_an_arch(notes: [Note], scale: Scale, shortest: Int, wanted: Echo) -> Bool {
-  echo.is_match(notes, scale, shortest, wanted)
-    and (not is_back_to_back(wanted) or run.is_playing(notes, scale, wanted.first, wanted.size))
-    and every outer: Echo {
-      if echo.is_match(notes, scale, shortest, outer) and outer.covers(wanted) {
-        outer.size == wanted.size
-      }
+spec fn is_unhidden_match(notes: [Note], scale: Scale, shortest: Int, wanted: Echo) -> Bool {
+  echo.is_match(notes, scale, shortest, wanted) and every outer: Echo {
+    if echo.is_match(notes, scale, shortest, outer) and outer.covers(wanted) {
+      outer.size == wanted.size
     }
+  }
+}
+
+spec fn is_owed_an_arch(notes: [Note], scale: Scale, shortest: Int, wanted: Echo) -> Bool {
+  is_unhidden_match(notes, scale, shortest, wanted)
+    and (not run.ends_touch(wanted) or run.is_playing(notes, scale, wanted.first, wanted.size))
+}
+
+spec fn is_passed_over(
+  notes: [Note],
+  scale: Scale,
+  shortest: Int,
+  echoes: [Echo],
+  wanted: Echo,
+) -> Bool {
+  is_unhidden_match(notes, scale, shortest, wanted) and not echo.is_covered(echoes, wanted)
+}
+
+// The rival has its echo, unless it's hidden or too short.
+spec fn has_a_rival(
+  notes: [Note],
+  scale: Scale,
+  shortest: Int,
+  echoes: [Echo],
+  wanted: Echo,
+) -> Bool {
+  any rival: Echo {
+    echo.is_match(notes, scale, 3, rival)
+      and run.is_slide_of(wanted, rival)
+      and not is_passed_over(notes, scale, shortest, echoes, rival)
+  }
 }
 
 pub fn Analysis.new(take score: Score, scale: Scale, shortest: Shortest) -> Analysis {
@@ -65,6 +105,14 @@ pub fn Analysis.new(take score: Score, scale: Scale, shortest: Shortest) -> Anal
   echoes = without_slides(score.notes, scale, echo.find(score.notes, scale, shortest))
   prove every found in echoes { meaning.is_true_echo(score.notes, found) } by {
     meaning.is_what_the_search_means(score.notes, found)
+  }
+
+  prove every wanted: Echo {
+    if is_passed_over(score.notes, scale, shortest, echoes, wanted) {
+      has_a_rival(score.notes, scale, shortest, echoes, wanted)
+    }
+  } by {
+    run.yields_to_a_playing(score.notes, scale, wanted)
   }
 
   folded = kit.fold(score.notes, scale, cuts.choose(score.notes, scale, shortest))

@@ -38,6 +38,32 @@ spec fn goes_on(notes: [Note], scale: Scale, start: Int, figure: Int, more: Int)
     and every i in 1..more { is_playing(notes, scale, start + i * figure, figure) }
 }
 
+// Whether `later` starts partway through the figure that `earlier` repeats, and is as long as that
+// figure or a group of them.
+pub spec fn is_slide_of(later: Echo, earlier: Echo) -> Bool {
+  ends_touch(later)
+    and ends_touch(earlier)
+    and earlier.first < later.first < earlier.second
+    and later.size % earlier.size == 0
+}
+
+// The claims don't borrow the code's `is_back_to_back`, or a slip in it would change them too.
+pub spec fn ends_touch(found: Echo) -> Bool { found.second - found.first == found.size }
+
+// A repeat that isn't counted starts partway through a playing, and is as long as one or more.
+pub proof fn yields_to_a_playing(notes: [Note], scale: Scale, slide: Echo) {
+  require echo.is_match(notes, scale, shortest_figure, slide) and ends_touch(slide)
+  require not is_playing(notes, scale, slide.first, slide.size)
+  claim any rival: Echo {
+    echo.is_match(notes, scale, shortest_figure, rival)
+      and is_slide_of(slide, rival)
+      and is_playing(notes, scale, rival.first, rival.size)
+  }
+
+  prove returns_at_once(notes, scale, slide.first, slide.size)
+  prove slide.size % slide.size == 0
+}
+
 // A run that doesn't begin in the middle of another is counted, however overlaps are settled.
 pub proof fn counts_an_undisputed_run(notes: [Note], scale: Scale, first: Int, size: Int) {
   require is_undisputed(notes, scale, first, size)
