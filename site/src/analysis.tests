@@ -1,5 +1,7 @@
 import ./examples
+import ./music/musician
 import ./music/note { Length }
+import ./music/samples { Variations }
 import ./words
 
 fn describe(text: Str, shortest: Shortest) -> List<Text> {
@@ -105,6 +107,18 @@ test "a run that begins in another's last playing has its own count" {
     "bars 2–3 to bars 4–5: the same",
     "bar 4 to bar 5: the same",
   ]
+}
+
+test "a run begins on the last note of the one before, if that fits its figure" {
+  expect describe("C4/8 G E G  C G E G  B3 G4 D G  B3 G4 D G", 4)
+    == ["notes 1–4 to notes 5–8: the same", "notes 8–11 to notes 12–15: the same"]
+}
+
+test "a run that begins among the slides of another gets one arch" {
+  // A scale turns round at its tenth note. On the way up, notes 3–6 also match notes 7–10.
+  echoes = Analysis(score.read("C4 D E F G A B C5 D E D C B4"), :c, 4).echoes
+  touching = echoes.filter(found => found.second == found.first + found.size)
+  expect touching.map(found => "{found.first}+{found.size}") == ["0+4", "0+5", "5+4"]
 }
 
 test "a run keeps its count, though a shorter figure's run begins inside it" {
@@ -217,4 +231,64 @@ test "however a run's figure changes, an arch whose ends touch starts where a pl
     if not is_on_a_playing { expect not drawn.has(found) }
     if is_on_a_playing and found.size == figure.steps.size { expect drawn.has(found) }
   }
+}
+
+// These runs begin in the middle of one another. Each takes the last few notes so far as its
+// figure, and goes on from there in sequence, for some notes that needn't end a playing.
+type NoteCount = Int where 1 <= it <= 12
+type Onset = mirrored | leaps(Step)
+type FigureSize = as_opening | doubled | one_more
+data Overlap { size: FigureSize, onset: Onset, notes: NoteCount }
+type Overlaps = List<Overlap> where 1 <= it.size <= 3
+
+// These are the steps from each note to the next.
+fn overlapping_runs(opening: Steps, extra: Few, overlaps: Overlaps) -> List<Int> {
+  var steps = List.filled_by(2 * opening.size + extra, index => Int(opening[index % opening.size]))
+  for overlap in overlaps {
+    size = match overlap.size {
+      :as_opening => opening.size
+      :doubled => 2 * opening.size
+      :one_more => opening.size + 1
+    }
+
+    for index in 0..overlap.notes {
+      step = steps[steps.size - size]
+      steps.push(match overlap.onset {
+        :mirrored if 0 < index < size => -step
+        :leaps(leap) if index == 0 => leap
+        else => step
+      })
+    }
+  }
+
+  steps
+}
+
+test "runs that overlap get the arches that a musician would give them" (
+  opening: Steps,
+  extra: Few,
+  overlaps: Overlaps,
+  longer: Few,
+) {
+  // A tune that would run off the piano comes round again at its other end.
+  var notes = List<Note>(), height = 0
+  for step in overlapping_runs(opening, extra, overlaps) {
+    height += step
+    add_note(edit notes, (height + 21).floor_mod(49) - 21, 48)
+  }
+
+  for shortest in [3, 4 + longer] {
+    expect Analysis(Score { notes }, :c, shortest).echoes == musician.arches(notes, :c, shortest)
+  }
+}
+
+test "a varied motif gets the musician's arches, in any scale" (variations: Variations) {
+  (notes, key) = (variations.notes(), variations.scale)
+  expect Analysis(Score { notes }, key, 3).echoes == musician.arches(notes, key, 3)
+}
+
+test "the examples get the musician's arches" {
+  read = score.read(examples.all[each(0..examples.all.size)].text)
+  key = scale.guess(read.notes)
+  expect Analysis(read, key, 3).echoes == musician.arches(read.notes, key, 3)
 }

@@ -91,3 +91,48 @@ pub fn outermost_matches(notes: [Note], scale: Scale, shortest: Int) -> List<Ech
   all = every_match(notes, scale, shortest)
   all.filter(inner => not all.any(outer => hides(outer, inner)))
 }
+
+// The notes from `first` up to `end` are whole playings of `size` notes.
+data Run { first: Int, end: Int, size: Int }
+
+// Follows each run to its end before looking for the next, and takes shorter figures first.
+fn runs(notes: [Note], scale: Scale) -> List<Run> {
+  repeats = every_match(notes, scale, 3)
+    .filter(found => found.second == found.first + found.size)
+    .map(found => (Int(found.first), Int(found.size)))
+
+  var found = List<Run>()
+  for size in 3..=notes.size / 2 {
+    var at = 0
+    while at < notes.size {
+      is_off_the_count = found.any(run => {
+        run.first < at
+          and at + 2 * size <= run.end
+          and size % run.size == 0
+          and (at - run.first) % run.size != 0
+      })
+
+      if repeats.has((at, size)) and not is_off_the_count {
+        first = at
+        while repeats.has((at, size)) { at += size }
+        found.push(Run { first, end: at + size, size })
+      }
+
+      at += 1
+    }
+  }
+
+  found
+}
+
+pub fn arches(notes: [Note], scale: Scale, shortest: Int) -> List<Echo> {
+  counted = runs(notes, scale)
+  outermost_matches(notes, scale, shortest).filter(found => {
+    found.second > found.first + found.size or counted.any(run => {
+      run.size == found.size
+        and run.first <= found.first
+        and found.second < run.end
+        and (found.first - run.first) % run.size == 0
+    })
+  })
+}
