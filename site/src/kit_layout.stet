@@ -1,6 +1,6 @@
 // Where things go when the tune is folded. Each part has a card, and its pieces stack up on it.
 import ./layout { Rect, blend }
-import ./music/kit { Kit, Piece }
+import ./music/kit { Kit, Piece, unfolded }
 import ./music/note { Note }
 
 const margin = 14.0
@@ -13,6 +13,15 @@ const label_height = 42.0
 pub data Use { piece: Piece, notes: List<Note>, first: Int, layer: Int }
 
 pub fn uses(kit: Kit) -> List<Use> {
+  // The roll and the strip are drawn from these, so they have to spell the whole tune.
+  claim result.flat_map(use => use.notes) == unfolded(kit)
+  claim result.map(use => use.piece) == kit.pieces
+
+  // Each one knows its place in the tune.
+  claim every index, use in result {
+    use.first == result[..index].sum(earlier => earlier.notes.size)
+  }
+
   var found = List<Use>(), first = 0
   for piece in kit.pieces {
     layer = found.count(earlier => earlier.piece.part == piece.part)

@@ -7,10 +7,9 @@ import ./music/scale { Scale }
 import ./music/score
 import ./sheet { Sheet, Shortest, Tempo }
 import ./shelf { Shelf }
+import ./sky
 import ./words { Kind }
 
-// More arches than this are only a blur.
-pub const most_arches = 120
 const most_notes_at_each_key = 150
 
 live saved = storage.slot("shelf", Shelf { open: examples.minuet })
@@ -36,12 +35,8 @@ pub live findings = Analysis(@tune, @used_scale, @shortest)
 
 pub var hidden_kinds = Set<Kind>()
 
-// These are longest first.
-pub live wanted_echoes = @findings.echoes
-  .filter(echo => not @hidden_kinds.has(words.kind_of(echo.change)))
-  .sorted_by(echo => -echo.size)
-
-pub live shown_echoes: List<Echo> = @wanted_echoes[..min(@wanted_echoes.size, most_arches)]
+pub live wanted_echoes = sky.without_kinds(@findings.echoes, @hidden_kinds)
+pub live shown_echoes = sky.longest(@wanted_echoes)
 
 // An arch can vanish with any key press, so these only count while it's shown.
 var last_chosen: Echo? = none

@@ -4,6 +4,7 @@ import ../folding
 import ../kit_layout { Use }
 import ../music/echo { Echo }
 import ../player
+import ../sky
 import ../study
 import ../words
 
@@ -42,8 +43,8 @@ fn hint() -> Text {
     return "They’re all hidden. Press a color above to show them."
   }
 
-  if study.wanted_echoes.size > study.most_arches {
-    return "Only the longest {study.most_arches} are shown. Raise the shortest phrase to thin them out."
+  if study.wanted_echoes.size > sky.most_arches {
+    return "Only the longest {sky.most_arches} are shown. Raise the shortest phrase to thin them out."
   }
 
   "Each arch joins a phrase to its return. Click one to hear both ends together."
