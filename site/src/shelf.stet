@@ -8,6 +8,11 @@ pub Shelf is Json
 
 // Whether the notes are someone's own work, which they couldn't get back from the examples.
 pub fn is_own(sheet: Sheet) -> Bool {
+  // The claim on `turn_to` calls this too, and would hold if nothing were anyone's own.
+  claim result
+    or sheet.text.is_blank()
+    or any example in examples.all { example.text == sheet.text }
+
   not sheet.text.is_blank() and not examples.all.any(example => example.text == sheet.text)
 }
 
