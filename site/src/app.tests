@@ -1,8 +1,13 @@
 import test_tabs { css, open_tab, wait }
+import ./examples
 import ./fixtures {
   SilentSpeaker, attributes, higher, last_echo, numbers, open_tune, study_tune, upside_down,
 }
+import ./music/musician
+import ./music/scale { Scale }
+import ./music/score
 import ./speaker { Speaker }
+import ./student
 
 with test_tabs
 
@@ -56,6 +61,18 @@ test "the scale is guessed, and can be chosen" {
   expect attributes(tab, ".arch", "aria-label") == ["Bar 1 to bar 2: 1 scale step higher"]
   tab.type("Scale", "C major / A minor")
   expect tab.count(css(".arch")) == 0
+}
+
+test "every label on the page is true of the typed notes, in the scale that's chosen" {
+  // With no bar lines, a label says just which notes it means.
+  text = examples.all[2].text.replace("|", " ")
+  (tab, notes) = (open_tune(text), score.read(text).notes)
+  for chosen in [Scale.c, :d] {
+    tab.type("Scale", chosen.label)
+    labels = attributes(tab, ".arch", "aria-label")
+    expect labels.size == musician.arches(notes, chosen, 4).size
+    for label in labels { expect student.is_true(label, notes, chosen) }
+  }
 }
 
 test "the longest tune is drawn, and follows the typing after a pause" {

@@ -1,3 +1,4 @@
+import ./analysis { Analysis }
 import ./examples
 import ./music/change { Ruler }
 import ./music/echo
@@ -47,6 +48,20 @@ test "an arch's label is enough to work out its second end" (variations: Variati
 test "that goes for the examples too, whichever scale is chosen" {
   notes = score.read(examples.all[each(0..examples.all.size)].text).notes
   for scale in Scale.all { check_labels(Score { notes }, scale) }
+}
+
+test "a piece's label is enough to work it out from its part" (variations: Variations) {
+  (tune, scale) = (Score { notes: variations.notes() }, variations.scale)
+  kit = Analysis(tune, scale, 3).kit
+  rebuilt = kit_layout.uses(kit).flat_map(use => {
+    label = use_name(tune, use)
+    (_, some(how)) = label.cut_text(": part {part_name(use.piece.part)}, ") else panic("no part")
+    part = kit.parts[use.piece.part]
+    if how == "the original" { return part }
+    student.work_out(part, how, scale, use.piece.start) else panic("can't play {label}")
+  })
+
+  expect rebuilt == tune.notes
 }
 
 test "every move that fits on a piano reads back from its name" {
