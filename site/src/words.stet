@@ -51,6 +51,8 @@ fn distance(steps: Size, ruler: Ruler) -> Text {
   claim wording.steps_in(result, ruler) == steps and result[0].is_digit()
 
   (unit, octave) = if ruler is :semitones { ("semitone", 12) } else { ("scale step", 7) }
+
+  // Either count reads back once its commas are gone.
   proof decimal_without_commas(steps)
   proof decimal_without_commas(steps / octave)
   if steps % octave == 0 {

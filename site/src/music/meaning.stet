@@ -99,11 +99,6 @@ pub proof fn is_what_the_search_means(notes: [Note], found: Echo) {
   shorter = Echo { ..found, size: size - 1 }
   (last, echo_last) = (first + size - 1, second + size - 1)
   is_what_the_search_means(notes, shorter)
-  prove echo.is_exact(notes, found)
-    == (echo.is_exact(notes, shorter)
-      and change.turns(notes[first], notes[last], notes[second], notes[echo_last]))
-  prove is_true_echo(notes, found)
-    == (is_true_echo(notes, shorter) and goes_on_alike(notes, last, echo_last, change))
   if echo.is_exact(notes, shorter) { next_note(notes, first, second, last, echo_last, change) }
 }
 
@@ -120,6 +115,7 @@ proof fn next_note(
   claim change.turns(notes[first], notes[index], notes[second], notes[echo_index])
     == goes_on_alike(notes, index, echo_index, change)
 
+  // At each end, the step is the difference between two heights.
   heights_measure_rise(change.ruler, notes[index - 1].pitch, notes[index].pitch)
   heights_measure_rise(change.ruler, notes[echo_index - 1].pitch, notes[echo_index].pitch)
 }

@@ -59,9 +59,6 @@ pub proof fn yields_to_a_playing(notes: [Note], scale: Scale, slide: Echo) {
       and is_slide_of(slide, rival)
       and is_playing(notes, scale, rival.first, rival.size)
   }
-
-  prove returns_at_once(notes, scale, slide.first, slide.size)
-  prove slide.size % slide.size == 0
 }
 
 // A run that doesn't begin in the middle of another is counted, however overlaps are settled.
@@ -125,6 +122,7 @@ pub fn count(notes: [Note], scale: Scale, sizes: [Int]) -> Playings {
     }
 
     if sizes.any(group => group % size == 0) {
+      // The figures of a figure are the group's too, so they've been counted.
       prove every group in sizes {
         every figure in shortest_figure..size {
           if group % size == 0 and size % figure == 0 { group % figure == 0 }

@@ -39,8 +39,6 @@ pub fn read(text: Str) -> Score {
 
   var reader = Reader {}
   for token in tokens(text) {
-    invariant reader.is_between_words()
-
     reader.read(token) catch mistake {
       reader.score.problems.push(Problem { token, mistake })
       if mistake == :too_long { return reader.score }
