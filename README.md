@@ -36,26 +36,48 @@ Where [the brief](SPEC.md) was silent, this is what was decided:
 
 ## What's proved
 
-These hold for every list of notes, in calls that return. The first five are claims on the type `Analysis`, from which the page draws its arches and its kit.
+These hold for every input, in calls that return. Nothing proves that a call ends, or doesn't panic. The three rules, and those about runs, are claims on the type `Analysis`, from which the page draws its arches and its kit.
 
-- In each echo, every note's pitch, length and time is what its transformation makes of the matching note in the phrase.
-- No echo lies, at both ends, inside any longer match, whether or not that one is drawn.
-- In a run, no echo whose ends touch, and are each as long as the figure, starts partway through a playing.
-- Two neighboring playings have their echo unless a longer match hides it, and so do any two passages that match without touching. This and the line above leave out a run that begins in the middle of another.
-- Unfolding the kit gives back every note, with its pitch, its length and its start.
-- The search misses no match, other than those inside one that it returns.
-- Opening a tune keeps every other one whose notes someone typed. Saving them in the browser is only tested.
+**Arches**
+
+- An arch's second end starts on the key that its transformation says, and takes the first end's steps, or their opposites if it's mirrored. Its lengths and rests are all in the transformation's ratio. That's defined from key signatures and neighboring notes, shares no code with the search, and is what "match" means below.
+- A name such as "upside down, starting 2 semitones higher, twice as slow" says all that its transformation does, and nothing else. The proof reads the name's text. It stops short of the "Bar 1 to bar 2" in front.
+- No arch lies, at both ends, inside any longer match, whether or not that one is drawn.
+- Two passages that match without touching have their arch, unless they're too short or a longer match hides them.
+- Of the arches whose color is switched on, all are chosen for drawing, or else the longest 120.
+
+**Runs,** including those that begin in the middle of another
+
+- An arch whose ends touch goes from one playing to the next, as they're counted above. Two neighboring playings have their arch, unless they're too short or a longer match hides them.
+- No such arch starts partway through a playing of its own size that another follows. A new run may start within a run's last playing.
+- No two such arches of one size have first ends that overlap, so a run never has an arch for each slide.
+- A match is only dropped as a slide if it starts partway through an earlier figure that repeats at once, and is as long as that figure or a group of them. That repeat has its arch, unless it's too short or hidden.
+
+**The kit**
+
+- Unfolding it gives back every note, with its pitch, its length and its start. So do the pieces that are handed to the picture.
+- Each piece matches its part under its transformation as exactly as an arch's ends do, with no rounding.
+
+**Typed tunes**
+
+- Any text gives at most 400 notes, in order, and no two sound at once.
+- Once a word has been recognized, it adds just its key for just its length, or a rest, or holds a tied note on. Its octave and length carry on. It's only refused if it's off the piano or the tune is full, and then it changes nothing. That's proved a word at a time, and not of a whole text.
+- Opening a tune keeps every other one, unless its notes are blank or an example's.
 
 ## What's only tested
 
-- That the proofs' definition of a match is the musical one. The search is compared with a slow model that works from steps and rhythms, on generated tunes of white keys. Sharps and flats have handwritten cases.
-- Whose count holds when one run begins in the middle of another. That includes starting a group where one of its playings does.
-- Reading the typed text, guessing the scale, and the words that name a transformation.
-- That the kit is small. The cuts are a greedy guess, so it isn't always the smallest.
-- Picking the longest 120 echoes, the drawing, the controls, links, and which tones are sent to the synthesizer and when. A test runs the synthesizer, but none listens to it.
+- Splitting the text into words, recognizing each, taking them all in turn, and bar lines. Every note's name and every length is tried, and generated tunes are typed in many ways and read back.
+- The places in a label, and that the page puts the right label on each arch and piece. A student in the tests works out the second end from a label's words alone. Places that are given in bars have only handwritten cases.
+- That a match which fits several transformations takes the plainest. All the arches are compared with a slow model's, on generated tunes in every scale and with runs that overlap.
+- That the kit is small, that no two of its parts match, and that its pieces count their steps in the page's scale. The cuts are a greedy guess, so it isn't always the smallest.
+- Guessing the scale, an arch's color, the drawing, the controls, links, saving tunes in the browser, and which tones are sent to the synthesizer and when. A test runs the synthesizer, but none listens to it.
+
+A saved or linked tune's tempo and shortest phrase are checked at run time, as it's read. So is any index or range that the compiler couldn't prove safe.
 
 ## The code
 
 In site/src, music/ has the rules, and analysis.stet gathers their results. study, player, folding and sharing hold the page's state, speaker makes the sound, and views/ draws. The other files are plain functions for layout, timing, words and saved tunes.
+
+Four files say things a second time, so that they can judge the code, and must never be merged with it: music/meaning.stet and wording.stet for the proofs, and music/musician.tests and student.tests for the tests.
 
 It uses Stet's look, icons, data table, code field, zoomable picture, menu, toasts, tooltips and shortcuts. It leaves out tabs, since the tune turns into its kit within one picture; dialog, since a deletion has Undo; and panes, since the page scrolls and doesn't fill the window.
