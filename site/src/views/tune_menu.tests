@@ -25,6 +25,16 @@ test "a typed tune outlasts a look at an example, and a reload" {
   expect tab.count(css(".note")) == 3 and tab.value("Notes") == "E E G"
 }
 
+test "a tune that has only a title so far outlasts a look at an example" {
+  tab = open_tab("/")
+  tab.click("New tune")
+  tab.type("Title", "Homework")
+  tab.type("Tempo", "80")
+  pick(tab, "Frère Jacques")
+  pick(tab, "Homework yours")
+  expect tab.value("Title") == "Homework" and tab.value("Tempo") == "80"
+}
+
 test "undoing a deletion keeps what's been typed since" {
   tab = open_lullaby()
   pick(tab, "Delete this tune")
