@@ -8,12 +8,13 @@ pub Shelf is Json
 
 // Whether the notes are someone's own work, which they couldn't get back from the examples.
 pub fn is_own(sheet: Sheet) -> Bool {
-  // The claim on `turn_to` calls this too, and would hold if nothing were anyone's own.
-  claim result
-    or sheet.text.is_blank()
-    or any example in examples.all { example.text == sheet.text }
-
   not sheet.text.is_blank() and not examples.all.any(example => example.text == sheet.text)
+}
+
+// Whether either field differs from what the page put there. This judges `is_own`.
+spec fn has_typing(sheet: Sheet) -> Bool {
+  not (sheet.title.is_blank() and sheet.text.is_blank())
+    and every example in examples.all { sheet.title != example.title or sheet.text != example.text }
 }
 
 spec fn Shelf.holds(self, sheet: Sheet) -> Bool { @open == sheet or @others.has(sheet) }
@@ -21,9 +22,14 @@ spec fn Shelf.holds(self, sheet: Sheet) -> Bool { @open == sheet or @others.has(
 pub fn Shelf.turn_to(edit self, next: Sheet) {
   claim @open == next
 
-  // Opening a tune never loses one that someone has typed.
+  // Opening a tune never loses anything that someone has typed.
   claim every sheet: Sheet {
-    if is_own(sheet) and (old self).holds(sheet) { @holds(sheet) }
+    if has_typing(sheet) and (old self).holds(sheet) { @holds(sheet) }
+  }
+
+  // Nor does it fill the menu with anything else.
+  claim every sheet in @others {
+    (old @others).has(sheet) or (sheet == old @open and has_typing(sheet))
   }
 
   if is_own(@open) { @others.push(@open) }
