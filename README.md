@@ -62,7 +62,7 @@ These hold for every input, in calls that return. Nothing proves that a call end
 
 - Any text gives at most 400 notes, in order, and no two sound at once.
 - Once a word has been recognized, it adds just its key for just its length, or a rest, or holds a tied note on. Its octave and length carry on. It's only refused if it's off the piano or the tune is full, and then it changes nothing. That's proved a word at a time, and not of a whole text.
-- Opening a tune keeps every other one, unless its notes are blank or an example's.
+- Opening a tune keeps every other one, unless its title and notes are both blank, or both an example's. Those are never added to the menu.
 
 ## What's only tested
 

@@ -6,9 +6,10 @@ import ./sheet { Sheet }
 pub data Shelf { open: Sheet, others: List<Sheet> = [] }
 pub Shelf is Json
 
-// Whether the notes are someone's own work, which they couldn't get back from the examples.
+// Whether it's someone's own work, which they couldn't get back from "New tune" or the examples.
 pub fn is_own(sheet: Sheet) -> Bool {
-  not sheet.text.is_blank() and not examples.all.any(example => example.text == sheet.text)
+  if sheet.title.is_blank() and sheet.text.is_blank() { return false }
+  not examples.all.any(example => example.title == sheet.title and example.text == sheet.text)
 }
 
 // Whether either field differs from what the page put there. This judges `is_own`.
