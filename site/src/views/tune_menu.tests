@@ -46,6 +46,17 @@ test "undoing a deletion keeps what's been typed since" {
   expect tab.value("Notes") == "A B"
 }
 
+test "Ctrl+Z doesn't put one tune's notes into another" {
+  tab = open_lullaby()
+  tab.click("New tune")
+  tab.type("Notes", "A B")
+  tab.press("ctrl+a")
+  tab.press("backspace")
+  pick(tab, "Lullaby yours")
+  tab.press_in("Notes", "ctrl+z")
+  expect tab.value("Notes") == "E E G"
+}
+
 test "two tabs show the same tune, and neither loses the other's work" {
   first = open_lullaby()
   second = open_tab("/")
