@@ -1,3 +1,4 @@
+import codec
 import test_tabs { BrowserTab, css, open_tab, role }
 
 with test_tabs
@@ -55,6 +56,48 @@ test "Ctrl+Z doesn't put one tune's notes into another" {
   pick(tab, "Lullaby yours")
   tab.press_in("Notes", "ctrl+z")
   expect tab.value("Notes") == "E E G"
+}
+
+// Every way in which one tune takes another's place.
+type Arrival = picked | started | deleted | restored | linked | from_another_tab
+
+// Leaves both a deletion and some typing in each field's history.
+fn scribble(tab: BrowserTab) {
+  for field in ["Title", "Notes"] {
+    for key in ["a", "ctrl+a", "backspace", "b"] { tab.press_in(field, key) }
+  }
+}
+
+fn fields(tab: BrowserTab) -> (Text, Text) { (tab.value("Title"), tab.value("Notes")) }
+
+test "however a tune arrives, undo and redo reach just what's typed in it afterward" {
+  set_time_limit(120s)
+  arrival = Arrival.all[each(0..Arrival.all.size)]
+  tab = open_lullaby()
+  if arrival == :restored { pick(tab, "Delete this tune") } else { tab.click("New tune") }
+  scribble(tab)
+  match arrival {
+    :picked => pick(tab, "Lullaby yours")
+    :started => tab.click("New tune")
+    :deleted => pick(tab, "Delete this tune")
+    :restored => tab.click("Undo")
+    :linked => tab.visit("/#" + codec.base64_url(`{"title": "Lullaby", "text": "E E G"}`))
+    :from_another_tab => pick(open_tab("/"), "Lullaby yours")
+  }
+
+  (title, notes) = if arrival is :started | :deleted { ("", "") } else { ("Lullaby", "E E G") }
+  for key in ["ctrl+z", "ctrl+shift+z"] {
+    for _ in 0..6 {
+      tab.press_in("Notes", key)
+      expect fields(tab) == (title, notes)
+    }
+  }
+
+  tab.press("end")
+  tab.press("c")
+  expect fields(tab) == (title, "{notes}c")
+  tab.press("ctrl+z")
+  expect fields(tab) == (title, notes)
 }
 
 test "two tabs show the same tune, and neither loses the other's work" {
