@@ -5,6 +5,7 @@ import widgets/tooltips { Tooltips }
 import ./folding
 import ./player
 import ./speaker { Speaker, Synthesizer }
+import ./study
 import ./views/caption { Caption }
 import ./views/controls { Controls }
 import ./views/echo_list { EchoList }
@@ -44,7 +45,11 @@ view Page() {
       <div class="row"><TuneMenu/></div>
     </header>
     <section class="theater"><Controls/><Stage/><Caption/></section>
-    <div class="desk"><Editor/><EchoList/></div>
+    <div class="desk">
+      // Each tune gets new fields, or the browser's Undo would replay another tune's edits in it.
+      <Editor key={study.sitting}/>
+      <EchoList/>
+    </div>
     <ToastList/>
     <Tooltips/>
   </main>

@@ -12,7 +12,10 @@ import ./words { Kind }
 
 const most_notes_at_each_key = 150
 
-live saved = storage.slot("shelf", Shelf { open: examples.minuet })
+// This goes up whenever a tune is opened or deleted, or another tab changes what's saved.
+pub var sitting = 0
+
+live saved = storage.slot("shelf", Shelf { open: examples.minuet }, on.outside_change: @sitting += 1)
 pub live sheet = @saved.value.open
 pub live other_sheets = @saved.value.others
 
@@ -56,12 +59,16 @@ pub fn toggle_kind(kind: Kind) {
 
 pub fn open(next: Sheet) {
   @saved.change(it => it.turn_to(next))
+  @sitting += 1
   @text = next.text
   @hidden_kinds = Set()
   @last_chosen = none
 }
 
-pub fn discard() { @saved.change(it => it.open = Sheet {}) }
+pub fn discard() {
+  @saved.change(it => it.open = Sheet {})
+  @sitting += 1
+}
 
 pub fn set_title(title: Str) { @saved.change(it => it.open.title = title) }
 pub fn set_text(typed: Str) { @saved.change(it => it.open.text = typed) }

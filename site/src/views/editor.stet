@@ -10,13 +10,6 @@ pub view Editor() {
 
   live problems = study.tune.problems
 
-  // The text also changes when a tune is opened, here or in another tab.
-  task follow_sheet {
-    restart on study.sheet.text
-
-    @draft = study.sheet.text
-  }
-
   <section class="editor stack">
     <header>
       <h2>"The notes"</h2>

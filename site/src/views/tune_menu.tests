@@ -112,6 +112,13 @@ test "two tabs show the same tune, and neither loses the other's work" {
   expect first.value("Notes") == "A B"
 }
 
+test "a tab that missed another's change shows the new tune as soon as it saves" {
+  tab = open_lullaby()
+  tab.store(:local, "shelf", `{"open": {"title": "March", "text": "A B"}}`, is_heard: false)
+  tab.type("Tempo", "80")
+  expect fields(tab) == ("March", "A B")
+}
+
 test "a tune is still drawn when it can't be saved" {
   tab = open_lullaby()
   tab.set_storage_full(true)
