@@ -58,6 +58,13 @@ test "a click on the roll moves to the note that's there" {
   expect last_played() == [(68, 0.0), (70, 0.5), (65, 1.0)]
 }
 
+test "the keyboard can start the tune at a later note" {
+  tab = open_tune("C D E F")
+  for key in [".", ".", "p"] { tab.press(key) }
+  wait(50ms)
+  expect last_played() == [(64, 0.0), (65, 0.5)]
+}
+
 test "a new tempo takes over in the middle of the tune" {
   tab = open_tune(study_tune)
   tab.click("Play")
