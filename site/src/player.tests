@@ -65,6 +65,39 @@ test "the keyboard can start the tune at a later note" {
   expect last_played() == [(64, 0.0), (65, 0.5)]
 }
 
+test "keys reach every place that a click does, in both directions" {
+  set_time_limit(120s)
+
+  // Each eighth is 75 wide, and there are rests at both ends and in the middle.
+  tab = open_tune("R/4 C/8 D R E/2~ | E/8 F/4 R")
+  var places = List<List<F64>>()
+  for eighth in 0..14 {
+    click_at(tab, 50.0 + 75.0 * F64(eighth), 380.0)
+    place = numbers(tab, ".bookmark", "x1")
+    if not places.has(place) { places.push(place) }
+  }
+
+  expect places == [[], [170], [245], [395], [770]]
+  for (key, indexes) in [(",", [3, 2, 1, 0, 0]), (".", [1, 2, 3, 4, 4])] {
+    for index in indexes {
+      tab.press(key)
+      expect numbers(tab, ".bookmark", "x1") == places[index]
+    }
+  }
+}
+
+test "while the tune plays, keys move from the note that's sounding" {
+  tab = open_tune("C D E F")
+  tab.press("p")
+  wait(1.3s)
+  tab.press(",")
+  wait(200ms)
+  expect last_played().map(tone => tone.0) == [62, 64, 65]
+  tab.press(".")
+  wait(50ms)
+  expect last_played() == [(64, 0.0), (65, 0.5)] and tab.is_visible("Pause")
+}
+
 test "a new tempo takes over in the middle of the tune" {
   tab = open_tune(study_tune)
   tab.click("Play")
