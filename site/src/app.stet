@@ -15,11 +15,13 @@ import ./views/tune_menu { TuneMenu }
 
 with Speaker = Synthesizer {}
 
-type Shortcut = play | fold | let_go
+type Shortcut = play | back | forward | fold | let_go
 
 // Space isn't one of these, since it belongs to whichever control has the focus.
 const commands = [
   Command { id: Shortcut.play, label: "Play or pause", keys: "p" },
+  Command { id: Shortcut.back, label: "Back a note", keys: "," },
+  Command { id: Shortcut.forward, label: "Forward a note", keys: "." },
   Command { id: Shortcut.fold, label: "Fold or unfold", keys: "f" },
   Command { id: Shortcut.let_go, label: "Stop", keys: "escape" },
 ]
@@ -27,6 +29,8 @@ const commands = [
 fn run(shortcut: Shortcut) {
   match shortcut {
     :play => player.toggle_tune()
+    :back => player.step_back()
+    :forward => player.step_forward()
     :fold => folding.toggle()
     :let_go => player.let_go()
   }

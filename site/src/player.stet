@@ -42,6 +42,21 @@ pub fn seek(tick: Int) {
   if was_playing { toggle_tune() }
 }
 
+// Before the first note is the start of the tune, which may be a rest.
+pub fn step_back() {
+  begun = notes_begun()
+  seek(if begun < 2 { 0 } else { study.tune.notes[begun - 2].start })
+}
+
+pub fn step_forward() {
+  if study.tune.notes.get(notes_begun()) is some(next) { seek(next.start) }
+}
+
+fn notes_begun() -> Int {
+  tick = if @is_playing_tune { @position } else { @bookmark }
+  study.tune.notes.count(note => F64(note.start) <= tick)
+}
+
 pub fn let_go() {
   study.choose(none)
   pause()

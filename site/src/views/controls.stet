@@ -26,7 +26,7 @@ pub view Controls() {
     <button
       class="ghost icon"
       aria-label="Back to the start"
-      data-tip="Back to the start"
+      data-tip="Back to the start. The comma and period keys move a note at a time."
       disabled={@is_empty}
       on.click={player.seek(0)}
     >
