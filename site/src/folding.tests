@@ -72,6 +72,12 @@ test "a part plays its original, and shows where it's used" {
   expect last_played() == [(64, 0.0), (60, 1.0)]
 }
 
+test "a letter that has the focus says how its part is changed" {
+  tab = open_folded()
+  tab.focus("Bar 2: part a, 2 semitones higher")
+  expect tab.texts(caption) == ["Bar 2: part a, 2 semitones higher", "D4 F♯4 E4 A4"]
+}
+
 test "the folded tune still plays, and follows what's typed" {
   tab = open_folded()
   tab.click("Play")
