@@ -78,6 +78,29 @@ test "a letter that has the focus says how its part is changed" {
   expect tab.texts(caption) == ["Bar 2: part a, 2 semitones higher", "D4 F♯4 E4 A4"]
 }
 
+fn explanation(tab: BrowserTab) -> List<Text> { tab.texts(caption) + tab.texts(css(".pointed")) }
+
+test "Tab shows all that the pointer does, for everything in the kit" {
+  set_time_limit(120s)
+  tab = open_folded()
+  at_rest = explanation(tab)
+  labels = attributes(tab, ".part", "aria-label") + attributes(tab, ".piece", "aria-label")
+  by_pointer = labels.map(label => {
+    tab.hover(label)
+    explanation(tab)
+  })
+
+  expect by_pointer.size == 6 and not by_pointer.has(at_rest)
+  tab.hover("Play")
+  tab.focus(labels[0])
+  for wanted in by_pointer {
+    expect explanation(tab) == wanted
+    tab.press("tab")
+  }
+
+  expect explanation(tab) == at_rest
+}
+
 test "the folded tune still plays, and follows what's typed" {
   tab = open_folded()
   tab.click("Play")
