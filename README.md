@@ -13,7 +13,7 @@ It's written in Stet, whose pages are experimental, and has only been tried in C
 - **Type** names and lengths, as in `D5/4 G4/8 A B C5 | D/2.`, or pick an example. An octave and a length carry on until you write another, but every sharp and flat has to be written. The rest of the notation is under the field.
 - **Play** (P). A spark leaves each phrase, and its arch lights as the echo arrives. Click among the notes to move there, or press comma and period to move a note at a time. Escape stops.
 - **Click an arch,** or its row in the table, to hear both ends together, one to each side.
-- **Fold** (F) stacks each phrase on its original. The strip of letters says how the parts go back together. Click a part or a letter to hear it.
+- **Fold** (F) stacks each phrase on its original. The strip of letters says how the parts go back together. Point at a part or a letter, or Tab to it, to see what it is. Click it to hear it.
 - Your tunes are kept in the browser, and **Copy link** shares one.
 
 ## Its rules

@@ -32,6 +32,8 @@ view PartCard(part: Size, card: Card) {
     on.keydown.space.prevent={play()}
     on.pointerenter={folding.point_at(:part(part))}
     on.pointerleave={folding.point_at(none)}
+    on.focus={folding.point_at(:part(part))}
+    on.blur={folding.point_at(none)}
   >
     <rect x={@frame.x} y={@frame.y} width={@frame.width} height={@frame.height} rx="9"/>
     <polyline class="thread" points={layout.outline(card.notes)}/>
@@ -68,6 +70,8 @@ view StripPiece(frame: Layout, use: Use) {
     on.keydown.space.prevent={player.play_passage(use.notes)}
     on.pointerenter={folding.point_at(:piece(use.first))}
     on.pointerleave={folding.point_at(none)}
+    on.focus={folding.point_at(:piece(use.first))}
+    on.blur={folding.point_at(none)}
   >
     <rect x={@span.left} y={strip_top} width={@span.width()} height={strip_height} rx="5"/>
     if @span.width() >= 10.0 * F64(@name.size) {
