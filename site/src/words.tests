@@ -96,6 +96,11 @@ test "a passage is placed by its bars, or else by its notes" {
   expect place(score.read("C D E F G"), 1, 3) == "notes 2–4"
 }
 
+test "a passage includes the bar that its last note is tied into" {
+  tune = score.read("C/8 E D/4 G/2~ | G/1 | ".repeat(2))
+  expect echo_name(tune, echo.find(tune.notes, :c, 4)[0]) == "Bars 1–2 to bars 3–4: the same"
+}
+
 test "parts don't run out of names" {
   expect [part_name(0), part_name(25), part_name(26), part_name(53)] == ["a", "z", "aa", "bbb"]
 }
