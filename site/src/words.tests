@@ -101,6 +101,41 @@ test "a passage includes the bar that its last note is tied into" {
   expect echo_name(tune, echo.find(tune.notes, :c, 4)[0]) == "Bars 1–2 to bars 3–4: the same"
 }
 
+// These tunes are typed a bar at a time, so the test knows the bars in which each note sounds.
+type Beat = struck | held | silent
+type Bar = List<Beat> where 1 <= it.size <= 3
+type Bars = List<Bar> where 1 <= it.size <= 6
+
+test "a place names the bars from a passage's first sound to its last" (bars: Bars) {
+  var text = "|", sounds_in = List<List<Int>>(), is_tied = false
+  var beats_to_come = bars.flat_map(bar => bar)
+  for index, bar in bars {
+    for beat in bar {
+      _ = beats_to_come.remove(0)
+      if beat == :silent {
+        text.add(" R")
+        continue
+      }
+
+      if not is_tied { sounds_in.push([]) }
+      sounds_in[sounds_in.size - 1].push(index + 1)
+      is_tied = beats_to_come.first() == :held
+      text.add(if is_tied { " C~" } else { " C" })
+    }
+
+    text.add(" |")
+  }
+
+  tune = score.read(text)
+  for first in 0..sounds_in.size {
+    for size in 1..=sounds_in.size - first {
+      heard = sounds_in[first..first + size].flat_map(numbers => numbers)
+      (from, to) = (heard[0], heard[heard.size - 1])
+      expect place(tune, first, size) == if from == to { "bar {from}" } else { "bars {from}–{to}" }
+    }
+  }
+}
+
 test "parts don't run out of names" {
   expect [part_name(0), part_name(25), part_name(26), part_name(53)] == ["a", "z", "aa", "bbb"]
 }
