@@ -31,6 +31,7 @@ Where [the brief](SPEC.md) was silent, this is what was decided:
 - When a figure of three notes or more is played several times running, its playings are counted from the run's first note, with or without bar lines. The figure may change in a different way each time, and may itself be a group of playings. Two neighboring playings get their arch unless a longer match hides it. A match that only slides along the run, with ends that touch but start partway through a playing, gets no arch.
 - A run begins as early as it can. So an upbeat that fits the figure is its first note, even if that note also ends the run before.
 - Where two runs overlap, the earlier keeps its count. A figure of another size that repeats inside a run has its own count, unless it's as long as a group of that run's playings. Then its count waits for a playing to start.
+- A label names every bar in which its passage sounds, including one that its last note is tied into.
 - At most the longest 120 arches are drawn, and the page says when there are more.
 - Notes that are left over between repeats become parts too, however few they are. Any single note is a transformation of any other, so lone notes share a part.
 
@@ -67,7 +68,7 @@ These hold for every input, in calls that return. Nothing proves that a call end
 ## What's only tested
 
 - Splitting the text into words, recognizing each, taking them all in turn, and bar lines. Every note's name and every length is tried, and generated tunes are typed in many ways and read back.
-- The places in a label, and that the page puts the right label on each arch and piece. A student in the tests works out the second end from a label's words alone. Places that are given in bars have only handwritten cases.
+- The places in a label, and that the page puts the right label on each arch and piece. A student in the tests works out the second end from a label's words alone. Places that are given in bars are checked on generated tunes with ties and rests.
 - That a match which fits several transformations takes the plainest. All the arches are compared with a slow model's, on generated tunes in every scale and with runs that overlap.
 - That the kit is small, that no two of its parts match, and that its pieces count their steps in the page's scale. The cuts are a greedy guess, so it isn't always the smallest.
 - Guessing the scale, an arch's color, the drawing, the controls, links, saving tunes in the browser, and which tones are sent to the synthesizer and when. A test runs the synthesizer, but none listens to it.

@@ -85,7 +85,7 @@ fn times(larger: Int, smaller: Int) -> Text {
 pub fn place(score: Score, first: Int, size: Int) -> Text {
   last = first + size - 1
   if score.bar_lines.is_empty() { return span("note", first + 1, last + 1) }
-  span("bar", score.bar_of(first), score.bar_of(last))
+  span("bar", score.bar_of(first), score.last_bar_of(last))
 }
 
 fn span(noun: Str, from: Int, to: Int) -> Text {

@@ -24,6 +24,11 @@ pub fn Score.bar_of(self, index: Int) -> Int {
   1 + @bar_lines.count(line => line <= @notes[index].start)
 }
 
+// The bar that it ends in, which is a later one if it's tied over a bar line.
+pub fn Score.last_bar_of(self, index: Int) -> Int {
+  1 + @bar_lines.count(line => line < @notes[index].end())
+}
+
 // It has one voice, a name for each note, and no more notes than the page can search.
 spec fn is_melody(score: Score) -> Bool {
   score.names.size == score.notes.size
