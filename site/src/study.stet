@@ -15,7 +15,9 @@ const most_notes_at_each_key = 150
 // This goes up whenever a tune is opened or deleted, or another tab changes what's saved.
 pub var sitting = 0
 
-live saved = storage.slot("shelf", Shelf { open: examples.minuet }, on.outside_change: @sitting += 1)
+live saved =
+  storage.slot("shelf", Shelf { open: examples.minuet }, on.outside_change: @sitting += 1)
+
 pub live sheet = @saved.value.open
 pub live other_sheets = @saved.value.others
 

@@ -1,4 +1,5 @@
 import test_tabs { css, wait }
+import ./examples
 import ./fixtures {
   SilentSpeaker, attributes, click_at, higher, last_played, numbers, open_tune, study_tune,
   upside_down,
@@ -121,4 +122,12 @@ test "the table lists each arch, and plays it from the keyboard" {
   expect attributes(tab, ".arch.featured", "aria-label") == [upside_down]
   tab.type("Notes", "C")
   expect tab.is_visible("There are no arches to list.")
+}
+
+test "the table shows the whole of a place that's past the hundredth note" {
+  set_time_limit(120s)
+  tab = test_tabs.open_tab("/")
+  tab.click("New tune")
+  tab.paste("Notes", examples.minuet.text.replace("|", " "))
+  expect not tab.overflows_horizontally(css("td", text: "notes 113–121"))
 }
