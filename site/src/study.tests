@@ -131,3 +131,15 @@ test "the table shows the whole of a place that's past the hundredth note" {
   tab.paste("Notes", examples.minuet.text.replace("|", " "))
   expect not tab.overflows_horizontally(css("td", text: "notes 113–121"))
 }
+
+test "nothing in the table is cut off, even with the widest numbers, in any window" {
+  set_time_limit(120s)
+  tab = test_tabs.open_tab("/")
+  tab.click("New tune")
+  tab.paste("Notes", each("C E D G ", "C | E | D | G | ").repeat(50))
+  for width in [360, 700, 1000, 1280] {
+    tab.resize(width, 800)
+    expect not tab.overflows_horizontally(css("td"))
+    expect tab.bounding_box(css("table")).width <= tab.bounding_box(css(":has(> table)")).width
+  }
+}
