@@ -55,9 +55,9 @@ fn echo_of(row: Row) -> Echo? {
 view EchoTable() {
   live columns = [
     data_table.column("change", "How it returns", cell_class: "wrap"),
-    data_table.column("first", "Phrase", width: 108),
-    data_table.column("second", "Echo", width: 108),
-    data_table.column("size", "Length", width: 92),
+    data_table.column("first", "Phrase", width: 108, cell_class: "wrap"),
+    data_table.column("second", "Echo", width: 108, cell_class: "wrap"),
+    data_table.column("size", "Length", width: 92, cell_class: "wrap"),
   ]
   live rows = study.shown_echoes.map(row_of)
   live table = data_table.table(@rows, row => "{row.first}-{row.second}", @columns, is_paged: false)
