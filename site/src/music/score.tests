@@ -59,6 +59,13 @@ test "a tune that's too long is cut short, with one report" {
   expect mistakes("R/1 ".repeat(2100)) == [:too_long]
 }
 
+test "the last note that fits can still be tied, and followed by a rest" {
+  score = read("{"C ".repeat(399)} D~ | D/2 R")
+  expect score.problems == []
+  expect score.notes[399] == Note { pitch: 62, start: 399 * 96, length: 288 }
+  expect score.end == 404 * 96
+}
+
 test "any text gives notes that follow one another" (picks: List<u8>, noise: Text) {
   pieces = ["C", "b", "#", "5", "/8", ".", "t", "~", " ", " ", "|", "R", "\n", noise[..]]
   score = read(picks.map(pick => pieces[pick % 14]).join(""))
