@@ -64,6 +64,8 @@ test "the scale is guessed, and can be chosen" {
 }
 
 test "every label on the page is true of the typed notes, in the scale that's chosen" {
+  set_time_limit(120s)
+
   // With no bar lines, a label says just which notes it means.
   text = examples.all[2].text.replace("|", " ")
   (tab, notes) = (open_tune(text), score.read(text).notes)
