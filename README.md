@@ -12,13 +12,9 @@ It's written in Stet, whose pages are experimental, and has only been tried in C
 
 The rules below allow each of these, and each could mislead or annoy a student.
 
-1. **Where does a run start, if it could start in two places?** When two repeated sections end on the same note, the second's arch begins a note early. So the Minuet in G, with both halves written out twice, has "Bars 32–47 to bars 48–63" and not 33–48 to 49–64. A bar line could settle it, though runs are meant to be counted alike without them. Or a run could wait for the one before it to end.
-2. **Should a match with no arch take away another's?** An undrawn slide hides the matches inside it, and a figure that's too short to draw still has slides. With a shortest phrase of 6, `G/4 G/8 E/2 | D/4 D/8 F/2 | E/4 E/8 G/2 | F/4 F/8 A/2 | G/4 G/8 E/2` is said to have no echo, though notes 3–8 return as notes 9–14. The alternative is to count only what's drawn.
-3. **Should there be a harmonic minor scale?** In A minor, `A4/8 B C5/4 | G#4/8 A B/4` has no arch, though a musician hears it a step lower.
-4. **Is an upbeat bar 1?** It is here, so every later bar is numbered one higher than in a printed score.
-5. **Should an example keep a new tempo, scale or shortest phrase?** They're forgotten when another tune is opened, unless its title or notes were changed too.
-6. **Should a held note be struck again after a pause or a new tempo?** The rest of it is lit, but silent.
-7. **Should the sound be softer, or limited?** One key that's repeated very fast can distort when both ends of an arch play together.
+1. **Is an upbeat bar 1?** It is here, so every later bar is numbered one higher than in a printed score.
+2. **Should a held note be struck again after a pause or a new tempo?** The rest of it is lit, but silent.
+3. **Should the sound be softer, or limited?** One key that's repeated very fast can distort when both ends of an arch play together.
 
 ## Using it
 
@@ -37,15 +33,18 @@ The rules below allow each of these, and each could mislead or annoy a student.
 Where [the brief](SPEC.md) was silent, this is what was decided:
 
 - A transformation moves a phrase, may mirror it, and multiplies its lengths and inner rests by one ratio.
-- Steps are counted in semitones, or else along the scale, and the arch's name says which. The scale is major or natural minor, and is guessed unless you choose it. A note outside it counts as halfway between its neighbors.
+- Steps are counted in semitones, or else along the scale, and the arch's name says which. The scale is major or natural minor, and is guessed unless you choose it. A note outside it counts as halfway between its neighbors. There's no harmonic minor, so in A minor `A4/8 B C5/4 | G#4/8 A B/4` has no arch.
 - Pitches are the piano's keys, so A♯ matches B♭. A tune has one voice, and up to 400 notes, and lasts for at most 2,000 whole notes.
 - An arch's two ends never overlap, and each has at least the "shortest phrase" of notes. The second rule holds even if the longer match has another transformation.
 - When a figure of three notes or more is played several times running, its playings are counted from the run's first note, with or without bar lines. The figure may change in a different way each time, and may itself be a group of playings. Two neighboring playings get their arch unless a longer match hides it. A match that only slides along the run, with ends that touch but start partway through a playing, gets no arch.
-- A run begins as early as it can. So an upbeat that fits the figure is its first note, even if that note also ends the run before.
+- A run begins as early as it can. So an upbeat that fits the figure is its first note, even if that note also ends the run before. The Minuet in G shows the limit of this. Its halves end on the same note, so with both written out twice it has "Bars 32–47 to bars 48–63", and not 33–48 to 49–64. A bar line wouldn't settle that, since bar 32 is a single note, and both starts open a bar.
+- A match that isn't drawn still hides the matches inside it, and a slide gets no arch even when its figure is too short to draw. So with a shortest phrase of 6, `G/4 G/8 E/2 | D/4 D/8 F/2 | E/4 E/8 G/2 | F/4 F/8 A/2 | G/4 G/8 E/2` has no arch, though notes 3–8 return as notes 9–14.
 - Where two runs overlap, the earlier keeps its count. A figure of another size that repeats inside a run has its own count, unless it's as long as a group of that run's playings. Then its count waits for a playing to start.
 - A label names every bar in which its passage sounds, including one that its last note is tied into.
 - At most the longest 120 arches are drawn, and the page says when there are more.
 - Notes that are left over between repeats become parts too, however few they are. Any single note is a transformation of any other, so lone notes share a part.
+- An example whose title and notes are untouched opens with its own tempo, scale and shortest phrase.
+- Deleting a tune leaves every other tune as it was.
 
 ## What's proved
 

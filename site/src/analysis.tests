@@ -114,6 +114,23 @@ test "a run begins on the last note of the one before, if that fits its figure" 
     == ["notes 1–4 to notes 5–8: the same", "notes 8–11 to notes 12–15: the same"]
 }
 
+test "the written-out minuet's second repeat begins on the last note of its first" {
+  bars = examples.minuet.text.split('|').list()
+  halves = [bars[..16], bars[16..32]].map(half => "{half.join("|")}|".repeat(2))
+  names = describe(halves.join(""), 5)
+  expect names.has("bars 32–47 to bars 48–63: the same")
+  expect not names.has("bars 33–48 to bars 49–64: the same")
+}
+
+test "a slide gets no arch, even when its figure is too short to draw" {
+  expect describe("G/4 G/8 E/2 | D/4 D/8 F/2 | E/4 E/8 G/2 | F/4 F/8 A/2 | G/4 G/8 E/2", 6) == []
+}
+
+test "a minor scale has no raised seventh" {
+  expect Analysis(score.read("A4/8 B C5/4 | G4/8 A B/4"), :c, 3).echoes.size == 1
+  expect Analysis(score.read("A4/8 B C5/4 | G#4/8 A B/4"), :c, 3).echoes.size == 0
+}
+
 test "a run that begins among the slides of another gets one arch" {
   // A scale turns round at its tenth note. On the way up, notes 3–6 also match notes 7–10.
   echoes = Analysis(score.read("C4 D E F G A B C5 D E D C B4"), :c, 4).echoes

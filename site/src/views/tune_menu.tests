@@ -36,6 +36,16 @@ test "a tune that has only a title so far outlasts a look at an example" {
   expect tab.value("Title") == "Homework" and tab.value("Tempo") == "80"
 }
 
+test "an untouched example opens with its own settings" {
+  tab = open_tab("/")
+  tab.type("Tempo", "80")
+  tab.type("Shortest phrase", "8")
+  tab.type("Scale", "C major / A minor")
+  pick(tab, "Frère Jacques")
+  pick(tab, "Minuet in G")
+  expect ["Tempo", "Shortest phrase", "Scale"].map(field => tab.value(field)) == ["132", "5", ""]
+}
+
 test "undoing a deletion keeps what's been typed since" {
   tab = open_lullaby()
   pick(tab, "Delete this tune")
