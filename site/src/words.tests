@@ -106,9 +106,13 @@ type Beat = struck | held | silent
 type Bar = List<Beat> where 1 <= it.size <= 3
 type Bars = List<Bar> where 1 <= it.size <= 6
 
-test "a place names the bars from a passage's first sound to its last" (bars: Bars) {
+test "a place names the bars from a passage's first sound to its last" (
+  bars: Bars,
+  is_closed: Bool,
+) {
   var text = "|", sounds_in = List<List<Int>>(), is_tied = false
   var beats_to_come = bars.flat_map(bar => bar)
+  has_upbeat = bars.size > 1 and bars[0].size < bars[1].size
   for index, bar in bars {
     for beat in bar {
       _ = beats_to_come.remove(0)
@@ -118,12 +122,13 @@ test "a place names the bars from a passage's first sound to its last" (bars: Ba
       }
 
       if not is_tied { sounds_in.push([]) }
-      sounds_in[sounds_in.size - 1].push(index + 1)
+      sounds_in[sounds_in.size - 1].push(if has_upbeat { index } else { index + 1 })
       is_tied = beats_to_come.first() == :held
       text.add(if is_tied { " C~" } else { " C" })
     }
 
-    text.add(" |")
+    // The last bar line can be left off, but a tune with none at all is placed by its notes.
+    if is_closed or index == 0 or index < bars.size - 1 { text.add(" |") }
   }
 
   tune = score.read(text)

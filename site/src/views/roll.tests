@@ -38,3 +38,28 @@ test "a first bar becomes an upbeat as soon as the second is longer" {
   expect tab.texts(css(".bar-number")) == ["1"]
   expect numbers(tab, ".bar-number", "x") == [numbers(tab, ".note", "x")[1] + 4.0]
 }
+
+test "the numbers under the notes agree with the labels, even where only some of them fit" {
+  set_time_limit(120s)
+  tab = open_tune("")
+  for (opening, first_number) in [("G/8", 0), ("R/8 G", 0), ("R/4. G/8", 1), ("G/1", 1)] {
+    for (bars, step) in [(3, 1), (44, 2)] {
+      // Each bar has one note, which ends it.
+      tab.type("Notes", "")
+      tab.paste("Notes", "{opening} | C/2{" | C".repeat(bars - 1)}")
+      note_xs = numbers(tab, ".note", "x")
+      shown = tab.texts(css(".bar-number"))
+      expect shown
+        == List.filled_by((first_number + bars).ceil_div(step), index => "{1 + index * step}")
+      for index, x in numbers(tab, ".bar-number", "x") {
+        expect shown[index] == "{first_number + note_xs.count(note_x => note_x < x - 4.0)}"
+      }
+
+      for index, label in attributes(tab, ".piece", "aria-label") {
+        x = numbers(tab, ":nth-child({index + 1} of .piece) > rect", "x")[0]
+        first_bar = label.cut(':').0.cut_text("–").0.cut(' ').1
+        expect first_bar == "{first_number + note_xs.count(note_x => note_x < x)}"
+      }
+    }
+  }
+}
