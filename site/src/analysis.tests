@@ -147,13 +147,13 @@ test "a run keeps its count, though a shorter figure's run begins inside it" {
 
 test "a repeat keeps its arch within the run of a figure that it isn't a group of" {
   // These are also four playings of three notes, starting with E D C.
-  expect describe("E D | C D E F | D E F G | A B", 3).has("bar 2 to bar 3: 1 scale step higher")
+  expect describe("E D | C D E F | D E F G | A B", 3).has("bar 1 to bar 2: 1 scale step higher")
 }
 
 test "a repeat keeps its arch if it goes on past a shorter figure's last whole playing" {
   // The first sixteen notes are also four playings of four, starting with G A B C.
   names = describe("G3/8 A B | {"C4 D E F G F E D | ".repeat(2)}", 4)
-  expect names.has("bar 2 to bar 3: the same")
+  expect names.has("bar 1 to bar 2: the same")
 }
 
 test "each example has its number of arches, and these are the ones whose ends touch" {

@@ -19,14 +19,21 @@ pub data Score {
   problems: List<Problem> = [],
 }
 
-// The number of the bar that a note starts in, from 1.
+// A first bar that's shorter than the second is an upbeat, which is bar 0.
+pub fn Score.first_bar_number(self) -> Int {
+  first_end = @bar_lines.first() else return 1
+  second_end = @bar_lines.get(1) else @end
+  if first_end < second_end - first_end { 0 } else { 1 }
+}
+
+// The number of the bar that a note starts in.
 pub fn Score.bar_of(self, index: Int) -> Int {
-  1 + @bar_lines.count(line => line <= @notes[index].start)
+  @first_bar_number() + @bar_lines.count(line => line <= @notes[index].start)
 }
 
 // The bar that it ends in, which is a later one if it's tied over a bar line.
 pub fn Score.last_bar_of(self, index: Int) -> Int {
-  1 + @bar_lines.count(line => line < @notes[index].end())
+  @first_bar_number() + @bar_lines.count(line => line < @notes[index].end())
 }
 
 // It has one voice, a name for each note, and no more notes than the page can search.

@@ -20,9 +20,10 @@ pub view Bars(frame: Layout) {
     if not study.tune.bar_lines.is_empty() {
       for index, start in @starts key index {
         x = frame.x(start)
+        number = study.tune.first_bar_number() + index
         <line class="bar-line" x1={x} x2={x} y1={horizon} y2={roll_bottom + 12.0}/>
-        if index % @numbered_every == 0 {
-          <text class="bar-number" x={x + 4.0} y={roll_bottom + 10.0}>"{index + 1}"</text>
+        if number > 0 and (number - 1) % @numbered_every == 0 {
+          <text class="bar-number" x={x + 4.0} y={roll_bottom + 10.0}>"{number}"</text>
         }
       }
     }
