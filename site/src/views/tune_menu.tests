@@ -46,6 +46,39 @@ test "an untouched example opens with its own settings" {
   expect ["Tempo", "Shortest phrase", "Scale"].map(field => tab.value(field)) == ["132", "5", ""]
 }
 
+// Makes three tunes, and opens the second.
+fn open_two_of_three() -> BrowserTab {
+  tab = open_tab("/")
+  for (title, notes) in [("One", "C D"), ("Two", "E F"), ("Three", "G A")] {
+    tab.click("New tune")
+    tab.type("Title", title)
+    tab.type("Notes", notes)
+  }
+
+  pick(tab, "Two yours")
+  tab
+}
+
+// Expects that these, with their titles and notes, are all the typed tunes that there are.
+fn expect_kept(tab: BrowserTab, tunes: [(Str, Str)]) {
+  tab.click("New tune")
+  tab.click("Tunes")
+  expect tab.count(role(:menuitem), showing: "yours") == tunes.size
+  tab.press("escape")
+  for (title, notes) in tunes {
+    pick(tab, "{title} yours")
+    expect fields(tab) == (title, notes)
+  }
+}
+
+test "deleting a tune deletes only that tune" {
+  set_time_limit(120s)
+  tab = open_two_of_three()
+  pick(tab, "Delete this tune")
+  if each(false, true) { tab.reload() }
+  expect_kept(tab, [("One", "C D"), ("Three", "G A")])
+}
+
 test "undoing a deletion keeps what's been typed since" {
   tab = open_lullaby()
   pick(tab, "Delete this tune")
