@@ -79,6 +79,20 @@ test "deleting a tune deletes only that tune" {
   expect_kept(tab, [("One", "C D"), ("Three", "G A")])
 }
 
+test "a tab that missed another's change deletes the tune that it shows" {
+  tab = open_two_of_three()
+  turned_to_three = """
+    \{
+      "open": \{"title": "Three", "text": "G A"},
+      "others": [\{"title": "One", "text": "C D"}, \{"title": "Two", "text": "E F"}]
+    }
+    """
+  tab.store(:local, "shelf", turned_to_three, is_heard: false)
+  pick(tab, "Delete this tune")
+  expect tab.is_visible("Deleted “Two”")
+  expect_kept(tab, [("One", "C D"), ("Three", "G A")])
+}
+
 test "undoing a deletion keeps what's been typed since" {
   tab = open_lullaby()
   pick(tab, "Delete this tune")
