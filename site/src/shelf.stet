@@ -37,3 +37,20 @@ pub fn Shelf.turn_to(edit self, next: Sheet) {
   @others.retain(other => other != next)
   @open = next
 }
+
+// Someone can type the same tune twice.
+spec fn Shelf.copies(self, sheet: Sheet) -> Int {
+  @others.count(other => other == sheet) + (if @open == sheet { 1 } else { 0 })
+}
+
+pub fn Shelf.discard(edit self, unwanted: Sheet) {
+  // Deleting a tune leaves every other tune as it was.
+  claim every sheet: Sheet {
+    if has_typing(sheet) and sheet != unwanted { @copies(sheet) == (old self).copies(sheet) }
+  }
+
+  // The tune itself goes, but not its twin.
+  claim if has_typing(unwanted) { @copies(unwanted) == max((old self).copies(unwanted) - 1, 0) }
+
+  @open = Sheet {}
+}

@@ -68,7 +68,8 @@ pub fn open(next: Sheet) {
 }
 
 pub fn discard() {
-  @saved.change(it => it.open = Sheet {})
+  shown = @sheet
+  @saved.change(it => it.discard(shown))
   @sitting += 1
 }
 
