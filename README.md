@@ -76,6 +76,7 @@ These hold for every input, in calls that return. Nothing proves that a call end
 - Any text gives at most 400 notes, in order, and no two sound at once.
 - Once a word has been recognized, it adds just its key for just its length, or a rest, or holds a tied note on. Its octave and length carry on. It's only refused if it's off the piano or the tune is full, and then it changes nothing. That's proved a word at a time, and not of a whole text.
 - Opening a tune keeps every other one, unless its title and notes are both blank, or both an example's. Those are never added to the menu.
+- Deleting a tune takes just that one from the list of someone's tunes. Every other keeps its title, notes and settings. That the menu passes it the tune that's shown, and saves the list, is only tested.
 
 ## What's only tested
 
@@ -83,7 +84,7 @@ These hold for every input, in calls that return. Nothing proves that a call end
 - The places in a label, and that the page puts the right label on each arch and piece. A student in the tests works out the second end from a label's words alone. Places that are given in bars are checked on generated tunes with ties and rests.
 - That a match which fits several transformations takes the plainest, and that no arch is listed twice. All the arches are compared with a slow model's, on generated tunes in every scale and with runs that overlap.
 - That the kit is small, that no two of its parts match, that the piece which is called "the original" is unchanged, and that its pieces count their steps in the page's scale. The cuts are a greedy guess, so it isn't always the smallest.
-- Guessing the scale, an arch's color, the drawing, the controls, links, typing into, deleting and saving tunes in the browser, and which tones are sent to the synthesizer and when. A test runs the synthesizer, but none listens to it.
+- Guessing the scale, an arch's color, the drawing, the controls, links, typing into and saving tunes in the browser, and which tones are sent to the synthesizer and when. A test runs the synthesizer, but none listens to it.
 
 A saved or linked tune's tempo and shortest phrase are checked at run time, as it's read. So is any index or range that the compiler couldn't prove safe. If what's saved can't be read, the page opens on the minuet without saying so, and the next save copies the old text to the browser's key "shelf.unread".
 

@@ -43,6 +43,7 @@ spec fn Shelf.copies(self, sheet: Sheet) -> Int {
   @others.count(other => other == sheet) + (if @open == sheet { 1 } else { 0 })
 }
 
+// The tune may no longer be the open one, if this tab has missed another's change.
 pub fn Shelf.discard(edit self, unwanted: Sheet) {
   // Deleting a tune leaves every other tune as it was.
   claim every sheet: Sheet {
@@ -52,5 +53,9 @@ pub fn Shelf.discard(edit self, unwanted: Sheet) {
   // The tune itself goes, but not its twin.
   claim if has_typing(unwanted) { @copies(unwanted) == max((old self).copies(unwanted) - 1, 0) }
 
-  @open = Sheet {}
+  if @open == unwanted {
+    @open = Sheet {}
+  } else if @others.find(unwanted) is some(index) {
+    _ = @others.remove(index)
+  }
 }
