@@ -39,10 +39,14 @@ pub SilentSpeaker is Speaker {
   fn hush(self) {}
 }
 
+pub fn last_tones() -> List<Tone> {
+  call = Speaker.play.calls.last() else panic("nothing was played")
+  call.args.tones
+}
+
 // The pitch of each tone that was last sent to the speaker, and its delay in seconds.
 pub fn last_played() -> List<(Int, F64)> {
-  call = Speaker.play.calls.last() else panic("nothing was played")
-  call.args.tones.map(tone => (Int(tone.pitch), tone.delay_seconds))
+  last_tones().map(tone => (Int(tone.pitch), tone.delay_seconds))
 }
 
 // Clicks a point of the picture, in its own units.

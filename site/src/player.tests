@@ -1,7 +1,7 @@
-import test_tabs { css, wait }
+import test_tabs { BrowserTab, css, wait }
 import ./fixtures {
-  SilentSpeaker, attributes, click_at, higher, last_echo, last_played, numbers, open_tune,
-  study_tune, upside_down,
+  SilentSpeaker, attributes, click_at, higher, last_echo, last_played, last_tones, numbers,
+  open_tune, study_tune, upside_down,
 }
 
 with test_tabs, Speaker = SilentSpeaker {}
@@ -106,6 +106,58 @@ test "a new tempo takes over in the middle of the tune" {
   wait(300ms)
   [first, second, _, _] = last_played() else panic("four notes are left")
   expect (second.1 - first.1 - 1.0).abs() < 0.001
+}
+
+// Each tone that was last sent to the speaker: its pitch, and its delay and length to the nearest
+// quarter of a second.
+fn last_timed() -> List<(Int, F64, F64)> {
+  last_tones().map(tone => (Int(tone.pitch), roughly(tone.delay_seconds), roughly(tone.seconds)))
+}
+
+fn roughly(seconds: F64) -> F64 { (seconds * 4.0).round() / 4.0 }
+
+fn open_slow_tune(text: Str) -> BrowserTab {
+  tab = open_tune(text)
+  tab.type("Tempo", "60")
+  tab
+}
+
+test "a held note is struck again after a pause, for what's left of it" {
+  tab = open_slow_tune("C/1 D")
+  tab.click("Play")
+  wait(1.1s)
+  tab.click("Pause")
+  tab.click("Play")
+  expect last_timed() == [(60, 0.0, 3.0), (62, 3.0, 4.0)]
+  expect last_played()[0] == (60, 0.0) and numbers(tab, ".note.sounding", "x") == [20]
+}
+
+test "a held note is struck again at a new tempo" {
+  tab = open_slow_tune("C/1 D")
+  tab.click("Play")
+  wait(1s)
+  tab.type("Tempo", "120")
+  wait(200ms)
+  expect last_timed() == [(60, 0.0, 1.5), (62, 1.5, 2.0)]
+}
+
+test "each end of an arch has its held note struck again at a new tempo" {
+  tab = open_slow_tune("C4/2 E D G | C5/1 E D G")
+  tab.click(css(".hear"))
+  wait(3s)
+  tab.type("Tempo", "120")
+  wait(200ms)
+  expect last_timed()[..3] == [(64, 0.0, 0.5), (62, 0.5, 1.0), (67, 1.5, 1.0)]
+  expect last_timed()[3..] == [(72, 0.0, 0.5), (76, 0.5, 2.0), (74, 2.5, 2.0), (79, 4.5, 2.0)]
+}
+
+test "a note that has ended isn't struck again after a pause" {
+  tab = open_slow_tune("C/4 R/2 D/4")
+  tab.click("Play")
+  wait(2.1s)
+  tab.click("Pause")
+  tab.click("Play")
+  expect last_timed() == [(62, 1.0, 1.0)]
 }
 
 test "changing the notes stops the tune, and an empty one can't be played" {
