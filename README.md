@@ -12,8 +12,7 @@ It's written in Stet, whose pages are experimental, and has only been tried in C
 
 The rules below allow each of these, and each could mislead or annoy a student.
 
-1. **Should a held note be struck again after a pause or a new tempo?** The rest of it is lit, but silent.
-2. **Should the sound be softer, or limited?** One key that's repeated very fast can distort when both ends of an arch play together.
+1. **Should the sound be softer, or limited?** One key that's repeated very fast can distort when both ends of an arch play together.
 
 ## Using it
 
@@ -44,6 +43,7 @@ Where [the brief](SPEC.md) was silent, this is what was decided:
 - A label names every bar in which its passage sounds, including one that its last note is tied into.
 - At most the longest 120 arches are drawn, and the page says when there are more.
 - Notes that are left over between repeats become parts too, however few they are. Any single note is a transformation of any other, so lone notes share a part.
+- When playing goes on partway through a note, after a pause or a new tempo, that note is struck at once, and lasts for what's left of it. That goes for each end of an arch. A note that has ended isn't struck again, and later notes keep their times. So every note that's lit has been struck, at its own pitch.
 - An example whose title and notes are untouched opens with its own tempo, scale and shortest phrase.
 - Deleting a tune leaves every other tune as it was.
 

@@ -52,20 +52,21 @@ pub fn Performance.length(self) -> Int {
 
 pub fn ticks_per_second(tempo: Int) -> F64 { F64(tempo * quarter_note) / 60.0 }
 
-// The notes that are still to come at `position`, timed from then.
+// The notes that haven't ended at `position`, timed from then. One that has begun is struck at
+// once, and lasts for what's left of it.
 pub fn Performance.tones(self, position: F64, tempo: Int) -> List<Tone> {
   rate = ticks_per_second(tempo)
   var tones = List<Tone>()
   for strand in @strands {
     for note in strand.notes {
-      wait = F64(strand.entry + note.start - strand.from) - position
-      if wait < 0.0 { continue }
-      seconds = F64(note.length) / rate
+      start = max(F64(strand.entry + note.start - strand.from), position)
+      end = F64(strand.entry + note.end() - strand.from)
+      if end <= position { continue }
       tones.push(Tone {
         pitch: note.pitch,
         voice: strand.voice,
-        delay_seconds: wait / rate,
-        seconds,
+        delay_seconds: (start - position) / rate,
+        seconds: (end - start) / rate,
       })
     }
   }

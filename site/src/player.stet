@@ -97,7 +97,7 @@ task stop_when_tune_changes {
 task follow_tempo {
   restart on study.sheet.tempo
 
-  // This waits for the slider to settle, since each new start damps the notes that are sounding.
+  // This waits for the slider to settle, since each new start strikes the held notes again.
   if @playing is none { return }
   await sleep(150ms)
   if @playing is some(piece) { perform(piece, @position) }

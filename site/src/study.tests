@@ -63,7 +63,7 @@ test "an arch interrupts the tune, which keeps its place" {
   wait(200ms)
   tab.click("Play")
   wait(50ms)
-  expect last_played().map(tone => tone.0) == [66, 64, 69, 72, 68, 70, 65]
+  expect last_played().map(tone => tone.0) == [62, 66, 64, 69, 72, 68, 70, 65]
 }
 
 test "while several arches are lit, the caption names the newest" {
