@@ -180,3 +180,14 @@ test "the picture catches up with the sound after the tab was hidden" {
   wait(50ms)
   expect numbers(tab, ".note.sounding", "x") == [860]
 }
+
+test "a hidden tab doesn't strike ended notes again when another tab changes the tempo" {
+  tab = open_slow_tune("C D E F")
+  tab.click("Play")
+  wait(500ms)
+  tab.hide()
+  wait(2s)
+  test_tabs.open_tab("/").type("Tempo", "120")
+  wait(200ms)
+  expect last_timed() == [(64, 0.0, 0.25), (65, 0.25, 0.5)]
+}
