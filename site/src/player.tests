@@ -191,3 +191,29 @@ test "a hidden tab doesn't strike ended notes again when another tab changes the
   wait(200ms)
   expect last_timed() == [(64, 0.0, 0.25), (65, 0.25, 0.5)]
 }
+
+test "whenever a tab is hidden, the tune keeps its place through each new tempo" {
+  set_time_limit(120s)
+  tab = open_slow_tune("C/2 D E F")
+  other = test_tabs.open_tab("/")
+  changes = [(2430ms, "120", (62, 0.0, 0.75)), (1130ms, "60", (64, 0.0, 1.0))]
+
+  // The tune has three stretches, at 60, 120 and 60, and the tab is hidden for a range of them.
+  for (from, to) in [(0, 0), (0, 1), (0, 2), (0, 3), (1, 2), (1, 3), (2, 3)] {
+    tab.click("Play")
+    for index, (time, tempo, held) in changes {
+      if from <= index < to { tab.hide() } else { tab.show() }
+      wait(time)
+      other.type("Tempo", tempo)
+      wait(200ms)
+      expect last_timed()[0] == held
+    }
+
+    if to == 3 { tab.hide() } else { tab.show() }
+    wait(1.5s)
+    tab.show()
+    wait(50ms)
+    expect numbers(tab, ".note.sounding", "x") == [920]
+    wait(2s)
+  }
+}
