@@ -8,6 +8,10 @@ import ./study
 var playing: Performance? = none
 var position = 0.0
 
+// When the speaker was last started, from which position, and at how many ticks a second.
+data Pace { began: MonotonicTime, from: F64, rate: F64 }
+var pace: Pace? = none
+
 // The tick from which the tune will go on.
 pub var bookmark = 0.0
 
@@ -76,15 +80,21 @@ action perform(piece: Performance, from: F64) {
   (@playing, @position) = (piece, from)
   rate = performance.ticks_per_second(study.sheet.tempo)
   Speaker.play(piece.tones(from, study.sheet.tempo))
-  began = await Window.next_frame()
+  @pace = Pace { began: Clock.monotonic(), from, rate }
   while @position < F64(piece.length()) {
-    // The sound goes on in a hidden tab, so a long gap between frames counts in full.
-    seconds = (await Window.next_frame() - began) / 1000.0 - speaker.lead_seconds
-    @position = from + max(seconds, 0.0) * rate
+    _ = await Window.next_frame()
+    @position = position_now()
   }
 
   if @is_playing_tune { @bookmark = 0.0 }
   @playing = none
+}
+
+// This goes by the clock, since the sound goes on in a hidden tab, which has no frames.
+fn position_now() -> F64 {
+  Pace { began, from, rate } = @pace else panic("nothing has been played")
+  seconds = F64((Clock.monotonic() - began).ms()) / 1000.0 - speaker.lead_seconds
+  from + max(seconds, 0.0) * rate
 }
 
 task stop_when_tune_changes {
@@ -100,7 +110,7 @@ task follow_tempo {
   // This waits for the slider to settle, since each new start strikes the held notes again.
   if @playing is none { return }
   await sleep(150ms)
-  if @playing is some(piece) { perform(piece, @position) }
+  if @playing is some(piece) { perform(piece, position_now()) }
 }
 
 pub fn is_sounding(passage: [Note]) -> Bool {
