@@ -4,9 +4,10 @@ Type a melody, and hear it beneath arches that join its repeated phrases, includ
 
 It's written in Stet, whose pages are experimental, and has only been tried in Chromium.
 
-    stet run --watch    # serves it at http://127.0.0.1:8080, and needs Node 22.15 or later
-    stet prove          # proves the claims
-    stet test           # runs the tests, and needs Chromium
+    stet run --watch       # serves it at http://127.0.0.1:8080, and needs Node 22.15 or later
+    stet prove             # proves the claims
+    stet test              # runs the tests, and needs Chromium
+    stet test --scripts    # also listens to the built page, in Chromium 140 or later
 
 ## Open questions
 
@@ -81,10 +82,11 @@ These hold for every input, in calls that return. Nothing proves that a call end
 ## What's only tested
 
 - Splitting the text into words, recognizing each, taking them all in turn, and bar lines. Every note's name and every length is tried, and generated tunes are typed in many ways and read back.
-- The places in a label, and that the page puts the right label on each arch and piece. A student in the tests works out the second end from a label's words alone. Places that are given in bars are checked on generated tunes with ties and rests.
+- The places in a label, and that the page puts the right label on each arch and piece. A student in the tests works out the second end from a label's words alone. Places that are given in bars are checked on generated tunes with ties, rests and upbeats, and against the numbers under the notes.
 - That a match which fits several transformations takes the plainest, and that no arch is listed twice. All the arches are compared with a slow model's, on generated tunes in every scale and with runs that overlap.
 - That the kit is small, that no two of its parts match, that the piece which is called "the original" is unchanged, and that its pieces count their steps in the page's scale. The cuts are a greedy guess, so it isn't always the smallest.
-- Guessing the scale, an arch's color, the drawing, the controls, links, typing into and saving tunes in the browser, and which tones are sent to the synthesizer and when. A test runs the synthesizer, but none listens to it.
+- Guessing the scale, an arch's color, the drawing, the controls, links, typing into and saving tunes in the browser, and which tones are sent to the synthesizer and when.
+- The sound. test/sound.mjs records the built page, and listens for each note's pitch, time and side, and for silence after a pause. It renders into memory, so it says nothing of whether a device's speakers wake up.
 
 A saved or linked tune's tempo and shortest phrase are checked at run time, as it's read. So is any index or range that the compiler couldn't prove safe. If what's saved can't be read, the page opens on the minuet without saying so, and the next save copies the old text to the browser's key "shelf.unread".
 

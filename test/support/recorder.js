@@ -1,0 +1,72 @@
+// This runs in the page, before the page's own script. It hands the page an audio context that
+// renders into memory, and ties the page's clock to that context's, so a recording comes out the
+// same however busy the machine is.
+{
+  const frameSeconds = 0.016
+  const realTimeout = setTimeout.bind(window)
+  const settle = () => new Promise(resolve => realTimeout(resolve))
+
+  const timers = new Map()
+  let now = 0
+  let lastTimer = 0
+  performance.now = () => now
+  window.setTimeout = (run, delay = 0) => {
+    timers.set(++lastTimer, { run, due: now + delay })
+    return lastTimer
+  }
+  window.requestAnimationFrame = run => setTimeout(() => run(now), 1)
+  window.clearTimeout = window.cancelAnimationFrame = id => timers.delete(id)
+
+  const runTimers = async () => {
+    for (const [id, { run, due }] of [...timers]) {
+      if (due <= now && timers.delete(id)) run()
+    }
+    await settle()
+  }
+
+  const find = (selector, text = "") => {
+    const found = [...document.querySelectorAll(selector)].find(it => it.textContent.includes(text))
+    if (!found) throw new Error(`the page has no ${selector} that says "${text}"`)
+    return found
+  }
+
+  // Takes the steps, and gives each side's samples as base64.
+  window.record = async (seconds, sampleRate, steps) => {
+    // The page takes the tune out of its address once it has opened it.
+    do await runTimers()
+    while (location.hash || !document.querySelector(".picture"))
+
+    const context = new OfflineAudioContext(2, Math.ceil(seconds * sampleRate), sampleRate)
+    const resume = context.resume.bind(context)
+    context.resume = async () => {}
+    window.AudioContext = function () { return context }
+
+    const ready = context.suspend(0)
+    const rendering = context.startRendering()
+    await ready
+    await steps({
+      async click(selector, text) {
+        find(selector, text).dispatchEvent(new PointerEvent("click", { bubbles: true }))
+        await runTimers()
+      },
+      async setTempo(tempo) {
+        const slider = find("[aria-label=Tempo]")
+        slider.value = tempo
+        slider.dispatchEvent(new InputEvent("input", { bubbles: true }))
+        await runTimers()
+      },
+      async wait(time) {
+        const end = context.currentTime + time
+        while (context.currentTime < end) {
+          await Promise.all([context.suspend(context.currentTime + frameSeconds), resume()])
+          now = context.currentTime * 1000
+          await runTimers()
+        }
+      },
+    })
+
+    await resume()
+    const sound = await rendering
+    return [0, 1].map(side => new Uint8Array(sound.getChannelData(side).buffer).toBase64())
+  }
+}
