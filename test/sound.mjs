@@ -92,3 +92,28 @@ test("a new tempo takes the place of the old, and strikes the held note again", 
   assert.ok(sound.between(4.2, 4.5).strength(293.66) > 0.02)
   assertNear(sound.between(5.5, 7).peak, 0, silence)
 })
+
+test("fast repeated notes stay within full scale, as both ends of an arch", async () => {
+  for (const tempo of [120, 165, 220, 240]) {
+    const { peak } = await record({ text: "A4/32 ".repeat(64), tempo }, 3, playLongestArch)
+    assert.ok(0.2 < peak && peak <= 1, `the peak at ${tempo} is ${peak}`)
+  }
+})
+
+test("each example keeps its loudness, and so does its longest arch", async () => {
+  for (const [title, seconds, tuneDecibels, archDecibels] of [
+    ["Minuet in G", 44, -18.9, -12.4],
+    ["Bach’s Invention No. 1", 23, -18.3, -16.7],
+    ["Looking-Glass Waltz", 21, -19.8, -17.2],
+    ["Ode to Joy", 30, -19.5, -12.8],
+    ["Frère Jacques", 16, -19.9, -17.1],
+  ]) {
+    const openAnd = steps => `async page => {
+      await page.click("[aria-label=Tunes]")
+      await page.click("[role=menuitem]", "${title}")
+      await (${steps})(page)
+    }`
+    assertNear((await record({}, seconds, openAnd(play))).decibels, tuneDecibels, 3)
+    assertNear((await record({}, 6, openAnd(playLongestArch))).decibels, archDecibels, 3)
+  }
+})

@@ -19,6 +19,12 @@ export class Sound {
     return Math.max(peakOf(this.left), peakOf(this.right))
   }
 
+  // The mean power of both sides.
+  get decibels() {
+    const powerOf = side => side.reduce((sum, sample) => sum + sample ** 2, 0) / side.length
+    return 10 * Math.log10((powerOf(this.left) + powerOf(this.right)) / 2)
+  }
+
   // The amplitude of one frequency, on the left and on the right.
   sides(hertz) {
     return [this.left, this.right].map(side => {
