@@ -76,6 +76,9 @@ fn strike(hall: Room, output: GainNode, tone: Tone, start: F64) -> OscillatorNod
   attack = min(0.006, tone.seconds / 2.0)
   release = start + tone.seconds * 0.94
 
+  // A short note is damped faster, or the tails of many would pile up past full scale.
+  damping = min(0.06, tone.seconds / 8.0)
+
   oscillator = OscillatorNode(context, frequency: frequency)
   oscillator.set_periodic_wave(if tone.voice == :answer { hall.music_box } else { hall.piano })
   filter = BiquadFilterNode(context, type: :lowpass, frequency: min(frequency * 9.0, 12_000.0))
@@ -84,7 +87,7 @@ fn strike(hall: Room, output: GainNode, tone: Tone, start: F64) -> OscillatorNod
   volume.gain.set_value_at_time(0.0, start)
   volume.gain.linear_ramp_to_value_at_time(0.36, start + attack)
   volume.gain.set_target_at_time(0.04, start + attack, 0.45)
-  volume.gain.set_target_at_time(0.0, release, 0.06)
+  volume.gain.set_target_at_time(0.0, release, damping)
   panner = StereoPannerNode(context, pan: pan(tone.voice))
 
   oscillator.connect(filter)
