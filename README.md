@@ -39,7 +39,7 @@ Where [the brief](SPEC.md) was silent, this is what was decided:
 - At most the longest 120 arches are drawn, and the page says when there are more.
 - Notes that are left over between repeats become parts too, however few they are. Any single note is a transformation of any other, so lone notes share a part.
 - When playing goes on partway through a note, after a pause or a new tempo, that note is struck at once, and lasts for what's left of it. That goes for each end of an arch. A note that has ended isn't struck again, and later notes keep their times. So every note that's lit has been struck, at its own pitch.
-- The sound stays within full scale, whatever the tune and tempo. Short notes are damped faster than long ones, so that they don't pile up.
+- The sound stays within full scale, whatever the tune and tempo. Short notes are damped faster than long ones, so that they don't pile up. A limiter rounds off whatever still passes nine tenths of full scale, though no tune is known to.
 - An example whose title and notes are untouched opens with its own tempo, scale and shortest phrase.
 - Deleting a tune leaves every other tune as it was.
 
@@ -81,7 +81,7 @@ These hold for every input, in calls that return. Nothing proves that a call end
 - That a match which fits several transformations takes the plainest, and that no arch is listed twice. All the arches are compared with a slow model's, on generated tunes in every scale and with runs that overlap.
 - That the kit is small, that no two of its parts match, that the piece which is called "the original" is unchanged, and that its pieces count their steps in the page's scale. The cuts are a greedy guess, so it isn't always the smallest.
 - Guessing the scale, an arch's color, the drawing, the controls, links, typing into and saving tunes in the browser, and which tones are sent to the synthesizer and when.
-- The sound. test/sound.mjs records the built page, and listens for each note's pitch, time and side, and for silence after a pause. It measures the examples' loudness, and the peaks of notes that are repeated in phase. It renders into memory, so it says nothing of whether a device's speakers wake up.
+- The sound. test/sound.mjs records the built page, and listens for each note's pitch, time and side, and for silence after a pause. It measures the examples' loudness, the peaks of notes that are repeated in phase, and what the limiter lets through. It renders into memory, so it says nothing of whether a device's speakers wake up.
 
 A saved or linked tune's tempo and shortest phrase are checked at run time, as it's read. So is any index or range that the compiler couldn't prove safe. If what's saved can't be read, the page opens on the minuet without saying so, and the next save copies the old text to the browser's key "shelf.unread".
 

@@ -10,6 +10,9 @@ after(close)
 const lead = 0.08
 const silence = 0.001
 
+// Past this share of full scale the limiter bends the sound, which is distortion too.
+const cleanPeak = 0.9
+
 const play = page => page.click("button", "Play")
 const playLongestArch = page => page.click(".arch")
 
@@ -96,7 +99,7 @@ test("a new tempo takes the place of the old, and strikes the held note again", 
 test("fast repeated notes stay within full scale, as both ends of an arch", async () => {
   for (const tempo of [120, 165, 220, 240]) {
     const { peak } = await record({ text: "A4/32 ".repeat(64), tempo }, 3, playLongestArch)
-    assert.ok(0.2 < peak && peak <= 1, `the peak at ${tempo} is ${peak}`)
+    assert.ok(0.2 < peak && peak < cleanPeak, `the peak at ${tempo} is ${peak}`)
   }
 })
 
@@ -120,7 +123,6 @@ const rhythms = [
   [["4", "32t", "32t", "32t"], 12],
 ]
 
-// Sound that had only been clipped would reach full scale, and still be distorted.
 test("notes that pile up in phase leave room below full scale, on any key", async () => {
   const keys = { A0: 27.5, E2: 82.4069, C4: 261.6256, A4: 440, G6: 1567.9817, C8: 4186.009 }
   for (const [key, hertz] of Object.entries(keys)) {
@@ -128,9 +130,17 @@ test("notes that pile up in phase leave room below full scale, on any key", asyn
       const text = lengths.map(length => `${key}/${length} `).join("").repeat(48 / lengths.length)
       const tempo = fastestTempoInPhase(hertz, notesPerQuarter)
       const { peak } = await record({ text, tempo }, 3, playLongestArch)
-      assert.ok(0.2 < peak && peak < 0.9, `${key} in ${lengths} at ${tempo} peaks at ${peak}`)
+      assert.ok(0.2 < peak && peak < cleanPeak, `${key} in ${lengths} at ${tempo} peaks at ${peak}`)
     }
   }
+})
+
+test("even tones that are far too loud come out within full scale", async () => {
+  const { peak } = await record({ text: "A4/32 ".repeat(64) }, 3, async page => {
+    page.overdrive()
+    await page.click(".arch")
+  })
+  assert.ok(0.9 < peak && peak < 1, `the peak is ${peak}`)
 })
 
 test("each example keeps its loudness, and so does its longest arch", async () => {

@@ -99,22 +99,33 @@ fn strike(hall: Room, output: GainNode, tone: Tone, start: F64) -> OscillatorNod
   oscillator
 }
 
-// Sound goes straight to the speakers, and also through a little reverberation.
+// Sound is mixed with a little reverberation, and limited on its way to the speakers.
 fn build_room() -> Room {
   context = AudioContext()
   input = GainNode(context)
   reverberation = ConvolverNode(context, buffer: fading_noise(context))
   wetness = GainNode(context, gain: 0.3)
-  input.connect(context.destination)
+  limiter = WaveShaperNode(context, curve: limiter_curve)
+  input.connect(limiter)
   input.connect(reverberation)
   reverberation.connect(wetness)
-  wetness.connect(context.destination)
+  wetness.connect(limiter)
+  limiter.connect(context.destination)
   Room {
     context,
     input,
     piano: PeriodicWave(context, imag: piano_harmonics),
     music_box: PeriodicWave(context, imag: music_box_harmonics),
   }
+}
+
+// What each sample from -1 to 1 becomes. One that's further out becomes the nearer end of this.
+const limiter_curve = List.filled_by(201, i => limited(F64(i - 100) / 100.0))
+
+// A sample is untouched up to 0.9 of full scale, and from there levels off smoothly at 0.95.
+fn limited(sample: F64) -> F64 {
+  excess = sample - sample.clamp(-0.9, 0.9)
+  sample - excess * excess.abs() / 0.2
 }
 
 // This is roughly how a hall answers a clap.

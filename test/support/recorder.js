@@ -55,6 +55,13 @@
         slider.dispatchEvent(new InputEvent("input", { bubbles: true }))
         await runTimers()
       },
+      // Makes every tone many times too loud. This has to come before the first is played.
+      overdrive() {
+        window.PeriodicWave = function (_, { imag }) {
+          const loud = Float32Array.from(imag, strength => strength * 20)
+          return context.createPeriodicWave(loud.map(() => 0), loud, { disableNormalization: true })
+        }
+      },
       async wait(time) {
         const end = context.currentTime + time
         while (context.currentTime < end) {
