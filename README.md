@@ -12,27 +12,40 @@ It's written in Stet, whose pages are experimental, and has only been tried in C
 ## Using it
 
 - **Type** names and lengths, as in `D5/4 G4/8 A B C5 | D/2.`, or pick an example. An octave and a length carry on until you write another, but every sharp and flat has to be written. The rest of the notation is under the field. Tab indents there, so press Escape and then Tab to leave it.
+- **Mark** the end of each phrase with a semicolon, and the page names the phrases and gives the tune's form, such as a a′ b a′. Point at a name in the strip, or Tab to it, to dim the arches that have no note in that phrase. Click it to hear the phrase.
 - **Play** (P). A spark leaves each phrase, and its arch lights as the echo arrives. Click among the notes to move there, or press comma and period to move a note at a time. Escape stops.
 - **Click an arch,** or its row in the table, to hear both ends together, one to each side.
-- **Fold** (F) stacks each phrase on its original. The strip of letters says how the parts go back together. Point at a part or a letter, or Tab to it, to see what it is. Click it to hear it.
+- **Fold** (F) stacks each phrase on its original. The strip of letters says how the parts go back together. Point at a part or a letter, or Tab to it, to see what it is. Click it to hear it. A marked tune has a stack for each letter, and a switch from its "Phrases" to the "Figures" that an unmarked tune folds into.
 - Your tunes are kept in the browser, and **Copy link** shares one. Every tab shows the same tune. Ctrl+Z goes back as far as when the tune was opened, or was last changed in another tab.
 
 ## Its rules
 
 1. Every arch joins passages that match exactly under its named transformation.
 2. A match wholly contained in a longer one at both ends is hidden.
-3. Unfolding the kit restores every pitch and duration of the melody.
+3. Unfolding either kit restores every note's pitch, length and start.
+4. Every note of a marked tune is in exactly one phrase, whose label is exactly true of it. A phrase gets a new letter only if it's neither a return nor a variant.
+5. Marks never change how the tune sounds, and a tune without them has its arches and its kit of figures all the same.
+
+A semicolon ends a phrase, and the next note struck starts another. It takes no time and isn't a bar line, and octaves, lengths and ties carry over it. Marks with no note between them count once, and a mark counts only with a note struck on each side. From the left, each phrase is the first of these that fits, whatever the "shortest echo" is:
+
+- **A return** matches the whole of an earlier part, original or variant, and takes its name. The earliest such part wins.
+- **A variant** begins like an earlier original. Their openings match for at least four notes, and for at least a third of each one's notes. The longest such opening wins, and then the earliest original. It's a new part, with that letter and the next prime. The kit keeps and counts only its own notes.
+- **An original** is a new part, with the next letter.
+
+The limit of this is that phrases which only end alike, or whose upbeats differ, get different letters.
 
 Where [the brief](SPEC.md) was silent, this is what was decided:
 
 - A transformation moves a phrase, may mirror it, and multiplies its lengths and inner rests by one ratio.
 - Steps are counted in semitones, or else along the scale, and the arch's name says which. The scale is major or natural minor, and is guessed unless you choose it. A note outside it counts as halfway between its neighbors. There's no harmonic minor, so in A minor `A4/8 B C5/4 | G#4/8 A B/4` has no arch.
 - Pitches are the piano's keys, so A♯ matches B♭. A tune has one voice, and up to 400 notes, and lasts for at most 2,000 whole notes.
-- An arch's two ends never overlap, and each has at least the "shortest phrase" of notes. The second rule holds even if the longer match has another transformation.
+- An arch's two ends never overlap, and each has at least the "shortest echo" of notes. The second rule holds even if the longer match has another transformation.
 - When a figure of three notes or more is played several times running, its playings are counted from the run's first note, with or without bar lines. The figure may change in a different way each time, and may itself be a group of playings. Two neighboring playings get their arch unless a longer match hides it. A match that only slides along the run, with ends that touch but start partway through a playing, gets no arch.
-- A run begins as early as it can. So an upbeat that fits the figure is its first note, even if that note also ends the run before. The Minuet in G shows the limit of this. Its halves end on the same note, so with both written out twice it has "Bars 32–47 to bars 48–63", and not 33–48 to 49–64. A bar line wouldn't settle that, since bar 32 is a single note, and both starts open a bar.
-- A match that isn't drawn still hides the matches inside it, and a slide gets no arch even when its figure is too short to draw. So with a shortest phrase of 6, `G/4 G/8 E/2 | D/4 D/8 F/2 | E/4 E/8 G/2 | F/4 F/8 A/2 | G/4 G/8 E/2` has no arch, though notes 3–8 return as notes 9–14.
+- Unless a mark settles it, a run begins as early as it can. So an upbeat that fits the figure is its first note, even if that note also ends the run before. The Minuet in G shows the limit of this. Its halves end on the same note, so with both written out twice, and no marks, it has "Bars 32–47 to bars 48–63", and not 33–48 to 49–64. A bar line wouldn't settle that, since bar 32 is a single note, and both starts open a bar.
+- A match that isn't drawn still hides the matches inside it, and a slide gets no arch even when its figure is too short to draw. So with a shortest echo of 6, `G/4 G/8 E/2 | D/4 D/8 F/2 | E/4 E/8 G/2 | F/4 F/8 A/2 | G/4 G/8 E/2` has no arch, though notes 3–8 return as notes 9–14.
 - Where two runs overlap, the earlier keeps its count. A figure of another size that repeats inside a run has its own count, unless it's as long as a group of that run's playings. Then its count waits for a playing to start.
+- Marks come before those rules. A figure that repeats at once from a phrase's first note is counted from there, even partway through a shorter figure's playing. A repeat of the same size whose first playing would cross that mark gives way, even if its run began on an earlier phrase. But if that repeat starts a phrase itself, as it does on the tune's first note, the earlier keeps its count. Otherwise arches may cross marks.
+- Each tune opens on "Phrases". The switch changes the strip and the kit, and nothing else.
 - A first bar that's shorter than the second is an upbeat. Rests count toward a bar's length, and the tune's end closes its last bar. The bar after an upbeat is bar 1. The upbeat has no number under the notes, and the arches, table, captions and kit call it bar 0. There's no time signature, so a first bar that's mistyped short is taken for an upbeat.
 - A bar has the same number everywhere on the page.
 - A label names every bar in which its passage sounds, including one that its last note is tied into.
@@ -40,7 +53,7 @@ Where [the brief](SPEC.md) was silent, this is what was decided:
 - Notes that are left over between repeats become parts too, however few they are. Any single note is a transformation of any other, so lone notes share a part.
 - When playing goes on partway through a note, after a pause or a new tempo, that note is struck at once, and lasts for what's left of it. That goes for each end of an arch. A note that has ended isn't struck again, and later notes keep their times. So every note that's lit has been struck, at its own pitch.
 - The sound stays within full scale, whatever the tune and tempo. Short notes are damped faster than long ones, so that they don't pile up. A limiter rounds off whatever still passes nine tenths of full scale, though no tune is known to.
-- An example whose title and notes are untouched opens with its own tempo, scale and shortest phrase.
+- An example whose title and notes are untouched opens with its own tempo, scale and shortest echo. The texts that the examples had before they were marked count as untouched too.
 - Deleting a tune leaves every other tune as it was.
 
 ## What's proved
@@ -83,7 +96,7 @@ These hold for every input, in calls that return. Nothing proves that a call end
 - Guessing the scale, an arch's color, the drawing, the controls, links, typing into and saving tunes in the browser, and which tones are sent to the synthesizer and when.
 - The sound. test/sound.mjs records the built page, and listens for each note's pitch, time and side, and for silence after a pause. It measures the examples' loudness, the peaks of notes that are repeated in phase, and what the limiter lets through. It renders into memory, so it says nothing of whether a device's speakers wake up.
 
-A saved or linked tune's tempo and shortest phrase are checked at run time, as it's read. So is any index or range that the compiler couldn't prove safe. If what's saved can't be read, the page opens on the minuet without saying so, and the next save copies the old text to the browser's key "shelf.unread".
+A saved or linked tune's tempo and shortest echo are checked at run time, as it's read. So is any index or range that the compiler couldn't prove safe. If what's saved can't be read, the page opens on the minuet without saying so, and the next save copies the old text to the browser's key "shelf.unread".
 
 ## The code
 
