@@ -51,7 +51,7 @@ test "a mistake is explained, and the rest of the tune is still drawn" {
 test "phrases that are shorter than the setting get no arch" {
   tab = open_tune(study_tune)
   expect tab.count(css(".arch")) == 3
-  tab.type("Shortest phrase", "5")
+  tab.type("Shortest echo", "5")
   expect tab.count(css(".arch")) == 0
 }
 

@@ -11,12 +11,12 @@ pub const higher = "Bar 1 to bar 2: 2 semitones higher"
 pub const upside_down = "Bar 1 to bar 4: upside down, starting 1 octave higher, twice as slow"
 pub const last_echo = "Bar 2 to bar 4: upside down, starting 10 semitones higher, twice as slow"
 
-// Opens the page on a tune, at 120 quarter notes a minute and with phrases of four notes or more.
+// Opens the page on a tune, at 120 quarter notes a minute and with echoes of four notes or more.
 pub fn open_tune(text: Str) -> BrowserTab {
   tab = open_tab("/")
   tab.set_frame_rate(30)
   tab.type("Notes", text)
-  tab.type("Shortest phrase", "4")
+  tab.type("Shortest echo", "4")
   tab.type("Tempo", "120")
   tab
 }

@@ -12,7 +12,7 @@ pub const most_shortest = 16
 // In quarter notes a minute.
 pub type Tempo = Int where slowest <= it <= fastest
 
-// The fewest notes that count as a phrase.
+// The fewest notes that count as an echo.
 pub type Shortest = Int where least_shortest <= it <= most_shortest
 
 // With no `scale`, the page guesses one.

@@ -101,10 +101,11 @@ test "the legend counts each kind, and hides it" {
 
 test "the page says when it leaves out the shorter arches" {
   tab = test_tabs.open_tab("/")
-  tab.type("Shortest phrase", "3")
+  tab.type("Shortest echo", "3")
   expect tab.count(css(".arch")) == 120
   expect tab.attribute(css(".arch:first-child"), "aria-label") == "Bars 1–6 to bars 9–14: the same"
-  expect tab.has_text(caption, "Only the longest 120 are shown.")
+  expect tab.texts(caption)[1]
+    == "Only the longest 120 are shown. Raise the shortest echo to thin them out."
 }
 
 test "the table lists each arch, and plays it from the keyboard" {

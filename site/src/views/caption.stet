@@ -44,7 +44,7 @@ fn hint() -> Text {
   }
 
   if study.wanted_echoes.size > sky.most_arches {
-    return "Only the longest {sky.most_arches} are shown. Raise the shortest phrase to thin them out."
+    return "Only the longest {sky.most_arches} are shown. Raise the shortest echo to thin them out."
   }
 
   "Each arch joins a phrase to its return. Click one to hear both ends together."

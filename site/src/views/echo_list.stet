@@ -19,10 +19,10 @@ pub view EchoList() {
 view Settings() {
   <div class="settings">
     <label>
-      <span>"Shortest phrase: {study.sheet.shortest} notes"</span>
+      <span>"Shortest echo: {study.sheet.shortest} notes"</span>
       <input
         type="range"
-        aria-label="Shortest phrase"
+        aria-label="Shortest echo"
         min={sheet.least_shortest}
         max={sheet.most_shortest}
         value={study.sheet.shortest}

@@ -39,11 +39,11 @@ test "a tune that has only a title so far outlasts a look at an example" {
 test "an untouched example opens with its own settings" {
   tab = open_tab("/")
   tab.type("Tempo", "80")
-  tab.type("Shortest phrase", "8")
+  tab.type("Shortest echo", "8")
   tab.type("Scale", "C major / A minor")
   pick(tab, "Frère Jacques")
   pick(tab, "Minuet in G")
-  expect ["Tempo", "Shortest phrase", "Scale"].map(field => tab.value(field)) == ["132", "5", ""]
+  expect ["Tempo", "Shortest echo", "Scale"].map(field => tab.value(field)) == ["132", "5", ""]
 }
 
 // Makes three tunes, and opens the second.
