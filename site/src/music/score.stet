@@ -10,11 +10,13 @@ pub const most_notes = 400
 pub data Token { text: Text, line: Size, column: Size }
 pub data Problem { token: Token, mistake: Mistake }
 
-// `names` has each note's name as it was spelled, and `bar_lines` has the time of each "|".
+// `names` has each note's name as it was spelled, and `bar_lines` has the time of each "|". `marks`
+// has the index of each note that starts a phrase, but for the tune's first.
 pub data Score {
   notes: List<Note> = [],
   names: List<Text> = [],
   bar_lines: List<Tick> = [],
+  marks: List<Size> = [],
   end: Tick = 0,
   problems: List<Problem> = [],
 }
@@ -46,8 +48,14 @@ spec fn is_melody(score: Score) -> Bool {
     }
 }
 
+// Each mark has a note on either side, and no two are in one place.
+spec fn has_marks_between_notes(score: Score) -> Bool {
+  every mark in score.marks { 0 < mark < score.notes.size }
+    and every i in 1..score.marks.size { score.marks[i - 1] < score.marks[i] }
+}
+
 pub fn read(text: Str) -> Score {
-  claim is_melody(result)
+  claim is_melody(result) and has_marks_between_notes(result)
 
   var reader = Reader {}
   for token in tokens(text) {
@@ -62,9 +70,9 @@ pub fn read(text: Str) -> Score {
 }
 
 const separators = ascii_set(" \t\r,")
-const word_ends = ascii_set(" \t\r,|")
+const word_ends = ascii_set(" \t\r,|;")
 
-// A bar line is a word of its own, even with no space beside it.
+// A bar line or a mark is a word of its own, even with no space beside it.
 fn tokens(text: Str) -> List<Token> {
   var found = List<Token>()
   for index, typed in text.lines() {
@@ -87,17 +95,29 @@ type Reader {
   octave: Int = 4,
   length: Length = quarter_note,
   tie: Token? = none,
+  has_phrase_ended: Bool = false,
 }
 
 spec fn Reader.is_between_words(self) -> Bool {
-  is_melody(@score) and (@tie is none or @score.notes.last()?.end() == @score.end)
+  is_melody(@score)
+    and has_marks_between_notes(@score)
+    and (@tie is none or @score.notes.last()?.end() == @score.end)
 }
 
 fn Reader.read(edit self, token: Token) {
   proved require @is_between_words()
   claim @is_between_words()
 
-  if token.text == "|" { @add_bar_line() } else { @add_word(word.read(token.text), token) }
+  // A mark takes no time and isn't a bar line. The octave, the length and a tie carry over it.
+  claim if token.text == ";" {
+    succeeds and identical(self, Reader { ..old self, has_phrase_ended: true })
+  }
+
+  match token.text {
+    "|" => @add_bar_line()
+    ";" => @has_phrase_ended = true
+    else => @add_word(word.read(token.text), token)
+  }
 }
 
 fn Reader.add_word(edit self, written: Word, token: Token) {
@@ -174,6 +194,8 @@ fn Reader.add_note(edit self, name: Str, semitone: Int, octave: Int, length: Len
     @drop_tie()
     @score.notes.push(Note { pitch, start: @score.end, length })
     @score.names.push("{name}{octave}")
+    if @has_phrase_ended and count > 0 { @score.marks.push(count) }
+    @has_phrase_ended = false
   }
 
   @octave = octave

@@ -38,6 +38,31 @@ test "bar lines number the bars" {
   expect [0, 1, 2, 3, 5].map(index => score.bar_of(index)) == [1, 1, 2, 3, 3]
 }
 
+test "a mark starts a phrase at the next note that's struck" {
+  expect read("C D ; E F;G").marks == [2, 4]
+  expect read("C ; R H4 | D").marks == [1]
+  expect read("C~ ; C D").marks == [1]
+}
+
+test "marks count once, and only with a note struck on each side" {
+  expect read("C ;; R ; | ; D").marks == [1]
+  expect read(each(";", "; C D ;", "R ; C D ; R", "C~ ; C", "C ; H4")).marks == []
+  expect read("{"C ".repeat(400)} ; D").marks == []
+}
+
+test "a mark isn't a bar line, and octaves, lengths and ties carry over it" {
+  score = read("; C4/4 E D G~;G;; R C5 E D G/2 ;")
+  expect score == Score { ..read("C4/4 E D G~ G R C5 E D G/2"), marks: [4] }
+  expect score.problems == [] and score.bar_lines == [] and score.notes.size == 8
+  expect read("C5/8;D").notes == read("C5/8 D5/8").notes
+}
+
+test "marks never change how any text sounds" (picks: List<u8>) {
+  pieces = ["C", "D", "C~ ", "5", "/8", "~", " ", "|", "R", "\n", ";", ";"]
+  text = picks.map(pick => pieces[pick % 12]).join("")
+  expect Score { ..read(text), marks: [] } == read(text.replace(";", " "))
+}
+
 test "a word that can't be read is skipped, and changes nothing after it" {
   score = read("C5/8\n  C9/2 D")
   expect score.notes == read("C5/8 D").notes
@@ -93,6 +118,8 @@ table Gap       | typed: Str {
   new_line      | "\r\n"
   bar           | "|"
   double_bar    | " ||\n"
+  mark          | ";"
+  marked_bar    | " ;|; "
   bad_name      | " H2/2~ "
   bad_length    | " D2/3~ "
   off_the_piano | " D9/2~ "
@@ -126,7 +153,8 @@ fn Typist.add_word(edit self, name: Str, written: Written, is_tied: Bool) {
   @text.add("{name}{length}{if is_tied { "~" } else { "" }}{written.gap.typed}")
   @value = written.value
   @meant.end += written.value.ticks
-  if written.gap is :bar | :double_bar { @meant.bar_lines.push(@meant.end) }
+  if written.gap is :bar | :double_bar | :marked_bar { @meant.bar_lines.push(@meant.end) }
+  if written.gap is :mark | :marked_bar { @meant.marks.push(@meant.notes.size) }
 }
 
 fn Typist.add_note(edit self, pitch: Pitch, words: [Written]) {
@@ -154,8 +182,12 @@ test "a tune reads back as it was meant, however it's typed" (events: Events) {
     }
   }
 
+  marks = List
+    .filled_by(typist.meant.notes.size, index => Size(index))
+    .filter(index => index > 0 and typist.meant.marks.has(index))
+
   score = read(typist.text)
-  expect Score { ..score, problems: [] } == typist.meant
+  expect Score { ..score, problems: [] } == Score { ..typist.meant, marks }
 
   // Just the bad words are reported, each at the place where it was typed.
   gaps = events.flat_map(event => event.words.map(written => written.gap))

@@ -57,5 +57,6 @@ view Guide() {
     <div><dt>"/4. /8t"</dt><dd>"A dotted note, and one of a triplet."</dd></div>
     <div><dt>"R/4"</dt><dd>"A rest."</dd></div>
     <div><dt>"C~ | C"</dt><dd>"A tie, over a bar line."</dd></div>
+    <div><dt>"C D ; E F"</dt><dd>"A semicolon ends a phrase. Mark them to see the form."</dd></div>
   </dl>
 }
