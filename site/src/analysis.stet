@@ -31,20 +31,18 @@ pub type Analysis {
   }
   // One whose ends touch goes from a playing to the next.
   claim every found in @echoes {
-    if run.ends_touch(found) {
-      run.is_playing(@score.notes, @scale, found.first, found.size)
-    }
+    if run.ends_touch(found) { run.is_playing(@score, @scale, found.first, found.size) }
   }
   // None only slides along a run, by starting partway through a playing of its own size.
   claim every found in @echoes {
     every first in found.first - found.size + 1..found.first {
-      if run.ends_touch(found) { not run.is_playing(@score.notes, @scale, first, found.size) }
+      if run.ends_touch(found) { not run.is_playing(@score, @scale, first, found.size) }
     }
   }
   // Neighboring playings have their echo unless a longer match hides it, and so do any two passages
   // that match without touching.
   claim every wanted: Echo {
-    if is_owed_an_arch(@score.notes, @scale, @shortest, wanted) { echo.is_covered(@echoes, wanted) }
+    if is_owed_an_arch(@score, @scale, @shortest, wanted) { echo.is_covered(@echoes, wanted) }
   }
   // These two hold however runs are counted. No two echoes are one repeat, slid along.
   claim every found in @echoes {
@@ -52,10 +50,11 @@ pub type Analysis {
       not (other.size == found.size and run.is_slide_of(found, other))
     }
   }
-  // And a repeat only loses its echo to an earlier one that doesn't lose its own.
+  // And a repeat only loses its echo to one that doesn't lose its own, and that's earlier or starts
+  // on a mark.
   claim every wanted: Echo {
     if is_passed_over(@score.notes, @scale, @shortest, @echoes, wanted) {
-      has_a_rival(@score.notes, @scale, @shortest, @echoes, wanted)
+      has_a_rival(@score, @scale, @shortest, @echoes, wanted)
     }
   }
   // Unfolding the kit restores every note.
@@ -69,9 +68,9 @@ spec fn is_unhidden_match(notes: [Note], scale: Scale, shortest: Int, wanted: Ec
   }
 }
 
-spec fn is_owed_an_arch(notes: [Note], scale: Scale, shortest: Int, wanted: Echo) -> Bool {
-  is_unhidden_match(notes, scale, shortest, wanted)
-    and (not run.ends_touch(wanted) or run.is_playing(notes, scale, wanted.first, wanted.size))
+spec fn is_owed_an_arch(score: Score, scale: Scale, shortest: Int, wanted: Echo) -> Bool {
+  is_unhidden_match(score.notes, scale, shortest, wanted)
+    and (not run.ends_touch(wanted) or run.is_playing(score, scale, wanted.first, wanted.size))
 }
 
 spec fn is_passed_over(
@@ -86,33 +85,33 @@ spec fn is_passed_over(
 
 // The rival has its echo, unless it's hidden or too short.
 spec fn has_a_rival(
-  notes: [Note],
+  score: Score,
   scale: Scale,
   shortest: Int,
   echoes: [Echo],
   wanted: Echo,
 ) -> Bool {
   any rival: Echo {
-    echo.is_match(notes, scale, 3, rival)
-      and run.is_slide_of(wanted, rival)
-      and not is_passed_over(notes, scale, shortest, echoes, rival)
+    echo.is_match(score.notes, scale, 3, rival)
+      and run.may_yield(score, wanted, rival)
+      and not is_passed_over(score.notes, scale, shortest, echoes, rival)
   }
 }
 
 pub fn Analysis.new(take score: Score, scale: Scale, shortest: Shortest) -> Analysis {
   claim result.score == score and result.scale == scale and result.shortest == shortest
 
-  echoes = without_slides(score.notes, scale, echo.find(score.notes, scale, shortest))
+  echoes = without_slides(score, scale, echo.find(score.notes, scale, shortest))
   prove every found in echoes { meaning.is_true_echo(score.notes, found) } by {
     meaning.is_what_the_search_means(score.notes, found)
   }
 
   prove every wanted: Echo {
     if is_passed_over(score.notes, scale, shortest, echoes, wanted) {
-      has_a_rival(score.notes, scale, shortest, echoes, wanted)
+      has_a_rival(score, scale, shortest, echoes, wanted)
     }
   } by {
-    run.yields_to_a_playing(score.notes, scale, wanted)
+    run.yields_to_a_playing(score, scale, wanted)
   }
 
   folded = kit.fold(score.notes, scale, cuts.choose(score.notes, scale, shortest))
@@ -121,19 +120,19 @@ pub fn Analysis.new(take score: Score, scale: Scale, shortest: Shortest) -> Anal
 
 // A figure that's played three times running also matches if both ends slide along by a note, or by
 // two. So an echo whose ends touch is only kept if it goes from one playing to the next.
-fn without_slides(notes: [Note], scale: Scale, echoes: [Echo]) -> List<Echo> {
+fn without_slides(score: Score, scale: Scale, echoes: [Echo]) -> List<Echo> {
   claim every kept in result { echoes.has(kept) }
   claim every kept in result {
-    if is_back_to_back(kept) { run.is_playing(notes, scale, kept.first, kept.size) }
+    if is_back_to_back(kept) { run.is_playing(score, scale, kept.first, kept.size) }
   }
 
   claim every found in echoes {
-    if not is_back_to_back(found) or run.is_playing(notes, scale, found.first, found.size) {
+    if not is_back_to_back(found) or run.is_playing(score, scale, found.first, found.size) {
       result.has(found)
     }
   }
 
-  playings = run.count(notes, scale, echoes.filter(is_back_to_back).map(found => Int(found.size)))
+  playings = run.count(score, scale, echoes.filter(is_back_to_back).map(found => Int(found.size)))
   echoes.filter(found => not is_back_to_back(found) or playings[found.size].has(found.first))
 }
 

@@ -122,6 +122,37 @@ test "the written-out minuet's second repeat begins on the last note of its firs
   expect not names.has("bars 33–48 to bars 49–64: the same")
 }
 
+test "a figure that repeats from a mark is counted from there" {
+  text = "C4/8 G E G | C G E G ; | B3 G4 D G | B3 G4 D G"
+  expect describe(text, 4) == ["bar 1 to bar 2: the same", "bar 3 to bar 4: the same"]
+  expect describe(text.replace(";", ""), 4)
+    == ["bar 1 to bar 2: the same", "bars 2–3 to bars 3–4: the same"]
+}
+
+// Each arch whose ends touch, by its first note and its size.
+fn touching_arches(text: Str) -> List<Text> {
+  Analysis(score.read(text), :c, 4).echoes
+    .filter(found => found.second == found.first + found.size)
+    .map(found => "{found.first}+{found.size}")
+}
+
+test "a repeat that crosses a mark gives way, unless it starts a phrase too" {
+  expect touching_arches("A3/1 G4/8 C G E G C G E G") == ["1+4"]
+  expect touching_arches("A3/1 G4/8 ; C G E G C G E G") == ["2+4"]
+  expect touching_arches("A3/1 ; G4/8 ; C G E G C G E G") == ["1+4"]
+  expect touching_arches("G4/8 ; C G E G C G E G") == ["0+4"]
+}
+
+test "an arch crosses a mark from which no figure of its size repeats" {
+  expect touching_arches("A3/1 C4/8 G ; E G C G ; E G") == ["1+4"]
+}
+
+test "a group is counted from a mark, though that's partway through a shorter figure's playing" {
+  text = "{changing_run} B3 D/8 E/4 G | F A2/8 B/4 D3 |"
+  expect touching_arches(text) == ["0+4", "4+4", "4+8", "12+4"]
+  expect touching_arches(text.replace("B4", "; B4")) == ["0+4", "3+8", "4+4", "12+4"]
+}
+
 test "a slide gets no arch, even when its figure is too short to draw" {
   expect describe("G/4 G/8 E/2 | D/4 D/8 F/2 | E/4 E/8 G/2 | F/4 F/8 A/2 | G/4 G/8 E/2", 6) == []
 }
@@ -281,22 +312,42 @@ fn overlapping_runs(opening: Steps, extra: Few, overlaps: Overlaps) -> List<Int>
   steps
 }
 
+// A tune that would run off the piano comes round again at its other end.
+fn walk(steps: [Int]) -> List<Note> {
+  var notes = List<Note>(), height = 0
+  for step in steps {
+    height += step
+    add_note(edit notes, (height + 21).floor_mod(49) - 21, 48)
+  }
+
+  notes
+}
+
 test "runs that overlap get the arches that a musician would give them" (
   opening: Steps,
   extra: Few,
   overlaps: Overlaps,
   longer: Few,
 ) {
-  // A tune that would run off the piano comes round again at its other end.
-  var notes = List<Note>(), height = 0
-  for step in overlapping_runs(opening, extra, overlaps) {
-    height += step
-    add_note(edit notes, (height + 21).floor_mod(49) - 21, 48)
-  }
-
+  notes = walk(overlapping_runs(opening, extra, overlaps))
   for shortest in [3, 4 + longer] {
     expect Analysis(Score { notes }, :c, shortest).echoes == musician.arches(notes, :c, shortest)
   }
+}
+
+type Places = List<u8> where 1 <= it.size <= 8
+
+test "so do runs with marks anywhere in them, and their kit of figures is the same" (
+  opening: Steps,
+  extra: Few,
+  overlaps: Overlaps,
+  places: Places,
+) {
+  notes = walk(overlapping_runs(opening, extra, overlaps))
+  marks = samples.marks_at(places, notes.size)
+  marked = Analysis(Score { notes, marks }, :c, 3)
+  expect marked.echoes == musician.arches(notes, :c, 3, marks: marks)
+  expect marked.kit == Analysis(Score { notes }, :c, 3).kit
 }
 
 test "a varied motif gets the musician's arches, in any scale" (variations: Variations) {
@@ -307,5 +358,5 @@ test "a varied motif gets the musician's arches, in any scale" (variations: Vari
 test "the examples get the musician's arches" {
   read = score.read(examples.all[each(0..examples.all.size)].text)
   key = scale.guess(read.notes)
-  expect Analysis(read, key, 3).echoes == musician.arches(read.notes, key, 3)
+  expect Analysis(read, key, 3).echoes == musician.arches(read.notes, key, 3, marks: read.marks)
 }

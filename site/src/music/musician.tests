@@ -95,14 +95,27 @@ pub fn outermost_matches(notes: [Note], scale: Scale, shortest: Int) -> List<Ech
 // The notes from `first` up to `end` are whole playings of `size` notes.
 data Run { first: Int, end: Int, size: Int }
 
+// The first notes of phrases, from which a figure of this size is counted whatever else repeats.
+fn settled_starts(repeats: [(Int, Int)], marks: [Size], size: Int) -> List<Int> {
+  var settled = List<Int>()
+  for start in [0] + marks {
+    is_clear = settled.all(earlier => earlier + size <= start)
+    if is_clear and repeats.has((start, size)) { settled.push(start) }
+  }
+
+  settled
+}
+
 // Follows each run to its end before looking for the next, and takes shorter figures first.
-fn runs(notes: [Note], scale: Scale) -> List<Run> {
+fn runs(notes: [Note], scale: Scale, marks: [Size]) -> List<Run> {
   repeats = every_match(notes, scale, 3)
     .filter(found => found.second == found.first + found.size)
     .map(found => (Int(found.first), Int(found.size)))
 
   var found = List<Run>()
   for size in 3..=notes.size / 2 {
+    settled = settled_starts(repeats, marks, size)
+    allowed = repeats.filter(((first, _)) => not settled.any(start => 0 < start - first < size))
     var at = 0
     while at < notes.size {
       is_off_the_count = found.any(run => {
@@ -112,9 +125,9 @@ fn runs(notes: [Note], scale: Scale) -> List<Run> {
           and (at - run.first) % run.size != 0
       })
 
-      if repeats.has((at, size)) and not is_off_the_count {
+      if settled.has(at) or (allowed.has((at, size)) and not is_off_the_count) {
         first = at
-        while repeats.has((at, size)) { at += size }
+        while allowed.has((at, size)) { at += size }
         found.push(Run { first, end: at + size, size })
       }
 
@@ -125,8 +138,8 @@ fn runs(notes: [Note], scale: Scale) -> List<Run> {
   found
 }
 
-pub fn arches(notes: [Note], scale: Scale, shortest: Int) -> List<Echo> {
-  counted = runs(notes, scale)
+pub fn arches(notes: [Note], scale: Scale, shortest: Int, marks: [Size] = []) -> List<Echo> {
+  counted = runs(notes, scale, marks)
   outermost_matches(notes, scale, shortest).filter(found => {
     found.second > found.first + found.size or counted.any(run => {
       run.size == found.size

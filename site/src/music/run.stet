@@ -1,41 +1,56 @@
 // A run is a figure that's played several times running, each time under any change. Its playings
-// are counted from its first note.
+// are counted from its first note, and a mark settles which note that is.
 import ./echo { Echo }
-import ./note { Note }
 import ./scale { Scale }
+import ./score { Score }
 
 // Two notes match so many others that a run of them says nothing about where a phrase starts.
 const shortest_figure = 3
 
 // Whether the `size` notes from `first` are a playing, and another follows. Where two runs of one
-// size overlap, the earlier keeps its count. A run of groups waits for a playing to start.
-pub spec fn is_playing(notes: [Note], scale: Scale, first: Int, size: Int) -> Bool {
+// size overlap, the earlier keeps its count. Unless it starts a phrase, a repeat gives way to one
+// that does, and a run of groups waits for a playing to start.
+pub spec fn is_playing(score: Score, scale: Scale, first: Int, size: Int) -> Bool {
   decreases (max(size, 0), 1, max(first + 1, 0))
 
   if first < 0 or size < shortest_figure { return false }
-  returns_at_once(notes, scale, first, size)
-    and every earlier in first - size + 1..first { not is_playing(notes, scale, earlier, size) }
-    and (is_playing(notes, scale, first - size, size) or not has_to_wait(notes, scale, first, size))
+  returns_at_once(score, scale, first, size)
+    and every earlier in first - size + 1..first { not is_playing(score, scale, earlier, size) }
+    and (starts_a_phrase(score, first)
+      or (not gives_way(score, scale, first, size)
+        and (is_playing(score, scale, first - size, size)
+          or not has_to_wait(score, scale, first, size))))
+}
+
+pub spec fn starts_a_phrase(score: Score, index: Int) -> Bool {
+  index == 0 or any mark in score.marks { mark == index }
+}
+
+// Whether these notes cross a mark, from which a figure of their size repeats at once.
+spec fn gives_way(score: Score, scale: Scale, first: Int, size: Int) -> Bool {
+  any mark in score.marks {
+    first < mark < first + size and returns_at_once(score, scale, mark, size)
+  }
 }
 
 // Whether `first` is partway through a shorter figure's playing, `size` notes are a group of those,
 // and their run lasts for all of the passage and its echo.
-spec fn has_to_wait(notes: [Note], scale: Scale, first: Int, size: Int) -> Bool {
+spec fn has_to_wait(score: Score, scale: Scale, first: Int, size: Int) -> Bool {
   decreases (max(size, 0), 0, 0)
 
   any figure in shortest_figure..size {
     size % figure == 0 and any start in first - figure + 1..first {
-      goes_on(notes, scale, start, figure, 2 * size / figure)
+      goes_on(score, scale, start, figure, 2 * size / figure)
     }
   }
 }
 
 // Whether a playing starts at `start`, and at least this many more follow it.
-spec fn goes_on(notes: [Note], scale: Scale, start: Int, figure: Int, more: Int) -> Bool {
+spec fn goes_on(score: Score, scale: Scale, start: Int, figure: Int, more: Int) -> Bool {
   decreases (max(figure, 0), 2, 0)
 
-  is_playing(notes, scale, start, figure)
-    and every i in 1..more { is_playing(notes, scale, start + i * figure, figure) }
+  is_playing(score, scale, start, figure)
+    and every i in 1..more { is_playing(score, scale, start + i * figure, figure) }
 }
 
 // Whether `later` starts partway through the figure that `earlier` repeats, and is as long as that
@@ -47,54 +62,75 @@ pub spec fn is_slide_of(later: Echo, earlier: Echo) -> Bool {
     and later.size % earlier.size == 0
 }
 
+// Whether `wanted` starts partway through `rival`'s figure, or crosses the mark that it starts on.
+pub spec fn may_yield(score: Score, wanted: Echo, rival: Echo) -> Bool {
+  is_slide_of(wanted, rival)
+    or (rival.size == wanted.size
+      and is_slide_of(rival, wanted)
+      and starts_a_phrase(score, rival.first)
+      and not starts_a_phrase(score, wanted.first))
+}
+
 // The claims don't borrow the code's `is_back_to_back`, or a slip in it would change them too.
 pub spec fn ends_touch(found: Echo) -> Bool { found.second - found.first == found.size }
 
-// A repeat that isn't counted starts partway through a playing, and is as long as one or more.
-pub proof fn yields_to_a_playing(notes: [Note], scale: Scale, slide: Echo) {
-  require echo.is_match(notes, scale, shortest_figure, slide) and ends_touch(slide)
-  require not is_playing(notes, scale, slide.first, slide.size)
+// A repeat that isn't counted has yielded to one that is.
+pub proof fn yields_to_a_playing(score: Score, scale: Scale, slide: Echo) {
+  require echo.is_match(score.notes, scale, shortest_figure, slide) and ends_touch(slide)
+  require not is_playing(score, scale, slide.first, slide.size)
   claim any rival: Echo {
-    echo.is_match(notes, scale, shortest_figure, rival)
-      and is_slide_of(slide, rival)
-      and is_playing(notes, scale, rival.first, rival.size)
+    echo.is_match(score.notes, scale, shortest_figure, rival)
+      and may_yield(score, slide, rival)
+      and is_playing(score, scale, rival.first, rival.size)
   }
 }
 
-// A run that doesn't begin in the middle of another is counted, however overlaps are settled.
-pub proof fn counts_an_undisputed_run(notes: [Note], scale: Scale, first: Int, size: Int) {
-  require is_undisputed(notes, scale, first, size)
-  claim is_playing(notes, scale, first, size)
+// A run that doesn't begin in the middle of another is counted, however overlaps are settled, until
+// a mark starts a new one.
+pub proof fn counts_an_undisputed_run(score: Score, scale: Scale, first: Int, size: Int) {
+  require is_undisputed(score, scale, first, size)
+  claim is_playing(score, scale, first, size)
   decreases first
 
-  if not starts_afresh(notes, scale, first, size) {
-    counts_an_undisputed_run(notes, scale, first - size, size)
+  if not starts_afresh(score, scale, first, size) {
+    counts_an_undisputed_run(score, scale, first - size, size)
   }
 }
 
-spec fn is_undisputed(notes: [Note], scale: Scale, first: Int, size: Int) -> Bool {
+// A figure that repeats at once from a phrase's first note is counted from there. Only one that's
+// counted from an earlier phrase's first note can stop that.
+pub proof fn counts_from_a_mark(score: Score, scale: Scale, first: Int, size: Int) {
+  require size >= shortest_figure and starts_a_phrase(score, first)
+  require returns_at_once(score, scale, first, size)
+  claim is_playing(score, scale, first, size) or any earlier in first - size + 1..first {
+    starts_a_phrase(score, earlier) and is_playing(score, scale, earlier, size)
+  }
+}
+
+spec fn is_undisputed(score: Score, scale: Scale, first: Int, size: Int) -> Bool {
   if first < 0 or size < shortest_figure { return false }
-  returns_at_once(notes, scale, first, size)
-    and (starts_afresh(notes, scale, first, size)
-      or is_undisputed(notes, scale, first - size, size))
+  returns_at_once(score, scale, first, size)
+    and not gives_way(score, scale, first, size)
+    and (starts_afresh(score, scale, first, size)
+      or is_undisputed(score, scale, first - size, size))
 }
 
 // It's false if `first` is partway through a figure that returns at once, and `size` notes are as
 // long as that figure or a group of them.
-spec fn starts_afresh(notes: [Note], scale: Scale, first: Int, size: Int) -> Bool {
+spec fn starts_afresh(score: Score, scale: Scale, first: Int, size: Int) -> Bool {
   every figure in shortest_figure..=size {
     every earlier in first - figure + 1..first {
-      if size % figure == 0 { not returns_at_once(notes, scale, earlier, figure) }
+      if size % figure == 0 { not returns_at_once(score, scale, earlier, figure) }
     }
   }
 }
 
-spec fn returns_at_once(notes: [Note], scale: Scale, first: Int, size: Int) -> Bool {
+spec fn returns_at_once(score: Score, scale: Scale, first: Int, size: Int) -> Bool {
   any found: Echo {
     found.first == first
       and found.second == first + size
       and found.size == size
-      and echo.is_match(notes, scale, 1, found)
+      and echo.is_match(score.notes, scale, 1, found)
   }
 }
 
@@ -102,17 +138,17 @@ spec fn returns_at_once(notes: [Note], scale: Scale, first: Int, size: Int) -> B
 pub type Playings = Map<Int, Set<Int>>
 
 // Counts the figures of these sizes, and any that they could be groups of.
-pub fn count(notes: [Note], scale: Scale, sizes: [Int]) -> Playings {
+pub fn count(score: Score, scale: Scale, sizes: [Int]) -> Playings {
   claim every size in sizes {
-    if shortest_figure <= size <= notes.size / 2 { result.has(size) }
+    if shortest_figure <= size <= score.notes.size / 2 { result.has(size) }
   }
 
-  claim every size, starts in result { is_count(notes, scale, size, starts) }
+  claim every size, starts in result { is_count(score, scale, size, starts) }
 
   var playings: Playings = Map()
-  for size in shortest_figure..=notes.size / 2 {
+  for size in shortest_figure..=score.notes.size / 2 {
     invariant every figure, starts in playings {
-      shortest_figure <= figure < size and is_count(notes, scale, figure, starts)
+      shortest_figure <= figure < size and is_count(score, scale, figure, starts)
     }
 
     invariant every group in sizes {
@@ -129,7 +165,7 @@ pub fn count(notes: [Note], scale: Scale, sizes: [Int]) -> Playings {
         }
       }
 
-      playings[size] = count_size(notes, scale, size, playings)
+      playings[size] = count_size(score, scale, size, playings)
     }
   }
 
@@ -137,16 +173,16 @@ pub fn count(notes: [Note], scale: Scale, sizes: [Int]) -> Playings {
 }
 
 // `starts` has just the playings of this size.
-spec fn is_count(notes: [Note], scale: Scale, size: Int, starts: Set<Int>) -> Bool {
-  every first in starts { is_playing(notes, scale, first, size) } and every first in 0..notes.size {
-    if is_playing(notes, scale, first, size) { starts.has(first) }
+spec fn is_count(score: Score, scale: Scale, size: Int, starts: Set<Int>) -> Bool {
+  every first in starts { is_playing(score, scale, first, size) } and every first in 0..score.notes.size {
+    if is_playing(score, scale, first, size) { starts.has(first) }
   }
 }
 
 // `shorter` has the count of each figure that `size` notes could be a group of, and no wrong one.
-spec fn has_figures(notes: [Note], scale: Scale, size: Int, shorter: Playings) -> Bool {
+spec fn has_figures(score: Score, scale: Scale, size: Int, shorter: Playings) -> Bool {
   every figure, starts in shorter {
-    shortest_figure <= figure < size and is_count(notes, scale, figure, starts)
+    shortest_figure <= figure < size and is_count(score, scale, figure, starts)
   }
     and every figure in shortest_figure..size {
       if size % figure == 0 { shorter.has(figure) }
@@ -154,34 +190,47 @@ spec fn has_figures(notes: [Note], scale: Scale, size: Int, shorter: Playings) -
 }
 
 // This goes by the notes and not by the echoes, since a playing counts even if its echo is hidden.
-fn count_size(notes: [Note], scale: Scale, size: Int, shorter: Playings) -> Set<Int> {
-  require shortest_figure <= size <= notes.size / 2
-  proved require has_figures(notes, scale, size, shorter)
-  claim is_count(notes, scale, size, result)
+fn count_size(score: Score, scale: Scale, size: Int, shorter: Playings) -> Set<Int> {
+  require shortest_figure <= size <= score.notes.size / 2
+  proved require has_figures(score, scale, size, shorter)
+  claim is_count(score, scale, size, result)
 
   var starts = Set<Int>(), next = 0
-  for first in 0..=notes.size - 2 * size {
+  for first in 0..=score.notes.size - 2 * size {
     invariant next == 0 or (next - size < first and starts.has(next - size))
     invariant every start in starts {
-      start + size <= next and is_playing(notes, scale, start, size)
+      start + size <= next and is_playing(score, scale, start, size)
     }
 
     invariant every start in 0..first {
-      if is_playing(notes, scale, start, size) { starts.has(start) }
+      if is_playing(score, scale, start, size) { starts.has(start) }
     }
 
-    if first < next or echo.longest_at(notes, scale, first, first + size).size < size { continue }
+    if first < next or not repeats(score, scale, first, size) { continue }
 
-    proof slides_just_when_it_has_to_wait(notes, scale, shorter, first, size)
+    proof slides_just_when_it_has_to_wait(score, scale, shorter, first, size)
 
-    // A run that's under way keeps its count, whatever shorter runs begin inside it.
-    if starts.has(first - size) or not is_sliding_group(shorter, first, size) {
-      starts.add(first)
-      next = first + size
+    if first > 0 and not score.marks.has(first) {
+      crossed = score.marks.filter(mark => first < mark < first + size)
+      if crossed.any(mark => repeats(score, scale, mark, size)) { continue }
+
+      // A run that's under way keeps its count, whatever shorter runs begin inside it.
+      if not starts.has(first - size) and is_sliding_group(shorter, first, size) { continue }
     }
+
+    starts.add(first)
+    next = first + size
   }
 
   starts
+}
+
+fn repeats(score: Score, scale: Scale, first: Size, size: Int) -> Bool {
+  require size >= shortest_figure
+  claim result == returns_at_once(score, scale, first, size)
+
+  first + 2 * size <= score.notes.size
+    and echo.longest_at(score.notes, scale, first, first + size).size == size
 }
 
 // Whether this passage and its echo lie within a shorter figure's run, and are each as long as a
@@ -195,18 +244,18 @@ fn is_sliding_group(shorter: Playings, first: Int, size: Int) -> Bool {
 }
 
 proof fn slides_just_when_it_has_to_wait(
-  notes: [Note],
+  score: Score,
   scale: Scale,
   shorter: Playings,
   first: Size,
   size: Size,
 ) {
-  require has_figures(notes, scale, size, shorter)
-  claim is_sliding_group(shorter, first, size) == has_to_wait(notes, scale, first, size)
+  require has_figures(score, scale, size, shorter)
+  claim is_sliding_group(shorter, first, size) == has_to_wait(score, scale, first, size)
 
   prove every figure, starts in shorter {
     every start in first - figure + 1..first {
-      goes_on(notes, scale, start, figure, 2 * size / figure)
+      goes_on(score, scale, start, figure, 2 * size / figure)
         == (starts.has(start)
           and every i in 1..2 * size / figure { starts.has(start + i * figure) })
     }

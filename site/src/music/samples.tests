@@ -23,6 +23,12 @@ pub fn tune_of(phrasing: Phrasing) -> List<Note> {
   score.read(phrasing.map(figure => figure.text).join(" ")).notes
 }
 
+// Any numbers will do as the places of marks.
+pub fn marks_at(places: [u8], note_count: Int) -> List<Size> {
+  List.filled_by(note_count, index => Size(index))
+    .filter(index => index > 0 and places.any(place => place % note_count == index))
+}
+
 // These have a motif on any keys, which returns under every kind of change, and sometimes just
 // misses.
 type Key = Int where 60 <= it < 72
