@@ -26,7 +26,7 @@ pub fn uses(kit: Kit) -> List<Use> {
   for piece in kit.pieces {
     layer = found.count(earlier => earlier.piece.part == piece.part)
     found.push(Use { piece, notes: kit.notes_of(piece), first, layer })
-    first += kit.parts[piece.part].size
+    first += kit.parts[piece.part].size()
   }
 
   found
@@ -50,7 +50,7 @@ pub fn cards(kit: Kit, width: F64) -> List<Card> {
       height: room - thickness,
     }
 
-    Card { frame, notes: fit(kit.parts[part], area), layers, lift }
+    Card { frame, notes: fit(kit.notes_in(part), area), layers, lift }
   })
 }
 

@@ -56,7 +56,7 @@ test "a piece's label is enough to work it out from its part" (variations: Varia
   rebuilt = kit_layout.uses(kit).flat_map(use => {
     label = use_name(tune, use)
     (_, some(how)) = label.cut_text(": part {part_name(use.piece.part)}, ") else panic("no part")
-    part = kit.parts[use.piece.part]
+    part = kit.notes_in(use.piece.part)
     if how == "the original" { return part }
     student.work_out(part, how, scale, use.piece.start) else panic("can't play {label}")
   })

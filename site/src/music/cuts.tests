@@ -33,6 +33,6 @@ test "lone notes that are left over share a part, since any note is a change of 
 test "a tune folds smaller just when it has an echo" (phrasing: Phrasing) {
   notes = tune_of(phrasing)
   folded = kit.fold(notes, :c, choose(notes, :c, 3))
-  expect (folded.parts.sum(part => part.size) == notes.size) == echo.find(notes, :c, 3).is_empty()
+  expect (folded.kept_size() == notes.size) == echo.find(notes, :c, 3).is_empty()
   expect folded.unfold() == notes
 }

@@ -6,7 +6,7 @@ import ./score
 test "phrases that match share a part, and each piece says how it differs" {
   notes = score.read("C D E  B/1  E/4 F G  R  A/2 G F").notes
   kit = fold(notes, :c, Set.of([3, 4, 7]))
-  expect kit.parts.map(part => part.size) == [3, 1]
+  expect kit.parts.map(part => part.own.size) == [3, 1]
   expect kit.pieces.map(piece => piece.part) == [0, 1, 0, 0]
   expect kit.pieces.map(piece => piece.start) == [0, 288, 672, 1056]
   expect kit.pieces[3].change
@@ -40,14 +40,15 @@ test "each piece matches its part, and no two parts match" (
   (notes, scale) = (variations.notes(), variations.scale)
   kit = fold(notes, scale, Set.of(List.filled_by(notes.size, index => index * size)))
   for piece in kit.pieces {
-    (part, phrase) = (kit.parts[piece.part], kit.notes_of(piece))
+    (part, phrase) = (kit.notes_in(piece.part), kit.notes_of(piece))
     if phrase != part {
       expect musician.plainest_change(scale, part, phrase) == piece.change
     }
   }
 
-  for index, part in kit.parts {
-    for earlier in kit.parts[..index].filter(other => other.size == part.size) {
+  parts = kit.parts.map(part => part.own)
+  for index, part in parts {
+    for earlier in parts[..index].filter(other => other.size == part.size) {
       expect musician.plainest_change(scale, earlier, part) is none
     }
   }

@@ -149,3 +149,56 @@ pub fn arches(notes: [Note], scale: Scale, shortest: Int, marks: [Size] = []) ->
     })
   })
 }
+
+// What a teacher says of a phrase. Its first `size` notes are those of the earlier phrase `like`,
+// under `change`. An original is like nothing but itself.
+pub type Role = original | variant | returning
+pub data Verdict { role: Role, letter: Int, primes: Int, like: Int, size: Int, change: Change }
+
+fn as_return(earlier: [Verdict], phrases: [List<Note>], scale: Scale) -> Verdict? {
+  phrase = phrases[earlier.size]
+  for like, part in earlier {
+    if part.role == :returning or phrases[like].size != phrase.size { continue }
+    change = plainest_change(scale, phrases[like], phrase) else continue
+    return Verdict { ..part, role: :returning, like, size: phrase.size, change }
+  }
+
+  none
+}
+
+fn as_variant(earlier: [Verdict], phrases: [List<Note>], scale: Scale) -> Verdict? {
+  phrase = phrases[earlier.size]
+  for size in reverse max(4, phrase.size.ceil_div(3))..=phrase.size {
+    for like, part in earlier {
+      if part.role != :original
+          or not phrases[like].size.ceil_div(3) <= size <= phrases[like].size {
+        continue
+      }
+
+      change = plainest_change(scale, phrases[like][..size], phrase[..size]) else continue
+      primes = 1 + earlier.count(other => other.role == :variant and other.like == like)
+      return Verdict { role: :variant, letter: part.letter, primes, like, size, change }
+    }
+  }
+
+  none
+}
+
+pub fn verdicts(phrases: [List<Note>], scale: Scale) -> List<Verdict> {
+  var said = List<Verdict>()
+  for index, phrase in phrases {
+    letter = said.count(earlier => earlier.role == :original)
+    original = Verdict {
+      role: :original,
+      letter,
+      primes: 0,
+      like: index,
+      size: phrase.size,
+      change: Change {},
+    }
+
+    said.push(as_return(said, phrases, scale) else (as_variant(said, phrases, scale) else original))
+  }
+
+  said
+}

@@ -174,9 +174,10 @@ pub fn count(score: Score, scale: Scale, sizes: [Int]) -> Playings {
 
 // `starts` has just the playings of this size.
 spec fn is_count(score: Score, scale: Scale, size: Int, starts: Set<Int>) -> Bool {
-  every first in starts { is_playing(score, scale, first, size) } and every first in 0..score.notes.size {
-    if is_playing(score, scale, first, size) { starts.has(first) }
-  }
+  every first in starts { is_playing(score, scale, first, size) }
+    and every first in 0..score.notes.size {
+      if is_playing(score, scale, first, size) { starts.has(first) }
+    }
 }
 
 // `shorter` has the count of each figure that `size` notes could be a group of, and no wrong one.

@@ -3,7 +3,7 @@ import ./change { Ruler }
 import ./musician
 import ./note { Note }
 import ./scale { Scale }
-import ./score
+import ./score { Score }
 
 // These have few pitches and lengths, so that phrases often return by chance.
 pub table Figure | text: Str {
@@ -25,7 +25,8 @@ pub fn tune_of(phrasing: Phrasing) -> List<Note> {
 
 // Any numbers will do as the places of marks.
 pub fn marks_at(places: [u8], note_count: Int) -> List<Size> {
-  List.filled_by(note_count, index => Size(index))
+  List
+    .filled_by(note_count, index => Size(index))
     .filter(index => index > 0 and places.any(place => place % note_count == index))
 }
 
@@ -74,4 +75,60 @@ pub fn Variations.notes(self) -> List<Note> {
   }
 
   notes
+}
+
+// These are marked tunes. Each phrase plays the start of a theme, in one of a few ways, and may end
+// differently. So many return or begin alike, and some openings are just too short.
+type Theme = Int where 0 <= it <= 2
+type Taken = Int where 1 <= it <= 13
+type Ending = Int where 0 <= it <= 2
+type Way = as_it_is | step_higher | tone_higher | mirrored | slower
+data Phrase { theme: Theme, taken: Taken, way: Way, ending: Ending }
+type Phrases = List<Phrase> where 2 <= it.size <= 12
+pub type Song { phrases: Phrases }
+
+// In steps of C major. The themes share their first few notes, to make ties between them.
+const themes = [
+  [0, 2, 1, 4, 3, 5, 4, 6, 7, 5, 3, 0, 1],
+  [0, 2, 1, 4, 3, 0, 0, 1, 2, 3, 2, 1, 0],
+  [0, 2, 1, 2, 4, 4, 3, 1, 2, 0, 5, 4, 0],
+]
+
+fn Phrase.notes(self, start: Int) -> List<Note> {
+  ending = List.filled_by(@ending * @ending, i => 8 - i)
+  length = if @way == :slower { 144 } else { 48 }
+  var notes = List<Note>()
+  for index, step in themes[@theme][..@taken] + ending {
+    (steps, semitones) = match @way {
+      :as_it_is | :slower => (step, 0)
+      :step_higher => (step + 1, 0)
+      :tone_higher => (step, 2)
+      :mirrored => (2 - step, 0)
+    }
+
+    pitch = semitones + (musician.key_above(:scale_steps(:c), 60, 2 * steps) else panic("no key"))
+    rest = if index >= 2 { length } else { 0 }
+    notes.push(Note { pitch, start: start + index * length + rest, length })
+  }
+
+  notes
+}
+
+pub fn Song.phrase_notes(self) -> List<List<Note>> {
+  var played = List<List<Note>>()
+  for phrase in @phrases {
+    played.push(phrase.notes(played.last()?.last()?.end() else 0))
+  }
+
+  played
+}
+
+pub fn Song.score(self) -> Score {
+  var tune = Score {}
+  for phrase in @phrase_notes() {
+    if not tune.notes.is_empty() { tune.marks.push(tune.notes.size) }
+    tune.notes.extend(phrase)
+  }
+
+  tune
 }

@@ -78,7 +78,7 @@ view KitCaption() {
   <p>
     <strong>
       "{study.tune.notes.size.with_noun("note", "notes")} folded down to "
-      "{parts.sum(part => part.size)}, in {parts.size.with_noun("part", "parts")}"
+      "{study.findings.kit.kept_size()}, in {parts.size.with_noun("part", "parts")}"
     </strong>
     <span>
       "The strip of letters puts them back together. Click a part or a letter to hear it."

@@ -18,7 +18,7 @@ view PartCard(part: Size, card: Card) {
   live text_size = min(24.0, @frame.height / 3.5)
   live is_lit = folding.uses.any(use => use.piece.part == part and player.is_sounding(use.notes))
 
-  fn play() { player.play_passage(study.findings.kit.parts[part]) }
+  fn play() { player.play_passage(study.findings.kit.notes_in(part)) }
 
   <g
     class="part"
