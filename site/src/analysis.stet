@@ -1,6 +1,7 @@
 // Works out all that the page draws about a tune.
 import ./music/cuts
 import ./music/echo { Echo }
+import ./music/form
 import ./music/kit { Kit }
 import ./music/meaning
 import ./music/note { Note }
@@ -9,13 +10,15 @@ import ./music/scale { Scale }
 import ./music/score { Score }
 import ./sheet { Shortest }
 
-// The page's rules are claims on this type, and it draws from nothing else.
+// The page's rules are claims on this type, and it draws from nothing else. `kit` has the
+// figures that the page finds by itself, and `form` has the phrases of a tune that's marked.
 pub type Analysis {
   pub readonly score: Score,
   pub readonly scale: Scale,
   pub readonly shortest: Shortest,
   pub readonly echoes: List<Echo>,
   pub readonly kit: Kit,
+  pub readonly form: Kit?,
 }
   // Every echo joins passages that match exactly under its change.
   claim every found in @echoes { echo.is_match(@score.notes, @scale, @shortest, found) }
@@ -57,8 +60,11 @@ pub type Analysis {
       has_a_rival(@score, @scale, @shortest, @echoes, wanted)
     }
   }
-  // Unfolding the kit restores every note.
+  // Unfolding either kit restores every note.
   claim kit.unfolded(@kit) == @score.notes
+  claim if @form is some(phrases) { kit.unfolded(phrases) == @score.notes }
+  // A tune has a form just when it's marked.
+  claim (@form is none) == @score.marks.is_empty()
 
 spec fn is_unhidden_match(notes: [Note], scale: Scale, shortest: Int, wanted: Echo) -> Bool {
   echo.is_match(notes, scale, shortest, wanted) and every outer: Echo {
@@ -115,7 +121,8 @@ pub fn Analysis.new(take score: Score, scale: Scale, shortest: Shortest) -> Anal
   }
 
   folded = kit.fold(score.notes, scale, cuts.choose(score.notes, scale, shortest))
-  Analysis { score, scale, shortest, echoes, kit: folded }
+  phrases = if score.marks.is_empty() { none } else { some(form.fold(score, scale)) }
+  Analysis { score, scale, shortest, echoes, kit: folded, form: phrases }
 }
 
 // A figure that's played three times running also matches if both ends slide along by a note, or by

@@ -1,6 +1,7 @@
 // Where things go when the tune is folded. Each part has a card, and its pieces stack up on it.
 import ./layout { Rect, blend }
-import ./music/kit { Kit, Piece, unfolded }
+import ./music/change { Change }
+import ./music/kit { Kit, Name, Opening, Piece, unfolded }
 import ./music/note { Note }
 
 const margin = 14.0
@@ -9,8 +10,21 @@ const gap = 6.0
 const label_height = 42.0
 
 // A piece with its notes. `first` is its first note's index in the tune, and `layer` counts the
-// earlier pieces that have the same part.
-pub data Use { piece: Piece, notes: List<Note>, first: Int, layer: Int }
+// earlier pieces that have the same letter. `name` and `opening` are its part's.
+pub data Use {
+  piece: Piece,
+  notes: List<Note>,
+  first: Int,
+  layer: Int,
+  name: Name,
+  opening: Opening?,
+  is_return: Bool,
+}
+
+// The change that its label names.
+pub fn Use.change(self) -> Change {
+  if not @is_return and @opening is some(opening) { opening.change } else { @piece.change }
+}
 
 pub fn uses(kit: Kit) -> List<Use> {
   // The roll and the strip are drawn from these, so they have to spell the whole tune.
@@ -24,8 +38,17 @@ pub fn uses(kit: Kit) -> List<Use> {
 
   var found = List<Use>(), first = 0
   for piece in kit.pieces {
-    layer = found.count(earlier => earlier.piece.part == piece.part)
-    found.push(Use { piece, notes: kit.notes_of(piece), first, layer })
+    name = kit.name_of(piece.part)
+    found.push(Use {
+      piece,
+      notes: kit.notes_of(piece),
+      first,
+      layer: found.count(earlier => earlier.name.letter == name.letter),
+      name,
+      opening: kit.parts[piece.part].opening,
+      is_return: found.any(earlier => earlier.piece.part == piece.part),
+    })
+
     first += kit.parts[piece.part].size()
   }
 

@@ -90,6 +90,7 @@ pub fn work_out(phrase: [Note], name: Str, scale: Scale, start: Int) -> List<Not
 
 // The passage that a place such as "notes 5–8" names.
 fn passage(notes: [Note], place: Str) -> List<Note> {
+  if place.strip_prefix("note ") is some(lone) { return [notes[number(lone) - 1]] }
   range = place.strip_prefix("notes ") else panic("not a place: {place}")
   (from, some(to)) = range.cut_text("–") else panic("not a place: {place}")
   notes[number(from) - 1..number(to)]
@@ -102,4 +103,48 @@ pub fn is_true(label: Str, notes: [Note], scale: Scale) -> Bool {
   (from, some(to)) = places.cut_text(" to ") else panic("not a label: {label}")
   echo = passage(notes, to)
   work_out(passage(notes, from), name, scale, echo[0].start) == echo
+}
+
+// Plays each phrase from its label, such as "Notes 5–8: part a, the same". Of the tune, the student
+// is only shown when each phrase starts, and the notes that are called original or its own.
+pub fn follow_form(labels: [Text], notes: [Note], scale: Scale) -> List<List<Note>> {
+  var parts = Map<Text, List<Note>>(), phrases = List<List<Note>>()
+  for label in labels {
+    lowered = label.lower_ascii()
+    (place, some(said)) = lowered.cut_text(": part ") else panic("not a label: {label}")
+    (name, some(how)) = said.cut_text(", ") else panic("not a label: {label}")
+    shown = passage(notes, place)
+    if parts.get(name) is some(part) {
+      phrases.push(work_out(part, how, scale, shown[0].start) else panic("can't play {label}"))
+      continue
+    }
+
+    phrase = if how == "the original" { shown } else { variant(parts, name, how, shown, scale) }
+    expect phrase.size == shown.size
+    parts[name] = phrase
+    phrases.push(phrase)
+  }
+
+  phrases
+}
+
+// Such as "the first 4 notes of a, the same, then 1 of its own".
+fn variant(
+  parts: Map<Text, List<Note>>,
+  name: Str,
+  how: Str,
+  shown: [Note],
+  scale: Scale,
+) -> List<Note> {
+  (borrowed, ending) = how.cut_text(", then ")
+  (opening, some(change)) = borrowed.cut_text(", ") else panic("not a variant: {how}")
+  ["the", "first", size, "notes", "of", letter] =
+    opening.split(' ').list() else panic("not an opening: {how}")
+  expect name.replace("′", "") == letter
+
+  original = parts.get(letter) else panic("no part {letter}")
+  own = number(ending?.strip_suffix(" of its own") else "0")
+  shared =
+    work_out(original[..number(size)], change, scale, shown[0].start) else panic("can't play {how}")
+  shared + shown[shown.size - own..]
 }

@@ -2,6 +2,7 @@
 import ./kit_layout { Use }
 import ./music/change { Change, Ruler, Stretch }
 import ./music/echo { Echo }
+import ./music/kit { Kit, Name }
 import ./music/score { Score }
 import ./wording
 
@@ -98,18 +99,30 @@ pub fn echo_name(score: Score, echo: Echo) -> Text {
 }
 
 // From a to z, and then from aa. Capitals would look like the names of notes.
-pub fn part_name(part: Size) -> Text {
-  letter = "abcdefghijklmnopqrstuvwxyz"[part % 26..part % 26 + 1]
-  letter.repeat(part / 26 + 1)
+pub fn letter_name(letter: Size) -> Text {
+  "abcdefghijklmnopqrstuvwxyz"[letter % 26..letter % 26 + 1].repeat(letter / 26 + 1)
+}
+
+pub fn part_name(name: Name) -> Text { letter_name(name.letter) + "′".repeat(name.primes) }
+
+pub fn form_name(form: Kit) -> Text {
+  form.pieces.map(piece => part_name(form.name_of(piece.part))).join(" ")
 }
 
 pub fn part_summary(part: Size, size: Int, uses: Int) -> Text {
-  "Part {part_name(part)}: {size.with_noun("note", "notes")}, used {uses.with_noun("time", "times")}"
+  "Part {letter_name(part)}: {size.with_noun("note", "notes")}, used {uses.with_noun("time", "times")}"
 }
 
 pub fn use_name(score: Score, use: Use) -> Text {
-  how = if use.layer == 0 { "the original" } else { change_name(use.piece.change) }
-  "{capitalized(place(score, use.first, use.notes.size))}: part {part_name(use.piece.part)}, {how}"
+  "{capitalized(place(score, use.first, use.notes.size))}: part {part_name(use.name)}, {origin(use)}"
+}
+
+fn origin(use: Use) -> Text {
+  if use.is_return { return change_name(use.piece.change) }
+  opening = use.opening else return "the original"
+  shared = "the first {opening.size} notes of {letter_name(use.name.letter)}"
+  own = use.notes.size - opening.size
+  "{shared}, {change_name(opening.change)}{if own > 0 { ", then {own} of its own" } else { "" }}"
 }
 
 const most_names_listed = 9

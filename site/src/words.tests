@@ -2,7 +2,7 @@ import ./analysis { Analysis }
 import ./examples
 import ./music/change { Ruler }
 import ./music/echo
-import ./music/samples { Variations }
+import ./music/samples { Song, Variations }
 import ./music/scale { Scale }
 import ./music/score
 import ./student
@@ -55,13 +55,40 @@ test "a piece's label is enough to work it out from its part" (variations: Varia
   kit = Analysis(tune, scale, 3).kit
   rebuilt = kit_layout.uses(kit).flat_map(use => {
     label = use_name(tune, use)
-    (_, some(how)) = label.cut_text(": part {part_name(use.piece.part)}, ") else panic("no part")
+    (_, some(how)) = label.cut_text(": part {part_name(use.name)}, ") else panic("no part")
     part = kit.notes_in(use.piece.part)
     if how == "the original" { return part }
     student.work_out(part, how, scale, use.piece.start) else panic("can't play {label}")
   })
 
   expect rebuilt == tune.notes
+}
+
+fn phrase_labels(tune: Score, scale: Scale = :c) -> List<Text> {
+  form = Analysis(tune, scale, 4).form else panic("it isn't marked")
+  kit_layout.uses(form).map(use => use_name(tune, use))
+}
+
+test "a variant's label says what it shares, and how many notes are its own" {
+  tune = score.read("C4/4 E D G F C ; C E D G A/2 ; C5/8 A4 B F ; D4/2 F E A B/1")
+  expect phrase_labels(tune) == [
+    "Notes 1–6: part a, the original",
+    "Notes 7–11: part a′, the first 4 notes of a, the same, then 1 of its own",
+    "Notes 12–15: part a′′, the first 4 notes of a, upside down in the scale, starting 1 octave higher, twice as fast",
+    "Notes 16–20: part a′, 1 scale step higher, twice as slow",
+  ]
+}
+
+test "a note that's tied over a mark ends the phrase before it" {
+  expect phrase_labels(score.read("; C4/4 E D G~;G;; R C5 E D G/2 ;"))
+    == ["Notes 1–4: part a, the original", "Notes 5–8: part a, 1 octave higher"]
+}
+
+test "the phrases' labels take each note once, and are true of it" (song: Song) {
+  for scale in [Scale.c, :d] {
+    labels = phrase_labels(song.score(), scale: scale)
+    expect student.follow_form(labels, song.score().notes, scale) == song.phrase_notes()
+  }
 }
 
 test "every move that fits on a piano reads back from its name" {
@@ -142,5 +169,7 @@ test "a place names the bars from a passage's first sound to its last" (
 }
 
 test "parts don't run out of names" {
-  expect [part_name(0), part_name(25), part_name(26), part_name(53)] == ["a", "z", "aa", "bbb"]
+  expect [letter_name(0), letter_name(25), letter_name(26), letter_name(53)]
+    == ["a", "z", "aa", "bbb"]
+  expect part_name(Name { letter: 27, primes: 3 }) == "bb′′′"
 }

@@ -39,7 +39,7 @@ view PartCard(part: Size, card: Card) {
     <polyline class="thread" points={layout.outline(card.notes)}/>
     (inset, y) = (@text_size * 0.6, @frame.y + @text_size * 1.1)
     <text class="letter" x={@frame.x + inset} y={y} font-size={@text_size}>
-      {words.part_name(part)}
+      {words.letter_name(part)}
     </text>
     <text class="times" x={@frame.x + @frame.width - inset} y={y} font-size={@text_size * 0.6}>
       "×{card.layers}"
@@ -55,7 +55,7 @@ pub view Strip(frame: Layout) {
 
 view StripPiece(frame: Layout, use: Use) {
   live span = frame.span(use.notes)
-  live name = words.part_name(use.piece.part)
+  live name = words.part_name(use.name)
 
   <g
     class="piece kind-{words.kind_of(use.piece.change).name}"
