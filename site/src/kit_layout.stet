@@ -1,6 +1,6 @@
-// Where things go when the tune is folded. Each part has a card, and its pieces stack up on it.
+// Where things go when the tune is folded. Each letter has a card, and its pieces stack up on it.
 import ./layout { Rect, blend }
-import ./music/change { Change }
+import ./music/change { Change, Ruler }
 import ./music/kit { Kit, Name, Opening, Piece, unfolded }
 import ./music/note { Note }
 
@@ -55,13 +55,15 @@ pub fn uses(kit: Kit) -> List<Use> {
   found
 }
 
-// `notes` is the bottom of the stack, and each of the other `layers` is `lift` above the last.
-pub data Card { frame: Rect, notes: List<Rect>, layers: Int, lift: F64 }
+// `shapes` has the original's notes and then each variant's, as they'd lie at the bottom of the
+// stack. Each of the other `layers` is `lift` above the last.
+pub data Card { frame: Rect, shapes: List<List<Rect>>, layers: Int, lift: F64 }
 
 pub fn cards(kit: Kit, width: F64) -> List<Card> {
-  List.filled_by(kit.parts.size, part => {
-    frame = cell(part, kit.parts.size, width)
-    layers = kit.pieces.count(piece => piece.part == part)
+  stacks = parts_by_letter(kit)
+  List.filled_by(stacks.size, letter => {
+    frame = cell(letter, stacks.size, width)
+    layers = kit.pieces.count(piece => stacks[letter].has(piece.part))
     label = min(label_height, frame.height * 0.4)
     room = (frame.height - label) * 0.85
     lift = min(5.0, room * 0.45 / F64(layers))
@@ -73,8 +75,45 @@ pub fn cards(kit: Kit, width: F64) -> List<Card> {
       height: room - thickness,
     }
 
-    Card { frame, notes: fit(kit.notes_in(part), area), layers, lift }
+    Card { frame, shapes: fit(stacks[letter].map(part => spots(kit, part)), area), layers, lift }
   })
+}
+
+fn parts_by_letter(kit: Kit) -> List<List<Size>> {
+  var stacks = List<List<Size>>()
+  for part in 0..kit.parts.size {
+    name = kit.name_of(part)
+    if name.primes == 0 { stacks.push([]) }
+    stacks[name.letter].push(part)
+  }
+
+  stacks
+}
+
+// A note in its original's key and speed, where it may fall between two keys or two ticks.
+data Spot { pitch: F64, delay: F64, length: F64 }
+
+// A variant's change is undone, so its shared notes lie on the original's, and its own go on from
+// there.
+fn spots(kit: Kit, part: Size) -> List<Spot> {
+  notes = kit.notes_in(part)
+  opening = kit.parts[part].opening
+  Change { ruler, is_mirrored, stretch, .. } = (opening?.change else Change {})
+  home = ruler.height(kit.parts[opening?.original else part].own[0].pitch)
+  notes.map(note => {
+    rise = ruler.height(note.pitch) - ruler.height(notes[0].pitch)
+    Spot {
+      pitch: pitch_near(ruler, if is_mirrored { home - rise } else { home + rise }),
+      delay: F64((note.start - notes[0].start) * stretch.from) / F64(stretch.to),
+      length: F64(note.length * stretch.from) / F64(stretch.to),
+    }
+  })
+}
+
+fn pitch_near(ruler: Ruler, height: Int) -> F64 {
+  :scale_steps(scale) = ruler else return F64(height)
+  if scale.pitch_on(height) is some(pitch) { return F64(pitch) }
+  F64(scale.pitch_on(height - 1) else panic("the rung below is in the scale")) + 0.5
 }
 
 // One of `count` cells in a grid, which are about half as wide again as they're tall.
@@ -91,22 +130,30 @@ fn cell(index: Int, count: Int, picture_width: F64) -> Rect {
   }
 }
 
-// Centers a part in an area. A short or a flat one isn't blown up to fill it.
-fn fit(part: [Note], area: Rect) -> List<Rect> {
-  ticks = F64(part[part.size - 1].end() - part[0].start)
-  width = min(area.width, F64(part.size) * max(40.0, area.width / 8.0))
-  (lowest, highest) = layout.compass(part)
+// Centers a stack's parts in an area. A short or a flat one isn't blown up to fill it.
+fn fit(parts: [List<Spot>], area: Rect) -> List<List<Rect>> {
+  var ticks = 0.0, most_notes = 0, lowest = parts[0][0].pitch, highest = parts[0][0].pitch
+  for part in parts {
+    most_notes = max(most_notes, part.size)
+    for spot in part {
+      ticks = max(ticks, spot.delay + spot.length)
+      (lowest, highest) = (min(lowest, spot.pitch), max(highest, spot.pitch))
+    }
+  }
+
+  width = min(area.width, F64(most_notes) * max(40.0, area.width / 8.0))
   semitone_height = area.height / max(highest - lowest, 10.0)
-  part.map(note => {
-    x = area.x + (area.width - width) / 2.0 + F64(note.start - part[0].start) / ticks * width
-    rise = (F64(note.pitch) - (lowest + highest) / 2.0) * semitone_height
-    layout.note_at(x, area.y + area.height / 2.0 - rise, F64(note.length) / ticks * width)
-  })
+  parts.map(part => part.map(spot => {
+    x = area.x + (area.width - width) / 2.0 + spot.delay / ticks * width
+    rise = (spot.pitch - (lowest + highest) / 2.0) * semitone_height
+    layout.note_at(x, area.y + area.height / 2.0 - rise, spot.length / ticks * width)
+  }))
 }
 
-// Where a note of the part lies in one layer of the stack.
-pub fn Card.place(self, index: Int, layer: Int) -> Rect {
-  Rect { ..@notes[index], y: @notes[index].y - @lift * F64(layer) }
+// Where one of a piece's notes lies in its layer of the stack.
+pub fn Card.place(self, use: Use, index: Int) -> Rect {
+  bottom = @shapes[use.name.primes][index]
+  Rect { ..bottom, y: bottom.y - @lift * F64(use.layer) }
 }
 
 // Where a note is on its way from the roll to its stack. The pieces leave one after another, and

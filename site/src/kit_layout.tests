@@ -1,4 +1,6 @@
-import ./music/samples { Phrasing, tune_of }
+import ./music/form
+import ./music/samples { Phrasing, Song, tune_of }
+import ./music/score
 
 fn holds(outer: Rect, inner: Rect) -> Bool {
   outer.x <= inner.x <= inner.x + inner.width <= outer.x + outer.width
@@ -26,6 +28,31 @@ test "every note of the tune lands on its part's card" (phrasing: Phrasing, cuts
   for use in uses(folded) {
     expect use.notes == notes[use.first..use.first + use.notes.size]
     card = laid_out[use.piece.part]
-    for index in 0..use.notes.size { expect holds(card.frame, card.place(index, use.layer)) }
+    for index in 0..use.notes.size { expect holds(card.frame, card.place(use, index)) }
   }
+}
+
+test "a variant's shared notes lie on its original's, and its own follow them on the card" (
+  song: Song,
+) {
+  folded = form.fold(song.score(), :c)
+  laid_out = cards(folded, 420.0)
+  expect laid_out.size == folded.parts.count(part => part.opening is none)
+  for use in uses(folded) {
+    card = laid_out[use.name.letter]
+    (shape, shared) = (card.shapes[use.name.primes], use.opening?.size else 0)
+    expect use.layer < card.layers and shape.size == use.notes.size
+    expect shape[..shared] == card.shapes[0][..shared]
+    for index in 1..shape.size { expect shape[index - 1].x < shape[index].x }
+    for index in 0..shape.size { expect holds(card.frame, card.place(use, index)) }
+  }
+}
+
+test "a variant's own notes are turned back into its original's key and speed" {
+  // The second phrase is upside down in the scale, so its C♯ lands between E and F.
+  folded = form.fold(score.read("C4/4 E D G F C ; F5/8 D E B4 A/4 C#5/8"), :c)
+  expect spots(folded, 1)[4..] == [
+    Spot { pitch: 69.0, delay: 384.0, length: 192.0 },
+    Spot { pitch: 64.5, delay: 576.0, length: 96.0 },
+  ]
 }

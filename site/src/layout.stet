@@ -33,7 +33,7 @@ pub fn Layout.new(score: Score, width: F64) -> Layout {
 }
 
 // The lowest and the highest pitch.
-pub fn compass(notes: [Note]) -> (F64, F64) {
+fn compass(notes: [Note]) -> (F64, F64) {
   pitches = notes.map(note => note.pitch)
   (F64(pitches.min() else 60), F64(pitches.max() else 60))
 }

@@ -26,7 +26,7 @@ view PartCard(part: Size, card: Card) {
     class.pointed={folding.pointed.any(use => use.piece.part == part)}
     role="button"
     tabindex="0"
-    aria-label={words.part_summary(part, card.notes.size, card.layers)}
+    aria-label={words.part_summary(part, card.shapes[0].size, card.layers)}
     on.click={play()}
     on.keydown.enter={play()}
     on.keydown.space.prevent={play()}
@@ -36,7 +36,7 @@ view PartCard(part: Size, card: Card) {
     on.blur={folding.point_at(none)}
   >
     <rect x={@frame.x} y={@frame.y} width={@frame.width} height={@frame.height} rx="9"/>
-    <polyline class="thread" points={layout.outline(card.notes)}/>
+    <polyline class="thread" points={layout.outline(card.shapes[0])}/>
     (inset, y) = (@text_size * 0.6, @frame.y + @text_size * 1.1)
     <text class="letter" x={@frame.x + inset} y={y} font-size={@text_size}>
       {words.letter_name(part)}

@@ -34,7 +34,7 @@ pub view Bars(frame: Layout) {
 pub view Notes(frame: Layout, cards: [Card]) {
   <g class="notes" class.folded={folding.is_folded}>
     for order, use in folding.uses key use.first {
-      card = cards.get(use.piece.part) else continue
+      card = cards.get(use.name.letter) else continue
       <PieceNotes frame={frame} use={use} card={card} turn={F64(order) / F64(folding.uses.size)}/>
     }
   </g>
@@ -42,7 +42,7 @@ pub view Notes(frame: Layout, cards: [Card]) {
 
 view PieceNotes(frame: Layout, use: Use, card: Card, turn: F64) {
   for index, note in use.notes key index {
-    stacked = card.place(index, use.layer)
+    stacked = card.place(use, index)
     rect = kit_layout.in_flight(frame.note_rect(note), stacked, folding.progress, turn)
     <rect
       class="note kind-{words.kind_of(use.piece.change).name}"
