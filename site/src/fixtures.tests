@@ -11,6 +11,9 @@ pub const higher = "Bar 1 to bar 2: 2 semitones higher"
 pub const upside_down = "Bar 1 to bar 4: upside down, starting 1 octave higher, twice as slow"
 pub const last_echo = "Bar 2 to bar 4: upside down, starting 10 semitones higher, twice as slow"
 
+// An original, two variants of it, and a return of the first variant.
+pub const varied_tune = "C4/4 E D G F C ; C E D G A/2 ; C5/8 A4 B F ; D4/2 F E A B/1"
+
 // Opens the page on a tune, at 120 quarter notes a minute and with echoes of four notes or more.
 pub fn open_tune(text: Str) -> BrowserTab {
   tab = open_tab("/")

@@ -4,7 +4,7 @@ import ./study
 
 const fold_milliseconds = 1800.0
 
-pub type Target = part(Size) | piece(Size)
+pub type Target = stack(letter: Size) | piece(Size)
 
 pub var is_folded = false
 
@@ -13,11 +13,13 @@ pub var progress = 0.0
 
 var target: Target? = none
 
-pub live uses = kit_layout.uses(study.findings.kit)
+pub live kit = study.findings.form else study.findings.kit
+pub live shows_phrases = study.findings.form is not none
+pub live uses = kit_layout.uses(@kit)
 
-// The uses of the part that's pointed at, or just the one piece.
+// The uses in the stack that's pointed at, or just the one piece.
 pub live pointed: List<Use> = match @target {
-  some(:part(part)) => @uses.filter(use => use.piece.part == part)
+  some(:stack(letter)) => @uses.filter(use => use.name.letter == letter)
   some(:piece(first)) => @uses.filter(use => use.first == first)
   none => []
 }

@@ -99,7 +99,7 @@ pub fn echo_name(score: Score, echo: Echo) -> Text {
 }
 
 // From a to z, and then from aa. Capitals would look like the names of notes.
-pub fn letter_name(letter: Size) -> Text {
+fn letter_name(letter: Size) -> Text {
   "abcdefghijklmnopqrstuvwxyz"[letter % 26..letter % 26 + 1].repeat(letter / 26 + 1)
 }
 
@@ -109,9 +109,17 @@ pub fn form_name(form: Kit) -> Text {
   form.pieces.map(piece => part_name(form.name_of(piece.part))).join(" ")
 }
 
-pub fn part_summary(part: Size, size: Int, uses: Int) -> Text {
-  "Part {letter_name(part)}: {size.with_noun("note", "notes")}, used {uses.with_noun("time", "times")}"
+// `uses` are all those that have one letter, so the first is the original.
+pub fn stack_summary(uses: [Use]) -> Text {
+  varied = uses.filter(use => use.opening is not none)
+  size = uses[0].notes.size.with_noun("note", "notes")
+  original = "Part {part_name(uses[0].name)}: {size}, {used(uses.size - varied.size)}"
+  if varied.is_empty() { return original }
+  variants = varied.count(use => not use.is_return).with_noun("variant", "variants")
+  "{original}, and {variants}, {used(varied.size)}"
 }
+
+fn used(count: Int) -> Text { "used {count.with_noun("time", "times")}" }
 
 pub fn use_name(score: Score, use: Use) -> Text {
   "{capitalized(place(score, use.first, use.notes.size))}: part {part_name(use.name)}, {origin(use)}"

@@ -30,7 +30,8 @@ pub view Caption() {
 
 fn headline() -> Text {
   notes = study.tune.notes.size.with_noun("note", "notes")
-  "{notes}, {study.findings.echoes.size.with_noun("echo", "echoes")}"
+  counts = "{notes}, {study.findings.echoes.size.with_noun("echo", "echoes")}"
+  if study.findings.form is some(form) { "{counts}. Form: {words.form_name(form)}" } else { counts }
 }
 
 fn hint() -> Text {
@@ -73,12 +74,12 @@ view EchoButtons(echo: Echo) {
 }
 
 view KitCaption() {
-  parts = study.findings.kit.parts
+  parts = folding.kit.parts
 
   <p>
     <strong>
       "{study.tune.notes.size.with_noun("note", "notes")} folded down to "
-      "{study.findings.kit.kept_size()}, in {parts.size.with_noun("part", "parts")}"
+      "{folding.kit.kept_size()}, in {parts.size.with_noun("part", "parts")}"
     </strong>
     <span>
       "The strip of letters puts them back together. Click a part or a letter to hear it."
@@ -86,7 +87,7 @@ view KitCaption() {
   </p>
 }
 
-// Names one piece, or the part that several share.
+// Names one piece, or the stack that several share.
 view PieceCaption(uses: [Use]) {
   use = uses.first() else return
 
@@ -95,7 +96,7 @@ view PieceCaption(uses: [Use]) {
       if uses.size == 1 {
         "{words.use_name(study.tune, use)}"
       } else {
-        "{words.part_summary(use.piece.part, use.notes.size, uses.size)}"
+        "{words.stack_summary(uses)}"
       }
     </strong>
     <span>{words.note_names(study.tune, use.first, use.notes.size)}</span>

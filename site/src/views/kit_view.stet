@@ -9,37 +9,38 @@ import ../words
 pub view Cards(cards: [Card]) {
   <g class="cards" opacity={(folding.progress * 2.0 - 0.4).clamp(0.0, 1.0)}>
     <text class="title" x="20" y="34">"The kit"</text>
-    for part, card in cards key part { <PartCard part={part} card={card}/> }
+    for letter, card in cards key letter { <PartCard letter={letter} card={card}/> }
   </g>
 }
 
-view PartCard(part: Size, card: Card) {
+view PartCard(letter: Size, card: Card) {
   live frame = card.frame
   live text_size = min(24.0, @frame.height / 3.5)
-  live is_lit = folding.uses.any(use => use.piece.part == part and player.is_sounding(use.notes))
+  live uses = folding.uses.filter(use => use.name.letter == letter)
+  live is_lit = @uses.any(use => player.is_sounding(use.notes))
 
-  fn play() { player.play_passage(study.findings.kit.notes_in(part)) }
+  fn play() { player.play_passage(@uses[0].notes) }
 
   <g
     class="part"
     class.lit={@is_lit}
-    class.pointed={folding.pointed.any(use => use.piece.part == part)}
+    class.pointed={folding.pointed.any(use => use.name.letter == letter)}
     role="button"
     tabindex="0"
-    aria-label={words.part_summary(part, card.shapes[0].size, card.layers)}
+    aria-label={words.stack_summary(@uses)}
     on.click={play()}
     on.keydown.enter={play()}
     on.keydown.space.prevent={play()}
-    on.pointerenter={folding.point_at(:part(part))}
+    on.pointerenter={folding.point_at(:stack(letter))}
     on.pointerleave={folding.point_at(none)}
-    on.focus={folding.point_at(:part(part))}
+    on.focus={folding.point_at(:stack(letter))}
     on.blur={folding.point_at(none)}
   >
     <rect x={@frame.x} y={@frame.y} width={@frame.width} height={@frame.height} rx="9"/>
     <polyline class="thread" points={layout.outline(card.shapes[0])}/>
     (inset, y) = (@text_size * 0.6, @frame.y + @text_size * 1.1)
     <text class="letter" x={@frame.x + inset} y={y} font-size={@text_size}>
-      {words.letter_name(part)}
+      {words.part_name(@uses[0].name)}
     </text>
     <text class="times" x={@frame.x + @frame.width - inset} y={y} font-size={@text_size * 0.6}>
       "×{card.layers}"
@@ -56,14 +57,15 @@ pub view Strip(frame: Layout) {
 view StripPiece(frame: Layout, use: Use) {
   live span = frame.span(use.notes)
   live name = words.part_name(use.name)
+  live room = @span.width() / (10.0 * F64(@name.char_count()))
 
   <g
-    class="piece kind-{words.kind_of(use.piece.change).name}"
+    class="piece kind-{words.kind_of(use.change()).name}"
     class.original={use.layer == 0}
     class.lit={player.is_sounding(use.notes)}
     class.pointed={folding.pointed.any(other => other.first == use.first)}
     role="button"
-    tabindex={if folding.is_folded { 0 } else { -1 }}
+    tabindex={if folding.is_folded or folding.shows_phrases { 0 } else { -1 }}
     aria-label={words.use_name(study.tune, use)}
     on.click={player.play_passage(use.notes)}
     on.keydown.enter={player.play_passage(use.notes)}
@@ -74,8 +76,16 @@ view StripPiece(frame: Layout, use: Use) {
     on.blur={folding.point_at(none)}
   >
     <rect x={@span.left} y={strip_top} width={@span.width()} height={strip_height} rx="5"/>
-    if @span.width() >= 10.0 * F64(@name.size) {
-      <text x={@span.left + @span.width() / 2.0} y={strip_top + 17.0}>{@name}</text>
+    // A phrase always has its name, though it may take a zoom to read it.
+    if @room >= 1.0 or folding.shows_phrases {
+      share = min(@room, 1.0)
+      <text
+        x={@span.left + @span.width() / 2.0}
+        y={strip_top + 12.0 + 5.0 * share}
+        font-size={16.0 * share}
+      >
+        {@name}
+      </text>
     }
   </g>
 }

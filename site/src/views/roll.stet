@@ -45,7 +45,7 @@ view PieceNotes(frame: Layout, use: Use, card: Card, turn: F64) {
     stacked = card.place(use, index)
     rect = kit_layout.in_flight(frame.note_rect(note), stacked, folding.progress, turn)
     <rect
-      class="note kind-{words.kind_of(use.piece.change).name}"
+      class="note kind-{words.kind_of(use.change()).name}"
       class.original={use.layer == 0}
       class.sounding={player.is_sounding([note])}
       x={rect.x}
@@ -100,7 +100,7 @@ pub view Ends(frame: Layout) {
 // Marks the pieces that are being pointed at.
 pub view PointedPieces(frame: Layout) {
   for use in folding.pointed key use.first {
-    <g class="ends kind-{words.kind_of(use.piece.change).name}" class.original={use.layer == 0}>
+    <g class="ends kind-{words.kind_of(use.change()).name}" class.original={use.layer == 0}>
       <Passage frame={frame} notes={use.notes}/>
     </g>
   }

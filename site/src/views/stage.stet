@@ -20,7 +20,7 @@ task follow_window {
 }
 
 pub view Stage() {
-  live cards = kit_layout.cards(study.findings.kit, @frame.width)
+  live cards = kit_layout.cards(folding.kit, @frame.width)
   live openness = max(1.0 - 2.5 * folding.progress, 0.0)
 
   <Zoomable label="The tune and its arches">

@@ -1,0 +1,89 @@
+import test_tabs { BrowserTab, css, open_tab, wait }
+import ../fixtures { SilentSpeaker, attributes, last_played, numbers, open_tune, varied_tune }
+import ../speaker { Speaker }
+
+with test_tabs, Speaker = SilentSpeaker {}
+
+const caption = css(".caption strong")
+const names = css(".piece text")
+
+const original = "Notes 1–6: part a, the original"
+const variant = "Notes 7–11: part a′, the first 4 notes of a, the same, then 1 of its own"
+const fragment = "Notes 12–15: part a′′, the first 4 notes of a, upside down in the scale, starting 1 octave higher, twice as fast"
+const variant_again = "Notes 16–20: part a′, 1 scale step higher, twice as slow"
+
+fn form(tab: BrowserTab) -> Text? {
+  tab.texts(caption)[0].cut_text(". Form: ").1.map(text => "{text}")
+}
+
+fn fold(tab: BrowserTab) {
+  tab.set_reduced_motion(true)
+  tab.click("Fold")
+}
+
+test "the strip names each phrase, and plays the whole of it" {
+  tab = open_tune(varied_tune)
+  expect form(tab) == "a a′ a′′ a′" and tab.texts(names) == ["a", "a′", "a′′", "a′"]
+  expect attributes(tab, ".piece", "aria-label") == [original, variant, fragment, variant_again]
+  expect attributes(tab, ".piece.kind-mirrored", "aria-label") == [fragment]
+  tab.click(variant)
+  wait(100ms)
+  expect last_played() == [(60, 0.0), (64, 0.5), (62, 1.0), (67, 1.5), (69, 2.0)]
+  expect tab.texts(caption) == [variant]
+}
+
+test "the form follows the typing" {
+  tab = open_tune("C4/4 E D G F A G B C5 A4 F C ; C E D G E/2")
+  expect form(tab) == "a a′"
+  tab.type("Notes", "C4/4 E D G F A G B C5 A4 F C D ; C E D G E/2")
+  expect form(tab) == "a b"
+  tab.type("Notes", "; C4/4 E D G~;G;; R C5 E D G/2 ;")
+  expect tab.texts(caption) == ["8 notes, 1 echo. Form: a a"]
+  expect tab.count(css("#problems li")) == 0
+  tab.type("Notes", "C4/4 E D G | C E D G ;")
+  expect tab.texts(caption) == ["8 notes, 1 echo"]
+}
+
+const birthday = "G4/8. G/16 | A/4 G C5 | B4/2 ; G/8. G/16 | A/4 G D5 | C/2 ; G4/8. G/16 | G5/4 E C | B4 A ; F5/8. F/16 | E/4 C D | C/2"
+
+test "Happy Birthday has its form, by its link and after a reload too" {
+  tab = open_tune(birthday)
+  expect form(tab) == "a a′ b c"
+  expect attributes(tab, ".piece", "aria-label").map(label => label.cut(':').0)
+    == ["Bars 0–2", "Bars 2–4", "Bars 4–6", "Bars 6–8"]
+  tab.click("Copy link")
+  (_, some(link)) = (tab.copied() else "").cut('#') else panic("no link was copied")
+  expect form(open_tab("/#{link}", browser: "friend")) == "a a′ b c"
+  tab.reload()
+  expect form(tab) == "a a′ b c"
+}
+
+test "variants fold onto their original's stack, and only their own notes are counted" {
+  tab = open_tune(varied_tune)
+  fold(tab)
+  stack = "Part a: 6 notes, used 1 time, and 2 variants, used 3 times"
+  expect tab.texts(caption) == ["20 notes folded down to 7, in 3 parts"]
+  expect attributes(tab, ".part", "aria-label") == [stack]
+  expect tab.texts(css(".part text")) == ["a", "×4"]
+
+  // Each layer is lifted by 5.
+  (xs, ys) = (numbers(tab, ".note", "x"), numbers(tab, ".note", "y"))
+  expect xs[6..11] == xs[..5] and xs[11..15] == xs[..4] and xs[15..] == xs[..5]
+  expect ys[6..10] == ys[..4].map(y => y - 5.0) and ys[11..15] == ys[..4].map(y => y - 10.0)
+  expect ys[15..] == ys[6..11].map(y => y - 10.0)
+  expect ys[10] < ys[9] < ys[4]
+
+  tab.click(stack)
+  wait(100ms)
+  expect last_played().map(tone => tone.0) == [60, 64, 62, 67, 65, 60]
+  expect tab.texts(caption) == [stack] and tab.count(css(".piece.pointed")) == 4
+}
+
+test "a marked tune's notes are drawn where they were unmarked, after a fold too" {
+  tab = open_tune(varied_tune.replace(";", ""))
+  before = ["x", "y", "width"].map(name => numbers(tab, ".note", name))
+  tab.type("Notes", varied_tune)
+  fold(tab)
+  tab.click("Unfold")
+  expect ["x", "y", "width"].map(name => numbers(tab, ".note", name)) == before
+}
