@@ -13,8 +13,14 @@ pub var progress = 0.0
 
 var target: Target? = none
 
-pub live kit = study.findings.form else study.findings.kit
-pub live shows_phrases = study.findings.form is not none
+pub live shows_phrases = study.findings.form is not none and study.grain == :phrases
+
+pub live kit = if @shows_phrases and study.findings.form is some(form) {
+  form
+} else {
+  study.findings.kit
+}
+
 pub live uses = kit_layout.uses(@kit)
 
 // The uses in the stack that's pointed at, or just the one piece.
@@ -25,6 +31,13 @@ pub live pointed: List<Use> = match @target {
 }
 
 pub fn point_at(pointed_target: Target?) { @target = pointed_target }
+
+// What was pointed at in one kit is something else in the other.
+task forget_target {
+  restart on @shows_phrases
+
+  @target = none
+}
 
 pub fn toggle() {
   @is_folded = not @is_folded

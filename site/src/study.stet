@@ -16,7 +16,13 @@ const most_notes_at_each_key = 150
 pub var sitting = 0
 
 live saved =
-  storage.slot("shelf", Shelf { open: examples.minuet }, on.outside_change: @sitting += 1)
+  storage.slot("shelf", Shelf { open: examples.minuet }, on.outside_change: follow_other_tab())
+
+// A new title or setting leaves it the same tune.
+fn follow_other_tab() {
+  @sitting += 1
+  if @sheet.text != @text { @grain = :phrases }
+}
 
 pub live sheet = @saved.value.open
 pub live other_sheets = @saved.value.others
@@ -37,6 +43,16 @@ pub live tune = score.read(@text)
 pub live guessed_scale = scale.guess(@tune.notes)
 live used_scale = @sheet.scale else @guessed_scale
 pub live findings = Analysis(@tune, @used_scale, @shortest)
+
+// What the strip and the kit of a marked tune are cut into.
+pub table Grain | label: Str {
+  phrases       | "Phrases"
+  figures       | "Figures"
+}
+
+pub var grain = Grain.phrases
+
+pub fn set_grain(wanted: Grain) { @grain = wanted }
 
 pub var hidden_kinds = Set<Kind>()
 
@@ -63,6 +79,7 @@ pub fn open(next: Sheet) {
   @saved.change(it => it.turn_to(next))
   @sitting += 1
   @text = next.text
+  @grain = :phrases
   @hidden_kinds = Set()
   @last_chosen = none
 }
@@ -71,6 +88,7 @@ pub fn discard() {
   shown = @sheet
   @saved.change(it => it.discard(shown))
   @sitting += 1
+  @grain = :phrases
 }
 
 pub fn set_title(title: Str) { @saved.change(it => it.open.title = title) }

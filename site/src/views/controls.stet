@@ -3,7 +3,7 @@ import icons { Icon }
 import ../folding
 import ../player
 import ../sheet
-import ../study
+import ../study { Grain }
 import ../words { Kind }
 
 pub view Controls() {
@@ -44,6 +44,7 @@ pub view Controls() {
       />
     </label>
     <Legend/>
+    if study.findings.form is not none { <GrainSwitch/> }
     <button
       class="fold"
       data-tip="Stack the phrases into a kit, or lay them out again"
@@ -57,6 +58,16 @@ pub view Controls() {
         <Icon name={icons.layers}/>"Fold"
       }
     </button>
+  </div>
+}
+
+view GrainSwitch() {
+  <div class="segmented grain" role="group" aria-label="What the strip and the kit show">
+    for grain in Grain.all {
+      <button aria-pressed={study.grain == grain} on.click={study.set_grain(grain)}>
+        {grain.label}
+      </button>
+    }
   </div>
 }
 

@@ -1,4 +1,4 @@
-import test_tabs { BrowserTab, css, open_tab, wait }
+import test_tabs { BrowserTab, css, open_tab, role, wait }
 import ../fixtures { SilentSpeaker, attributes, last_played, numbers, open_tune, varied_tune }
 import ../speaker { Speaker }
 
@@ -38,10 +38,10 @@ test "the form follows the typing" {
   tab.type("Notes", "C4/4 E D G F A G B C5 A4 F C D ; C E D G E/2")
   expect form(tab) == "a b"
   tab.type("Notes", "; C4/4 E D G~;G;; R C5 E D G/2 ;")
-  expect tab.texts(caption) == ["8 notes, 1 echo. Form: a a"]
+  expect tab.texts(caption) == ["8 notes, 1 echo. Form: a a"] and tab.is_visible("Figures")
   expect tab.count(css("#problems li")) == 0
   tab.type("Notes", "C4/4 E D G | C E D G ;")
-  expect tab.texts(caption) == ["8 notes, 1 echo"]
+  expect tab.texts(caption) == ["8 notes, 1 echo"] and not tab.is_visible("Figures")
 }
 
 const birthday = "G4/8. G/16 | A/4 G C5 | B4/2 ; G/8. G/16 | A/4 G D5 | C/2 ; G4/8. G/16 | G5/4 E C | B4 A ; F5/8. F/16 | E/4 C D | C/2"
@@ -86,4 +86,60 @@ test "a marked tune's notes are drawn where they were unmarked, after a fold too
   fold(tab)
   tab.click("Unfold")
   expect ["x", "y", "width"].map(name => numbers(tab, ".note", name)) == before
+}
+
+fn chosen_grain(tab: BrowserTab) -> List<Text> { tab.texts(css(".grain [aria-pressed=true]")) }
+
+fn strip_and_kit(tab: BrowserTab) -> List<Text> {
+  attributes(tab, ".piece", "aria-label")
+    + attributes(tab, ".part", "aria-label")
+    + tab.texts(caption)
+}
+
+test "Figures brings back the strip and the kit of the unmarked tune" {
+  tab = open_tune(varied_tune.replace(";", ""))
+  fold(tab)
+  unmarked = strip_and_kit(tab)
+  tab.type("Notes", varied_tune)
+  marked = strip_and_kit(tab)
+  expect chosen_grain(tab) == ["Phrases"] and marked != unmarked
+  tab.click("Figures")
+  expect chosen_grain(tab) == ["Figures"] and strip_and_kit(tab) == unmarked
+  tab.click("Phrases")
+  expect strip_and_kit(tab) == marked
+}
+
+test "the switch leaves the headline, the arches and the sound alone" {
+  tab = open_tune(varied_tune)
+  before = tab.texts(caption) + attributes(tab, ".arch", "aria-label")
+  tab.click("Figures")
+  expect tab.texts(caption) + attributes(tab, ".arch", "aria-label") == before
+  tab.click("Play")
+  tab.click("Phrases")
+  wait(200ms)
+  expect tab.is_visible("Pause") and Speaker.play.calls.size == 1
+}
+
+test "each tune opens on Phrases, but an edit or another tab's new tempo keeps Figures" {
+  set_time_limit(120s)
+  (tab, other) = (open_tune(varied_tune), open_tab("/"))
+  tab.click("Figures")
+  tab.type("Notes", "{varied_tune} C")
+  other.type("Tempo", "80")
+  expect tab.value("Tempo") == "80" and chosen_grain(tab) == ["Figures"]
+
+  tab.click("New tune")
+  tab.type("Notes", "C ; D")
+  expect chosen_grain(tab) == ["Phrases"]
+
+  tab.click("Figures")
+  other.click("Tunes")
+  other.click(role(:menuitem, "Minuet in G yours"))
+  expect form(tab) != "a a" and chosen_grain(tab) == ["Phrases"]
+
+  tab.click("Figures")
+  tab.click("Tunes")
+  tab.click(role(:menuitem, "Delete this tune"))
+  tab.type("Notes", "C ; D")
+  expect chosen_grain(tab) == ["Phrases"]
 }
