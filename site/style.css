@@ -8,6 +8,7 @@
   --ground: #0a0c1b;
   --ivory: #f3ecdc;
   --faint: #a3a9c9;
+  --own: #ff6a3d;
   --background: #0b0d1c;
   --card: #141833;
   --popover: #1a1f40;

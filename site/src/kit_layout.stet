@@ -21,6 +21,11 @@ pub data Use {
   is_return: Bool,
 }
 
+// Whether this is one of the notes in which a variant parts from its original.
+pub fn Use.has_as_own(self, index: Int) -> Bool {
+  @opening is some(opening) and index >= opening.size
+}
+
 // The change that its label names.
 pub fn Use.change(self) -> Change {
   if not @is_return and @opening is some(opening) { opening.change } else { @piece.change }

@@ -10,6 +10,7 @@
 
 p { display: grid; flex: 1 1 18rem; margin: 0; }
 strong { color: var(--kind, var(--ivory)); font: 1.2rem / 1.3 var(--font-heading); }
+.own { color: var(--own); font-style: normal; }
 span { color: var(--faint); }
 
 /* This leaves room for a name to wrap, so that the table doesn't move under the pointer. */

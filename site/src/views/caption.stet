@@ -83,6 +83,9 @@ view KitCaption() {
     </strong>
     <span>
       "The strip of letters puts them back together. Click a part or a letter to hear it."
+      if parts.any(part => part.opening is not none and not part.own.is_empty()) {
+        " A variant’s own notes are " <em class="own">"orange"</em> "."
+      }
     </span>
   </p>
 }

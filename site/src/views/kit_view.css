@@ -8,6 +8,7 @@ text { fill: var(--ivory); }
 .part.lit rect { fill: #2a3166; stroke: var(--ivory); }
 .letter, .piece text { font-family: var(--font-heading); font-style: italic; }
 .thread { fill: none; stroke: var(--ivory); stroke-opacity: 0.25; }
+.branch { stroke: var(--own); stroke-opacity: 0.7; }
 .times { fill: var(--faint); text-anchor: end; }
 
 .piece rect { fill: var(--kind); fill-opacity: 0.22; stroke: var(--ground); stroke-width: 2; }

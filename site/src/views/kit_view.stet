@@ -38,6 +38,12 @@ view PartCard(letter: Size, card: Card) {
   >
     <rect x={@frame.x} y={@frame.y} width={@frame.width} height={@frame.height} rx="9"/>
     <polyline class="thread" points={layout.outline(card.shapes[0])}/>
+    for use in @uses key use.first {
+      if not use.is_return and use.opening is some(opening) {
+        branch = List.filled_by(use.notes.size, index => card.place(use, index))[opening.size - 1..]
+        <polyline class="thread branch" points={layout.outline(branch)}/>
+      }
+    }
     (inset, y) = (@text_size * 0.6, @frame.y + @text_size * 1.1)
     <text class="letter" x={@frame.x + inset} y={y} font-size={@text_size}>
       {words.part_name(@uses[0].name)}

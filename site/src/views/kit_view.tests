@@ -79,6 +79,17 @@ test "variants fold onto their original's stack, and only their own notes are co
   expect tab.texts(caption) == [stack] and tab.count(css(".piece.pointed")) == 4
 }
 
+test "a variant's own notes stand out, on a thread from the last note that it shares" {
+  tab = open_tune(varied_tune)
+  fold(tab)
+  ys = numbers(tab, ".note", "y")
+  expect numbers(tab, ".note.own", "y") == [ys[10], ys[19]]
+  expect attributes(tab, ".branch", "points").map(points => points.split(' ').list().size) == [2, 1]
+  expect tab.has_text(css(".caption"), "A variant’s own notes are orange.")
+  tab.click("Figures")
+  expect tab.count(css(".own, .branch")) == 0
+}
+
 test "a marked tune's notes are drawn where they were unmarked, after a fold too" {
   tab = open_tune(varied_tune.replace(";", ""))
   before = ["x", "y", "width"].map(name => numbers(tab, ".note", name))

@@ -6,6 +6,7 @@
 .notes { pointer-events: none; }
 .note { fill: var(--ivory); }
 :where(.folded) .note { fill: var(--kind); stroke: var(--night); stroke-width: 1.5; paint-order: stroke; }
+:where(.folded) .note:where(.own) { fill: var(--own); }
 .note.sounding { fill: white; stroke: #fff6; stroke-width: 7; paint-order: stroke; }
 
 .seeker { fill: transparent; cursor: pointer; }

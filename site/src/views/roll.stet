@@ -47,6 +47,7 @@ view PieceNotes(frame: Layout, use: Use, card: Card, turn: F64) {
     <rect
       class="note kind-{words.kind_of(use.change()).name}"
       class.original={use.layer == 0}
+      class.own={use.has_as_own(index)}
       class.sounding={player.is_sounding([note])}
       x={rect.x}
       y={rect.y}
