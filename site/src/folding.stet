@@ -30,6 +30,12 @@ pub live pointed: List<Use> = match @target {
   none => []
 }
 
+pub live pointed_phrase: Use? = if @shows_phrases and @target is some(:piece(_)) {
+  @pointed.first()
+} else {
+  none
+}
+
 pub fn point_at(pointed_target: Target?) { @target = pointed_target }
 
 // What was pointed at in one kit is something else in the other.

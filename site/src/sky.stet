@@ -1,4 +1,4 @@
-// Which of the echoes that were found are drawn.
+// Which of the echoes that were found are drawn, and which are dimmed.
 import ./music/echo { Echo }
 import ./words { Kind }
 
@@ -23,4 +23,13 @@ pub fn longest(echoes: [Echo]) -> List<Echo> {
 
   sorted = echoes.sorted_by(echo => -echo.size)
   sorted[..min(sorted.size, most_arches)]
+}
+
+// Whether either end has one of the `size` notes from `first`.
+pub fn has_note_in(echo: Echo, first: Int, size: Int) -> Bool {
+  claim result == any index in first..first + size {
+    echo.first <= index < echo.first + echo.size or echo.second <= index < echo.second + echo.size
+  }
+
+  [echo.first, echo.second].any(end => max(end, first) < min(end + echo.size, first + size))
 }

@@ -1,13 +1,17 @@
 // The arches in the picture's sky.
+import ../folding
 import ../layout { Layout }
 import ../music/echo { Echo }
 import ../player
+import ../sky
 import ../study
 import ../words { Kind }
 
 pub view Arches(frame: Layout) {
   // Broad and tall arches go behind, so that the others can still be clicked.
   live back_to_front = study.shown_echoes.sorted_by(echo => (-echo.size, echo.first - echo.second))
+  live is_dimmed =
+    folding.pointed_phrase is none and (player.is_playing_tune or study.featured is not none)
 
   <defs>
     for kind in Kind.all {
@@ -17,7 +21,7 @@ pub view Arches(frame: Layout) {
       </linearGradient>
     }
   </defs>
-  <g class="arches" class.dimmed={player.is_playing_tune or study.featured is not none}>
+  <g class="arches" class.dimmed={@is_dimmed}>
     for echo in @back_to_front key (echo.first, echo.second) {
       <EchoArch frame={frame} echo={echo}/>
     }
@@ -35,10 +39,16 @@ pub view Arches(frame: Layout) {
 view EchoArch(frame: Layout, echo: Echo) {
   live arch = frame.arch(study.tune.notes, echo)
 
+  // The focus may have been left on a phrase, so the arch that's under the pointer isn't dimmed.
+  live is_dimmed = folding.pointed_phrase is some(phrase)
+    and not sky.has_note_in(echo, phrase.first, phrase.notes.size)
+    and study.pointed != echo
+
   <path
     class="arch kind-{words.kind_of(echo.change).name}"
     class.lit={player.is_lit(echo)}
-    class.featured={study.featured == echo}
+    class.dimmed={@is_dimmed}
+    class.featured={study.featured == echo and not @is_dimmed}
     d={@arch.path()}
     role="button"
     tabindex="-1"

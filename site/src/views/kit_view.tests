@@ -1,5 +1,8 @@
 import test_tabs { BrowserTab, css, open_tab, role, wait }
-import ../fixtures { SilentSpeaker, attributes, last_played, numbers, open_tune, varied_tune }
+import ../fixtures {
+  SilentSpeaker, attributes, higher, last_echo, last_played, numbers, open_tune, upside_down,
+  varied_tune,
+}
 import ../speaker { Speaker }
 
 with test_tabs, Speaker = SilentSpeaker {}
@@ -153,4 +156,56 @@ test "each tune opens on Phrases, but an edit or another tab's new tempo keeps F
   tab.click(role(:menuitem, "Delete this tune"))
   tab.type("Notes", "C ; D")
   expect chosen_grain(tab) == ["Phrases"]
+}
+
+// The study tune, with its second figure in two phrases, and a lone note that's on no arch.
+const three_figures = "C4/8 E D G | ; D F# E ; A | R/4 ; B3 | ; C5/4 Ab4 Bb F"
+
+fn dimmed(tab: BrowserTab) -> List<Text> {
+  attributes(tab, ".dimmed > .arch, .arch.dimmed", "aria-label")
+}
+
+test "pointing at a phrase or tabbing to it dims the arches that have no note in it" {
+  set_time_limit(120s)
+  tab = open_tune(three_figures)
+  labels = attributes(tab, ".piece", "aria-label")
+  everything = attributes(tab, ".arch", "aria-label")
+  wanted: List<List<Text>> = [[last_echo], [upside_down], [upside_down], everything, [higher]]
+  expect labels.size == 5 and everything.size == 3
+  for index, label in labels {
+    tab.hover(label)
+    expect dimmed(tab) == wanted[index]
+  }
+
+  tab.hover("Play")
+  expect dimmed(tab) == []
+  tab.focus(labels[0])
+  for arches in wanted {
+    expect dimmed(tab) == arches
+    tab.press("tab")
+  }
+
+  expect dimmed(tab) == []
+  tab.click("Figures")
+  tab.hover("Bar 1: part a, the original")
+  expect dimmed(tab) == []
+}
+
+test "a phrase picks out its arches though another is chosen, or the tune is playing" {
+  tab = open_tune(three_figures)
+  tab.click("Hear {last_echo}")
+  wait(3s)
+  tab.hover("Bar 1: part a, the original")
+  expect dimmed(tab) == [last_echo] and tab.count(css(".arch.featured")) == 0
+  tab.click("Play")
+  expect dimmed(tab).size == 3
+  tab.hover("Bar 1: part a, the original")
+  expect dimmed(tab) == [last_echo]
+}
+
+test "the arch under the pointer isn't dimmed by a phrase that has the focus" {
+  tab = open_tune(three_figures)
+  tab.focus("Bar 1: part a, the original")
+  tab.hover("Hear {last_echo}")
+  expect attributes(tab, ".arch.featured", "aria-label") == [last_echo]
 }
