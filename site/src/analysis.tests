@@ -114,10 +114,26 @@ test "a run begins on the last note of the one before, if that fits its figure" 
     == ["notes 1–4 to notes 5–8: the same", "notes 8–11 to notes 12–15: the same"]
 }
 
-test "the written-out minuet's second repeat begins on the last note of its first" {
+// Both halves are played twice, and it's marked every four bars.
+fn written_out_minuet() -> Text {
   bars = examples.minuet.text.split('|').list()
-  halves = [bars[..16], bars[16..32]].map(half => "{half.join("|")}|".repeat(2))
-  names = describe(halves.join(""), 5)
+  [bars[..16], bars[16..32]].map(half => "{half.join("|")};|".repeat(2)).join("")
+}
+
+test "the written-out minuet's second repeat begins on its mark" {
+  for shortest in [4, 5] {
+    names = describe(written_out_minuet(), shortest)
+    unmarked = describe(written_out_minuet().replace(";", ""), shortest)
+    expect names.filter(name => not unmarked.has(name)) == ["bars 33–48 to bars 49–64: the same"]
+    expect unmarked.filter(name => not names.has(name)) == ["bars 32–47 to bars 48–63: the same"]
+  }
+
+  read = score.read(written_out_minuet())
+  expect read.notes.size == 252 and Analysis(read, :g, 4).form?.kept_size() == 91
+}
+
+test "without marks, it begins on the last note of the first" {
+  names = describe(written_out_minuet().replace(";", ""), 5)
   expect names.has("bars 32–47 to bars 48–63: the same")
   expect not names.has("bars 33–48 to bars 49–64: the same")
 }
@@ -202,6 +218,16 @@ test "each example has its number of arches, and these are the ones whose ends t
   expect echoes.size == count
   expect echoes.filter(is_back_to_back).map(found => "{found.first}+{found.size}").join(" ")
     == touching
+}
+
+test "three examples are marked, every few bars, and keep their notes and their arches" {
+  (index, bars) = each((0, 4), (3, 4), (4, 1))
+  example = examples.all[index]
+  (read, unmarked) = (score.read(example.text), example.text.replace(";", ""))
+  expect Score { ..read, marks: [] } == score.read(unmarked)
+  expect read.marks.map(mark => read.notes[mark].start)
+    == List.filled_by(read.bar_lines.size / bars - 1, i => read.bar_lines[(i + 1) * bars - 1])
+  expect describe(example.text, example.shortest) == describe(unmarked, example.shortest)
 }
 
 test "the examples have no mistakes, and their bars are all full" {

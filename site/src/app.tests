@@ -98,7 +98,7 @@ test "keys play and fold, except where they have another job" with Speaker = Sil
   tab.press_in("Notes", "p")
   tab.press_in("Notes", "f")
   expect tab.is_visible("Play") and tab.is_visible("Unfold")
-  tab.press_in("Bar 1: part a, the original", "space")
+  tab.press_in("Bars 1–4: part a, the original", "space")
   expect tab.is_visible("Play")
   tab.press_in("Unfold", "space")
   expect tab.is_visible("Play") and tab.is_visible("Fold")

@@ -6,16 +6,18 @@ import ./sheet { Sheet }
 pub data Shelf { open: Sheet, others: List<Sheet> = [] }
 pub Shelf is Json
 
+const untouched = examples.all + examples.unmarked
+
 // Whether it's someone's own work, which they couldn't get back from "New tune" or the examples.
 pub fn is_own(sheet: Sheet) -> Bool {
   if sheet.title.is_blank() and sheet.text.is_blank() { return false }
-  not examples.all.any(example => example.title == sheet.title and example.text == sheet.text)
+  not untouched.any(example => example.title == sheet.title and example.text == sheet.text)
 }
 
 // Whether either field differs from what the page put there. This judges `is_own`.
 spec fn has_typing(sheet: Sheet) -> Bool {
   not (sheet.title.is_blank() and sheet.text.is_blank())
-    and every example in examples.all { sheet.title != example.title or sheet.text != example.text }
+    and every example in untouched { sheet.title != example.title or sheet.text != example.text }
 }
 
 spec fn Shelf.holds(self, sheet: Sheet) -> Bool { @open == sheet or @others.has(sheet) }

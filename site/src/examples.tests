@@ -1,0 +1,67 @@
+import test_tabs { BrowserTab, css, open_tab, role, wait }
+import ./fixtures { SilentSpeaker, attributes, last_played }
+import ./speaker { Speaker }
+
+with test_tabs, Speaker = SilentSpeaker {}
+
+const caption = css(".caption strong")
+
+fn pick(tab: BrowserTab, title: Str) {
+  tab.click("Tunes")
+  tab.click(role(:menuitem, title))
+}
+
+test "the minuet has its form, and folds into five stacks" {
+  set_time_limit(120s)
+  tab = open_tab("/")
+  tab.set_reduced_motion(true)
+  expect tab.texts(caption) == ["126 notes, 22 echoes. Form: a b a b′ c d e d′"]
+  expect attributes(tab, ".piece", "aria-label") == [
+    "Bars 1–4: part a, the original",
+    "Bars 5–8: part b, the original",
+    "Bars 9–12: part a, the same",
+    "Bars 13–16: part b′, the first 10 notes of b, the same, then 6 of its own",
+    "Bars 17–20: part c, the original",
+    "Bars 21–24: part d, the original",
+    "Bars 25–28: part e, the original",
+    "Bars 29–32: part d′, the first 9 notes of d, 7 semitones lower, then 5 of its own",
+  ]
+
+  tab.hover("Bars 17–20: part c, the original")
+  expect attributes(tab, ".arch:not(.dimmed)", "aria-label")
+    == ["Bars 17–18 to bars 28–29: 1 octave lower"]
+
+  tab.click("Fold")
+  expect tab.texts(css(".part .letter")) == ["a", "b", "c", "d", "e"]
+  expect tab.texts(caption) == ["126 notes folded down to 91, in 7 parts"]
+  tab.click("Figures")
+  expect tab.texts(caption) == ["126 notes folded down to 76, in 10 parts"]
+
+  tab.click("Unfold")
+  tab.type("Shortest echo", "16")
+  expect tab.texts(caption) == ["126 notes, 1 echo. Form: a b a b′ c d e d′"]
+}
+
+test "the Ode to Joy ends with a return of its variant" {
+  tab = open_tab("/")
+  pick(tab, "Ode to Joy")
+  expect tab.texts(caption) == ["62 notes, 8 echoes. Form: a a′ b a′"]
+  expect tab.is_visible("Bars 5–8: part a′, the first 12 notes of a, the same, then 3 of its own")
+  tab.click("Bars 13–16: part a′, the same")
+  wait(100ms)
+  expect last_played().map(tone => tone.0)
+    == [64, 64, 65, 67, 67, 65, 64, 62, 60, 60, 62, 64, 62, 60, 60]
+  tab.click("Fold")
+  expect tab.texts(caption) == ["62 notes folded down to 35, in 3 parts"]
+}
+
+test "Frère Jacques says everything twice, and the Invention and the waltz have no form" {
+  tab = open_tab("/")
+  pick(tab, "Frère Jacques")
+  expect tab.texts(caption) == ["32 notes, 13 echoes. Form: a a b b c c d d"]
+  expect tab.is_visible("Figures")
+  for title in ["Bach’s Invention No. 1", "Looking-Glass Waltz"] {
+    pick(tab, title)
+    expect not tab.has_text(caption, "Form") and not tab.is_visible("Figures")
+  }
+}
