@@ -18,7 +18,8 @@ stop { stop-color: var(--kind); }
 /* Thin gold looks brown against the night. */
 .arch:where(.kind-same) { fill-opacity: 0.4; }
 
-:where(.dimmed) .arch, .arch:where(.dimmed) { fill-opacity: 0.1; stroke-opacity: 0.3; }
+:where(.dimmed) .arch { fill-opacity: 0.1; stroke-opacity: 0.3; }
+.arch.dimmed { fill-opacity: 0.04; stroke-opacity: 0.15; transition-duration: 0.15s; }
 .arch.featured { fill-opacity: 0.75; stroke-opacity: 1; transition-duration: 0.15s; }
 .arch.lit { fill-opacity: 0.95; stroke-opacity: 1; stroke-width: 1.5; transition-duration: 0.08s; }
 

@@ -12,7 +12,7 @@ pub view Caption() {
   live newest_lit =
     study.shown_echoes.filter(echo => player.is_lit(echo)).min_by(echo => -echo.second)
 
-  <div class="caption">
+  <div class="caption" class.marked={study.findings.form is not none}>
     if study.featured is some(echo) {
       <EchoCaption echo={echo}/>
     } else if not folding.pointed.is_empty() {
@@ -22,7 +22,7 @@ pub view Caption() {
     } else if @newest_lit is some(echo) {
       <EchoCaption echo={echo}/>
     } else {
-      <p><strong>{headline()}</strong> <span>{hint()}</span></p>
+      <p><strong class="headline">{headline()}</strong> <span>{hint()}</span></p>
     }
     if study.chosen is some(echo) and study.featured == echo { <EchoButtons echo={echo}/> }
   </div>

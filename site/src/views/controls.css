@@ -18,8 +18,18 @@
 .legend [aria-pressed="true"] { color: var(--ivory); }
 .legend [aria-pressed="false"] { --kind: #555b80; color: var(--faint); text-decoration: line-through; }
 
+/* The switch takes room, so the legend needs a row of its own sooner. */
+@media (max-width: 1260px) {
+  .legend:has(+ .grain) { order: 1; width: 100%; }
+}
+
 @media (max-width: 1080px) {
   .legend { order: 1; width: 100%; }
+}
+
+@media (max-width: 680px) {
+  .grain { order: 2; width: 100%; }
+  .grain button { flex: 1; }
 }
 
 @media (max-width: 520px) {

@@ -11,7 +11,7 @@ text { fill: var(--ivory); }
 .branch { stroke: var(--own); stroke-opacity: 0.7; }
 .times { fill: var(--faint); text-anchor: end; }
 
-.piece rect { fill: var(--kind); fill-opacity: 0.22; stroke: var(--ground); stroke-width: 2; }
+.piece rect { fill: var(--kind); fill-opacity: 0.22; stroke: var(--ground); }
 .piece text { fill: var(--kind); text-anchor: middle; }
 .piece:is(.pointed, .lit) rect { fill-opacity: 0.9; }
 .piece:is(.pointed, .lit) text { fill: var(--ground); }

@@ -81,7 +81,14 @@ view StripPiece(frame: Layout, use: Use) {
     on.focus={folding.point_at(:piece(use.first))}
     on.blur={folding.point_at(none)}
   >
-    <rect x={@span.left} y={strip_top} width={@span.width()} height={strip_height} rx="5"/>
+    <rect
+      x={@span.left}
+      y={strip_top}
+      width={@span.width()}
+      height={strip_height}
+      rx="5"
+      stroke-width={min(2.0, @span.width() / 4.0)}
+    />
     // A phrase always has its name, though it may take a zoom to read it.
     if @room >= 1.0 or folding.shows_phrases {
       share = min(@room, 1.0)

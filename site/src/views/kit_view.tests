@@ -209,3 +209,45 @@ test "the arch under the pointer isn't dimmed by a phrase that has the focus" {
   tab.hover("Hear {last_echo}")
   expect attributes(tab, ".arch.featured", "aria-label") == [last_echo]
 }
+
+// Each has 400 notes. They have the most phrases, the most primes and about the most letters.
+fn crowded_tunes() -> List<Text> {
+  (keys, lengths) =
+    (["C", "D", "E", "F", "G", "A", "B"], ["1", "2", "2.", "4.", "8", "8.", "16", "8t"])
+  ending = List.filled_by(200, i => "{keys[i % 7]}{4 + i / 7 % 4}/{lengths[i / 28]}")
+  [
+    "C ; ".repeat(400),
+    ending[..80].map(last => "C4/4 E D G {last}").join(";"),
+    ending.map(last => "C4/4 {last}").join(";"),
+  ]
+}
+
+test "long forms and names stay in their places, even on a phone" {
+  set_time_limit(3m)
+  (index, phrases) = each((0, 400), (1, 80), (2, 200))
+  tab = open_tab("/")
+  tab.click("New tune")
+  tab.type("Shortest echo", "16")
+  tab.paste("Notes", crowded_tunes()[index])
+  expect tab.count(names) == phrases and form(tab) == tab.texts(names).join(" ")
+  for width in [1280, 700, 360] {
+    tab.resize(width, 800)
+    tab.hover("Play")
+    (name, piece) = (
+      tab.bounding_box(css(".piece:last-child text")),
+      tab.bounding_box(css(".piece:last-child rect")),
+    )
+
+    // Chromium rounds a letter's box out to a whole pixel on each side.
+    expect name.width <= piece.width + 2.0
+    at_rest = tab.bounding_box(css(".caption")).height
+    expect at_rest == if width == 1280 { 88.0 } else { 124.0 }
+    expect not tab.overflows_horizontally(
+      css("html, .theater, .controls, .caption, .caption strong")
+    )
+    expect tab.bounding_box("Tempo").width >= 80.0
+    tab.focus(css(".piece:last-child"))
+    expect not tab.overflows_horizontally(css("html, .theater, .caption, .caption strong"))
+    tab.focus("Play")
+  }
+}
