@@ -65,6 +65,11 @@ pub type Analysis {
   claim if @form is some(phrases) { kit.unfolded(phrases) == @score.notes }
   // A tune has a form just when it's marked.
   claim (@form is none) == @score.marks.is_empty()
+  // Each of its notes is in just one phrase, and each phrase is the first of a return, a variant
+  // and an original that fits.
+  claim if @form is some(phrases) {
+    form.spells(phrases, @score, @score.marks.size + 1) and form.is_named(phrases, @scale)
+  }
 
 spec fn is_unhidden_match(notes: [Note], scale: Scale, shortest: Int, wanted: Echo) -> Bool {
   echo.is_match(notes, scale, shortest, wanted) and every outer: Echo {

@@ -55,6 +55,21 @@ pub fn Change.turns_all(self, phrase: [Note], echo: [Note]) -> Bool {
     and every i in 0..phrase.size { @turns(phrase[0], phrase[i], echo[0], echo[i]) }
 }
 
+// Whether their first `size` notes match. Unlike code, it takes lists that a proof has put
+// together.
+pub spec fn Change.turns_first(self, size: Int, phrase: [Note], echo: [Note]) -> Bool {
+  size <= min(phrase.size, echo.size)
+    and every i in 0..size { @turns(phrase[0], phrase[i], echo[0], echo[i]) }
+}
+
+pub spec fn Change.turns_whole(self, phrase: [Note], echo: [Note]) -> Bool {
+  phrase.size == echo.size and @turns_first(phrase.size, phrase, echo)
+}
+
+pub spec fn Change.is_in(self, scale: Scale) -> Bool {
+  @ruler == :semitones or @ruler == :scale_steps(scale)
+}
+
 fn Change.height_of(self, head: Note, note: Note) -> Int {
   rise = @ruler.height(note.pitch) - @ruler.height(head.pitch)
   @ruler.height(head.pitch) + @shift * @ruler.step() + (if @is_mirrored { -rise } else { rise })
@@ -104,6 +119,23 @@ pub fn candidates(scale: Scale, head: Note, echo_head: Note) -> [Change; 4] {
     between(:semitones, true, head, echo_head),
     between(:scale_steps(scale), true, head, echo_head),
   ]
+}
+
+// If two phrases begin alike under any change at all, they do under a candidate.
+pub proof fn has_a_candidate(
+  scale: Scale,
+  change: Change,
+  size: Int,
+  phrase: [Note],
+  echo: [Note],
+) {
+  require size >= 1 and change.is_in(scale) and change.turns_first(size, phrase, echo)
+  claim any candidate in candidates(scale, phrase[0], echo[0]) {
+    candidate.turns_first(size, phrase, echo)
+  }
+
+  tried = between(change.ruler, change.is_mirrored, phrase[0], echo[0])
+  prove every i in 0..size { tried.turns(phrase[0], phrase[i], echo[0], echo[i]) }
 }
 
 // The change that takes one first note to the other.

@@ -10,39 +10,188 @@ const shortest_opening = 4
 
 pub fn fold(score: Score, scale: Scale) -> Kit {
   claim kit.unfolded(result) == score.notes
+  claim spells(result, score, score.marks.size + 1) and is_named(result, scale)
 
   var form = Kit(), from = 0
   for index in 0..=score.marks.size {
+    invariant from == edge(score, index) and kit.unfolded(form) == score.notes[..from]
+    invariant spells(form, score, index) and is_named(form, scale)
+
     to = score.marks.get(index) else score.notes.size
-    phrase = score.notes[from..to]
-    form.add(phrase, scale, opening: opening_for(form.parts, phrase, scale))
+    add_phrase(edit form, score.notes[from..to], scale)
     from = to
   }
 
   form
 }
 
+// There's a piece for each of the first `count` phrases, which plays just the notes between its
+// marks.
+pub spec fn spells(form: Kit, score: Score, count: Int) -> Bool {
+  form.pieces.size == count and every index, piece in form.pieces {
+    (from, to) = (edge(score, index), edge(score, index + 1))
+    0 <= from < to <= score.notes.size and kit.played(form.parts, piece) == score.notes[from..to]
+  }
+}
+
+spec fn edge(score: Score, index: Int) -> Int {
+  if index <= 0 {
+    0
+  } else if index <= score.marks.size {
+    score.marks[index - 1]
+  } else {
+    score.notes.size
+  }
+}
+
+pub spec fn is_named(form: Kit, scale: Scale) -> Bool {
+  has_parts_in_order(form) and returns_when_it_can(form, scale) and varies_when_it_can(form, scale)
+}
+
+// Each part is the first phrase that has its name, unchanged, and comes after the earlier phrases'.
+spec fn has_parts_in_order(form: Kit) -> Bool {
+  every part in 0..form.parts.size {
+    any first, piece in form.pieces {
+      piece.part == part
+        and piece.change == Change {}
+        and kit.played(form.parts, piece) == kit.whole(form.parts, part)
+        and every earlier in 0..first { form.pieces[earlier].part < part }
+    }
+  }
+}
+
+// No phrase matches an earlier part than its own, so one that makes a new part matches none.
+spec fn returns_when_it_can(form: Kit, scale: Scale) -> Bool {
+  every piece in form.pieces {
+    piece.change.is_in(scale)
+      and kit.matches_none(form.parts, piece.part, kit.played(form.parts, piece), scale)
+  }
+}
+
+spec fn varies_when_it_can(form: Kit, scale: Scale) -> Bool {
+  every index, part in form.parts {
+    is_best(part.opening, form.parts[..index], kit.whole(form.parts, index), scale)
+  }
+}
+
+// It's the longest opening that makes the phrase a variant, and then the earliest original's. It's
+// only none if there's no such opening.
+spec fn is_best(chosen: Opening?, earlier: [Part], phrase: [Note], scale: Scale) -> Bool {
+  opaque
+
+  (if chosen is some(opening) { makes_a_variant(opening, earlier, phrase, scale) })
+    and every other: Opening {
+      if makes_a_variant(other, earlier, phrase, scale) {
+        is_no_worse(chosen, other.size, other.original)
+      }
+    }
+}
+
+spec fn is_no_worse(chosen: Opening?, size: Int, original: Int) -> Bool {
+  opening = chosen else return false
+  opening.size > size or (opening.size == size and opening.original <= original)
+}
+
+spec fn makes_a_variant(opening: Opening, earlier: [Part], phrase: [Note], scale: Scale) -> Bool {
+  kit.opens(earlier, opening, phrase)
+    and opening.change.is_in(scale)
+    and opening.size >= 4
+    and 3 * opening.size >= phrase.size
+    and 3 * opening.size >= earlier[opening.original].own.size
+}
+
+fn add_phrase(edit form: Kit, phrase: [Note], scale: Scale) {
+  require not phrase.is_empty()
+  proved require is_named(form, scale)
+  claim has_parts_in_order(form)
+  claim returns_when_it_can(form, scale)
+  claim varies_when_it_can(form, scale)
+  claim kit.unfolded(form) == kit.unfolded(old form) + phrase
+  claim form.pieces.size == old form.pieces.size + 1
+  claim every index, piece in old form.pieces {
+    kit.played(form.parts, form.pieces[index]) == kit.played(old form.parts, piece)
+  }
+
+  claim kit.played(form.parts, form.pieces[old form.pieces.size]) == phrase
+
+  spec before = form
+  form.add(phrase, scale, opening: opening_for(form.parts, phrase, scale))
+  prove every piece in before.pieces {
+    kit.played(form.parts, piece) == kit.played(before.parts, piece)
+  }
+
+  prove every index in 0..=before.parts.size { form.parts[..index] == before.parts[..index] }
+}
+
 // The longest opening that would make the phrase a variant, from the earliest original that has it.
 fn opening_for(parts: [Part], phrase: [Note], scale: Scale) -> Opening? {
   require not phrase.is_empty()
+  claim is_best(result, parts, phrase, scale)
+  claim if result is some(opening) { kit.opens(parts, opening, phrase) }
 
   var best: Opening? = none
   for original, part in parts {
-    if part.opening is not none { continue }
-    for candidate in change.candidates(scale, part.own[0], phrase[0]) {
-      size = shared_size(part.own, phrase, candidate)
-      is_enough = size >= shortest_opening and 3 * size >= max(part.own.size, phrase.size)
-      if is_enough and size > (best?.size else 0) {
-        best = Opening { original, size, change: candidate, start: phrase[0].start }
+    invariant if best is some(opening) {
+      opening.original < original and makes_a_variant(opening, parts, phrase, scale)
+    }
+
+    invariant every other: Opening {
+      if other.original < original and makes_a_variant(other, parts, phrase, scale) {
+        is_no_worse(best, other.size, other.original)
       }
+    }
+
+    if part.opening is not none { continue }
+    (size, under) = longest_shared(part.own, phrase, scale)
+    is_enough = size >= shortest_opening and 3 * size >= max(part.own.size, phrase.size)
+    if is_enough and size > (best?.size else 0) {
+      best = Opening { original, size, change: under, start: phrase[0].start }
     }
   }
 
   best
 }
 
-// How many of their first notes match under one change.
+// How many of their first notes match, and the plainest change under which that many do.
+fn longest_shared(original: [Note], phrase: [Note], scale: Scale) -> (Size, Change) {
+  require not original.is_empty() and not phrase.is_empty()
+  claim result.1.is_in(scale) and result.1.turns_first(result.0, original, phrase)
+  claim every other: Change {
+    every size: Size {
+      if other.is_in(scale) and other.turns_first(size, original, phrase) { size <= result.0 }
+    }
+  }
+
+  candidates = change.candidates(scale, original[0], phrase[0])
+  prove every other: Change {
+    every size: Size {
+      if size >= 1 and other.is_in(scale) and other.turns_first(size, original, phrase) {
+        any candidate in candidates { size <= shared_size(original, phrase, candidate) }
+      }
+    }
+  } by {
+    change.has_a_candidate(scale, other, size, original, phrase)
+  }
+
+  var longest: Size = 0, best = Change {}
+  for tried, candidate in candidates {
+    invariant best.is_in(scale) and best.turns_first(longest, original, phrase)
+    invariant every earlier in candidates[..tried] {
+      shared_size(original, phrase, earlier) <= longest
+    }
+
+    size = shared_size(original, phrase, candidate)
+    if size > longest { (longest, best) = (size, candidate) }
+  }
+
+  (longest, best)
+}
+
 fn shared_size(original: [Note], phrase: [Note], under: Change) -> Size {
+  claim every size: Size {
+    under.turns_first(size, original, phrase) == (size <= result)
+  }
+
   most = min(original.size, phrase.size)
   for i in 0..most {
     if not under.turns(original[0], original[i], phrase[0], phrase[i]) { return i }

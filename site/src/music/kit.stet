@@ -18,16 +18,17 @@ pub fn Part.size(self) -> Int { @shared_size() + @own.size }
 
 pub type Kit { pub readonly parts: List<Part> = [], pub readonly pieces: List<Piece> = [] }
   claim every piece in @pieces { piece.part < @parts.size }
-  claim every part in @parts { part.shared_size() > 0 or not part.own.is_empty() }
+  claim every part in @parts { part.size() > 0 }
+  // A part's own notes are just those that it doesn't share.
+  claim every index, part in @parts { whole(@parts, index).size == part.size() }
   // A piece is named by its change, so it has to match its part as exactly as an arch's ends do.
   claim every piece in @pieces {
-    piece.part < @parts.size
-      and piece.change.turns_all(whole(@parts, @parts[piece.part]), played(@parts, piece))
+    piece.change.turns_whole(whole(@parts, piece.part), played(@parts, piece))
   }
   // So does a variant's opening, and what it matches is an earlier original.
   claim every index, part in @parts {
     if part.opening is some(opening) {
-      opening.original < index and opens(@parts, opening, whole(@parts, part))
+      opening.original < index and opens(@parts, opening, whole(@parts, index))
     }
   }
 
@@ -37,22 +38,23 @@ pub fn Kit.new() -> Kit { Kit {} }
 pub spec fn opens(parts: [Part], opening: Opening, phrase: [Note]) -> Bool {
   original = parts.get(opening.original) else return false
   original.opening is none
-    and 1 <= opening.size <= min(original.own.size, phrase.size)
+    and opening.size >= 1
+    and opening.change.turns_first(opening.size, original.own, phrase)
     and opening.start == phrase[0].start
-    and opening.change.turns_all(original.own[..opening.size], phrase[..opening.size])
 }
 
 // A part's notes as they were first played, with those that it shares.
 pub fn Kit.notes_in(self, part: Size) -> List<Note> {
   require part < @parts.size
-  claim result == whole(@parts, @parts[part])
+  claim result == whole(@parts, part) and result.size == @parts[part].size()
 
   opening = @parts[part].opening else return @parts[part].own
   shared = @parts[opening.original].own[..opening.size]
   opening.change.apply(shared, opening.start) + @parts[part].own
 }
 
-pub spec fn whole(parts: [Part], part: Part) -> [Note] {
+pub spec fn whole(parts: [Part], index: Int) -> [Note] {
+  part = parts.get(index) else return []
   opening = part.opening else return part.own
   original = parts.get(opening.original) else return []
   if opening.size > original.own.size { return [] }
@@ -75,8 +77,7 @@ pub fn Kit.unfold(self) -> List<Note> {
 }
 
 pub spec fn played(parts: [Part], piece: Piece) -> [Note] {
-  part = parts.get(piece.part) else return []
-  piece.change.applied(whole(parts, part), piece.start)
+  piece.change.applied(whole(parts, piece.part), piece.start)
 }
 
 pub spec fn unfolded(kit: Kit) -> [Note] { kit.pieces.flat_map(piece => played(kit.parts, piece)) }
@@ -89,6 +90,25 @@ pub fn Kit.name_of(self, part: Size) -> Name {
   Name {
     letter: @parts[..original].count(earlier => earlier.opening is none),
     primes: @parts[..part + 1].count(variant => variant.opening?.original == original),
+  }
+}
+
+// Phrases that have the same name are the same part.
+pub proof fn names_differ(kit: Kit, first: Size, second: Size) {
+  require first < second < kit.parts.size
+  claim kit.name_of(first) != kit.name_of(second)
+
+  (one, other) =
+    (kit.parts[first].opening?.original else first, kit.parts[second].opening?.original else second)
+  (low, high) = (min(one, other), max(one, other))
+  prove kit.parts[low].opening is none
+  if one == other {
+    prove kit.parts[..second + 1]
+      == kit.parts[..first + 1] + kit.parts[first + 1..second] + [kit.parts[second]]
+    prove kit.name_of(first).primes < kit.name_of(second).primes
+  } else {
+    prove kit.parts[..high] == kit.parts[..low] + [kit.parts[low]] + kit.parts[low + 1..high]
+    prove kit.name_of(first).letter != kit.name_of(second).letter
   }
 }
 
@@ -115,19 +135,59 @@ pub fn Kit.add(edit self, phrase: [Note], scale: Scale, opening: Opening? = none
   proved require if opening is some(shared) { opens(@parts, shared, phrase) }
   claim unfolded(self) == unfolded(old self) + phrase
 
+  claim keeps_parts(old @parts, @parts)
+  claim @pieces.last() is some(newest)
+    and @pieces == old @pieces + [newest]
+    and played(@parts, newest) == phrase
+    and newest.change.is_in(scale)
+    and matches_none(@parts, newest.part, phrase, scale)
+
+  claim if @pieces.last() is some(newest) and newest.part >= old @parts.size {
+    @parts.size == old @parts.size + 1
+      and @parts[newest.part].opening == opening
+      and whole(@parts, newest.part) == phrase
+      and newest.change == Change {}
+  } else {
+    @parts.size == old @parts.size
+  }
+
   piece = @piece_for(phrase, scale) else @add_part(phrase, opening)
   @pieces.push(piece)
+}
+
+pub spec fn keeps_parts(before: [Part], after: [Part]) -> Bool {
+  before.size <= after.size and every index in 0..before.size {
+    after[index] == before[index] and whole(after, index) == whole(before, index)
+  }
+}
+
+// Whether no change at all turns one of the first `count` parts into the phrase.
+pub spec fn matches_none(parts: [Part], count: Int, phrase: [Note], scale: Scale) -> Bool {
+  every index in 0..count { not is_return_of(whole(parts, index), phrase, scale) }
+}
+
+pub spec fn is_return_of(part: [Note], phrase: [Note], scale: Scale) -> Bool {
+  opaque
+
+  any change: Change { change.is_in(scale) and change.turns_whole(part, phrase) }
 }
 
 // Returns the piece that plays the new part as it is.
 fn Kit.add_part(edit self, phrase: [Note], opening: Opening?) -> Piece {
   require not phrase.is_empty()
   proved require if opening is some(shared) { opens(@parts, shared, phrase) }
-  claim result.part < @parts.size and played(@parts, result) == phrase
-  claim unfolded(self) == unfolded(old self)
+  claim result == Piece { part: old @parts.size, change: Change {}, start: phrase[0].start }
+  claim @parts.size == old @parts.size + 1 and keeps_parts(old @parts, @parts)
+  claim @parts[result.part].opening == opening and whole(@parts, result.part) == phrase
+  claim played(@parts, result) == phrase and result.change.turns_whole(phrase, phrase)
+  claim @pieces == old @pieces and unfolded(self) == unfolded(old self)
 
   spec earlier = @parts
   @parts.push(Part { opening, own: phrase[(opening?.size else 0)..] })
+  proof holds_the_phrase(earlier, @parts, phrase)
+  prove keeps_parts(earlier, @parts)
+  prove every piece in @pieces { played(@parts, piece) == played(earlier, piece) }
+  proof change.applies_exactly(Change {}, phrase, phrase)
   proof flat_map_same(
     @pieces,
     piece => played(earlier, piece),
@@ -137,24 +197,62 @@ fn Kit.add_part(edit self, phrase: [Note], opening: Opening?) -> Piece {
   Piece { part: @parts.size - 1, change: Change {}, start: phrase[0].start }
 }
 
-// A way to make the phrase from a part that's already in the kit.
+// A new part's opening gives back the notes that it doesn't keep.
+proof fn holds_the_phrase(earlier: [Part], parts: [Part], phrase: [Note]) {
+  require parts.size == earlier.size + 1 and parts[..earlier.size] == earlier
+  require phrase.size <= Size.max_items()
+  require if parts[earlier.size].opening is some(shared) { opens(earlier, shared, phrase) }
+  require parts[earlier.size].own == phrase[parts[earlier.size].shared_size()..]
+  claim whole(parts, earlier.size) == phrase
+
+  if parts[earlier.size].opening is some(shared) {
+    borrowed = parts[shared.original].own[..shared.size]
+    change.applies_exactly(shared.change, borrowed, phrase[..shared.size])
+  }
+}
+
+// A way to make the phrase from the earliest part that it matches.
 fn Kit.piece_for(self, phrase: [Note], scale: Scale) -> Piece? {
   require not phrase.is_empty()
   claim if result is some(piece) { piece.part < @parts.size and played(@parts, piece) == phrase }
   claim if result is some(piece) {
-    piece.change.turns_all(whole(@parts, @parts[piece.part]), phrase)
+    piece.change.is_in(scale) and piece.change.turns_whole(whole(@parts, piece.part), phrase)
   }
 
+  claim matches_none(@parts, result?.part else @parts.size, phrase, scale)
+
   for part in 0..@parts.size {
+    invariant matches_none(@parts, part, phrase, scale)
+
     if @parts[part].size() != phrase.size { continue }
-    original = @notes_in(part)
-    for candidate in change.candidates(scale, original[0], phrase[0]) {
-      if candidate.turns_all(original, phrase) {
-        proof change.applies_exactly(candidate, original, phrase)
-        return Piece { part, change: candidate, start: phrase[0].start }
-      }
+    if change_into(@notes_in(part), phrase, scale) is some(found) {
+      return Piece { part, change: found, start: phrase[0].start }
     }
   }
 
   none
+}
+
+fn change_into(part: [Note], phrase: [Note], scale: Scale) -> Change? {
+  require not phrase.is_empty() and part.size == phrase.size
+  claim if result is some(found) {
+    found.is_in(scale)
+      and found.turns_whole(part, phrase)
+      and found.applied(part, phrase[0].start) == phrase
+  } else {
+    not is_return_of(part, phrase, scale)
+  }
+
+  candidates = change.candidates(scale, part[0], phrase[0])
+  prove every other: Change {
+    if other.is_in(scale) and other.turns_whole(part, phrase) {
+      any candidate in candidates { candidate.turns_all(part, phrase) }
+    }
+  } by {
+    change.has_a_candidate(scale, other, part.size, part, phrase)
+  }
+
+  found = try candidates.first_where(candidate => candidate.turns_all(part, phrase))
+  proof change.applies_exactly(found, part, phrase)
+  found
 }
