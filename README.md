@@ -1,6 +1,6 @@
 # Arches Over a Tune
 
-Type a melody, and hear it beneath arches that join its repeated phrases, including those that return higher, slower or upside down. The page synthesizes its own sound, and has no server.
+Type a melody, and hear it beneath arches that join its repeated phrases, including those that return higher, slower or upside down. Mark its phrases, and see its form. The page synthesizes its own sound, and has no server.
 
 It's written in Stet, whose pages are experimental, and has only been tried in Chromium.
 
@@ -24,7 +24,7 @@ It's written in Stet, whose pages are experimental, and has only been tried in C
 2. A match wholly contained in a longer one at both ends is hidden.
 3. Unfolding either kit restores every note's pitch, length and start.
 4. Every note of a marked tune is in exactly one phrase, whose label is exactly true of it. A phrase gets a new letter only if it's neither a return nor a variant.
-5. Marks never change how the tune sounds, and a tune without them has its arches and its kit of figures all the same.
+5. Marks never change how the tune sounds, or its kit of figures. They only change its arches by settling where a run starts.
 
 A semicolon ends a phrase, and the next note struck starts another. It takes no time and isn't a bar line, and octaves, lengths and ties carry over it. Marks with no note between them count once, and a mark counts only with a note struck on each side. From the left, each phrase is the first of these that fits, whatever the "shortest echo" is:
 
@@ -45,7 +45,10 @@ Where [the brief](SPEC.md) was silent, this is what was decided:
 - A match that isn't drawn still hides the matches inside it, and a slide gets no arch even when its figure is too short to draw. So with a shortest echo of 6, `G/4 G/8 E/2 | D/4 D/8 F/2 | E/4 E/8 G/2 | F/4 F/8 A/2 | G/4 G/8 E/2` has no arch, though notes 3–8 return as notes 9–14.
 - Where two runs overlap, the earlier keeps its count. A figure of another size that repeats inside a run has its own count, unless it's as long as a group of that run's playings. Then its count waits for a playing to start.
 - Marks come before those rules. A figure that repeats at once from a phrase's first note is counted from there, even partway through a shorter figure's playing. A repeat of the same size whose first playing would cross that mark gives way, even if its run began on an earlier phrase. But if that repeat starts a phrase itself, as it does on the tune's first note, the earlier keeps its count. Otherwise arches may cross marks.
-- Each tune opens on "Phrases". The switch changes the strip and the kit, and nothing else.
+- Each tune opens on "Phrases". The switch changes the strip and the kit, and nothing else. It isn't saved or shared, and goes back to "Phrases" if another tab changes the notes.
+- On its stack, a variant is turned back into its original's key, direction and speed, and its own notes are orange. A stack's count includes its variants, and clicking it plays the original.
+- A phrase doesn't dim an arch that's lit, or that's under the pointer.
+- A phrase's name shrinks to fit its place in the strip. A form of more than two lines scrolls within the headline.
 - A first bar that's shorter than the second is an upbeat. Rests count toward a bar's length, and the tune's end closes its last bar. The bar after an upbeat is bar 1. The upbeat has no number under the notes, and the arches, table, captions and kit call it bar 0. There's no time signature, so a first bar that's mistyped short is taken for an upbeat.
 - A bar has the same number everywhere on the page.
 - A label names every bar in which its passage sounds, including one that its last note is tied into.
@@ -58,7 +61,7 @@ Where [the brief](SPEC.md) was silent, this is what was decided:
 
 ## What's proved
 
-These hold for every input, in calls that return. Nothing proves that a call ends, or doesn't panic. The three rules, and those about runs, are claims on the type `Analysis`, from which the page draws its arches and its kit.
+These hold for every input, in calls that return. Nothing proves that a call ends, or doesn't panic. The first three rules, and those about runs and names, are claims on the type `Analysis`, from which the page draws its arches and its kits.
 
 **Arches**
 
@@ -67,33 +70,43 @@ These hold for every input, in calls that return. Nothing proves that a call end
 - No arch lies, at both ends, inside any longer match, whether or not that one is drawn.
 - Two passages that match without touching have their arch, unless they're too short or a longer match hides them.
 - Of the arches whose color is switched on, all are chosen for drawing, or else the longest 120.
+- An arch is said to have a note in a phrase just when one of its ends does. Dimming the others is only tested.
 
 **Runs,** including those that begin in the middle of another
 
 - An arch whose ends touch goes from one playing to the next, as they're counted above. Two neighboring playings have their arch, unless they're too short or a longer match hides them.
 - No such arch starts partway through a playing of its own size that another follows. A new run may start within a run's last playing.
 - No two such arches of one size have first ends that overlap, so a run never has an arch for each slide.
-- A match is only dropped as a slide if it starts partway through an earlier figure that repeats at once, and is as long as that figure or a group of them. That repeat has its arch, unless it's too short or hidden.
+- A match is only dropped as a slide if it starts partway through an earlier figure that repeats at once, and is as long as that figure or a group of them. Or else it doesn't start a phrase, and crosses a mark from which a figure of its size repeats at once. Either way, that repeat has its arch, unless it's too short or hidden.
+- A figure that repeats at once from a phrase's first note is counted from there, unless that's partway through a playing of its size that starts an earlier phrase.
 
-**The kit**
+**Phrases**
 
-- Unfolding it gives back every note, with its pitch, its length and its start. So do the pieces that are handed to the picture.
-- Each piece matches its part under its transformation as exactly as an arch's ends do, with no rounding.
+- A marked tune's kit of phrases has one piece for each, which plays just the notes between its marks. So every note is in exactly one.
+- A phrase belongs to the earliest part that it matches whole. It only makes a new part if it matches none, and then that part is the phrase, unchanged.
+- A new part is a variant just when it begins like an earlier original, for four notes and a third of each one's. It has the longest such opening, and then the earliest original's. It keeps only the notes after that.
+- No two parts have the same letter and number of primes. That those come in order, and how they're written, is only tested.
+
+**The kits**
+
+- Unfolding either gives back every note, with its pitch, its length and its start. So do the pieces that are handed to the picture.
+- Each piece matches its part, and each variant's opening its original's, under its transformation as exactly as an arch's ends do, with no rounding.
 
 **Typed tunes**
 
 - Any text gives at most 400 notes, in order, and no two sound at once.
 - Once a word has been recognized, it adds just its key for just its length, or a rest, or holds a tied note on. Its octave and length carry on. It's only refused if it's off the piano or the tune is full, and then it changes nothing. That's proved a word at a time, and not of a whole text.
-- Opening a tune keeps every other one, unless its title and notes are both blank, or both an example's. Those are never added to the menu.
+- Once a mark has been recognized, it changes no note, time, bar line, octave, length or tie. Every mark that counts has a note on each side, and no two are in one place.
+- Opening a tune keeps every other one, unless its title and notes are both blank, or both an example's, with its marks or without. Those are never added to the menu.
 - Deleting a tune takes just that one from the list of someone's tunes. Every other keeps its title, notes and settings. That the menu passes it the tune that's shown, and saves the list, is only tested.
 
 ## What's only tested
 
-- Splitting the text into words, recognizing each, taking them all in turn, and bar lines. Every note's name and every length is tried, and generated tunes are typed in many ways and read back.
-- The places in a label, and that the page puts the right label on each arch and piece. A student in the tests works out the second end from a label's words alone. Places that are given in bars are checked on generated tunes with ties, rests and upbeats, and against the numbers under the notes.
-- That a match which fits several transformations takes the plainest, and that no arch is listed twice. All the arches are compared with a slow model's, on generated tunes in every scale and with runs that overlap.
-- That the kit is small, that no two of its parts match, that the piece which is called "the original" is unchanged, and that its pieces count their steps in the page's scale. The cuts are a greedy guess, so it isn't always the smallest.
-- Guessing the scale, an arch's color, the drawing, the controls, links, typing into and saving tunes in the browser, and which tones are sent to the synthesizer and when.
+- Splitting the text into words, recognizing each, taking them all in turn, bar lines, and which note a mark falls before. Every note's name and every length is tried, and generated tunes are typed in many ways and read back. Generated texts give the same notes with their marks as without.
+- The places in a label, and that the page puts the right label on each arch and piece. A student in the tests works out the second end from a label's words alone, and plays a marked tune from its phrases' labels. Places that are given in bars are checked on generated tunes with ties, rests and upbeats, and against the numbers under the notes.
+- That a match which fits several transformations takes the plainest, and that no arch is listed twice. All the arches are compared with a slow model's, on generated tunes in every scale and with runs that overlap, with marks and without. So are the phrases' names, and the transformations in their labels.
+- That marks don't change the kit of figures, that it's small, that no two of its parts match, that the piece which is called "the original" is unchanged, and that its pieces count their steps in the page's scale. The cuts are a greedy guess, so it isn't always the smallest.
+- Guessing the scale, an arch's color, the drawing and the stacks, the controls, the examples' old texts, links, typing into and saving tunes in the browser, and which tones are sent to the synthesizer and when.
 - The sound. test/sound.mjs records the built page, and listens for each note's pitch, time and side, and for silence after a pause. It measures the examples' loudness, the peaks of notes that are repeated in phase, and what the limiter lets through. It renders into memory, so it says nothing of whether a device's speakers wake up.
 
 A saved or linked tune's tempo and shortest echo are checked at run time, as it's read. So is any index or range that the compiler couldn't prove safe. If what's saved can't be read, the page opens on the minuet without saying so, and the next save copies the old text to the browser's key "shelf.unread".
@@ -102,6 +115,6 @@ A saved or linked tune's tempo and shortest echo are checked at run time, as it'
 
 In site/src, music/ has the rules, and analysis.stet gathers their results. study, player, folding and sharing hold the page's state, speaker makes the sound, and views/ draws. The other files are plain functions for layout, timing, words and saved tunes.
 
-Four files say things a second time, so that they can judge the code, and must never be merged with it: music/meaning.stet and wording.stet for the proofs, and music/musician.tests and student.tests for the tests.
+Four files say things a second time, so that they can judge the code, and must never be merged with it: music/meaning.stet and wording.stet for the proofs, and music/musician.tests and student.tests for the tests. That goes for the spec functions in music/run.stet and music/form.stet too.
 
-It uses Stet's look, icons, data table, code field, zoomable picture, menu, toasts, tooltips and shortcuts. It leaves out tabs, since the tune turns into its kit within one picture; dialog, since a deletion has Undo; and panes, since the page scrolls and doesn't fill the window.
+It uses Stet's look, icons, data table, code field, zoomable picture, menu, toasts, tooltips and shortcuts. It leaves out tabs, since the tune turns into its kit within one picture, and Phrases and Figures change only a part of that, so they're the look's segmented buttons; dialog, since a deletion has Undo; and panes, since the page scrolls and doesn't fill the window.

@@ -44,9 +44,6 @@ pub fn uses(kit: Kit) -> List<Use> {
   var found = List<Use>(), first = 0
   for piece in kit.pieces {
     invariant first == found.sum(earlier => earlier.notes.size)
-    invariant every index, use in found {
-      use.first == found[..index].sum(earlier => earlier.notes.size)
-    }
 
     name = kit.name_of(piece.part)
     found.push(Use {

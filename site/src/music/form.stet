@@ -14,6 +14,7 @@ pub fn fold(score: Score, scale: Scale) -> Kit {
 
   var form = Kit(), from = 0
   for index in 0..=score.marks.size {
+    // The phrases so far are in the kit, with their names.
     invariant from == edge(score, index) and kit.unfolded(form) == score.notes[..from]
     invariant spells(form, score, index) and is_named(form, scale)
 
@@ -119,8 +120,6 @@ fn add_phrase(edit form: Kit, phrase: [Note], scale: Scale) {
   prove every piece in before.pieces {
     kit.played(form.parts, piece) == kit.played(before.parts, piece)
   }
-
-  prove every index in 0..=before.parts.size { form.parts[..index] == before.parts[..index] }
 }
 
 // The longest opening that would make the phrase a variant, from the earliest original that has it.
@@ -131,10 +130,7 @@ fn opening_for(parts: [Part], phrase: [Note], scale: Scale) -> Opening? {
 
   var best: Opening? = none
   for original, part in parts {
-    invariant if best is some(opening) {
-      opening.original < original and makes_a_variant(opening, parts, phrase, scale)
-    }
-
+    // No original so far has a better opening.
     invariant every other: Opening {
       if other.original < original and makes_a_variant(other, parts, phrase, scale) {
         is_no_worse(best, other.size, other.original)
@@ -175,7 +171,6 @@ fn longest_shared(original: [Note], phrase: [Note], scale: Scale) -> (Size, Chan
 
   var longest: Size = 0, best = Change {}
   for tried, candidate in candidates {
-    invariant best.is_in(scale) and best.turns_first(longest, original, phrase)
     invariant every earlier in candidates[..tried] {
       shared_size(original, phrase, earlier) <= longest
     }

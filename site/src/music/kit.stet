@@ -100,15 +100,11 @@ pub proof fn names_differ(kit: Kit, first: Size, second: Size) {
 
   (one, other) =
     (kit.parts[first].opening?.original else first, kit.parts[second].opening?.original else second)
-  (low, high) = (min(one, other), max(one, other))
-  prove kit.parts[low].opening is none
+
+  // With one letter, the later part has the earlier's primes, and at least one more.
   if one == other {
     prove kit.parts[..second + 1]
       == kit.parts[..first + 1] + kit.parts[first + 1..second] + [kit.parts[second]]
-    prove kit.name_of(first).primes < kit.name_of(second).primes
-  } else {
-    prove kit.parts[..high] == kit.parts[..low] + [kit.parts[low]] + kit.parts[low + 1..high]
-    prove kit.name_of(first).letter != kit.name_of(second).letter
   }
 }
 
@@ -185,9 +181,6 @@ fn Kit.add_part(edit self, phrase: [Note], opening: Opening?) -> Piece {
   spec earlier = @parts
   @parts.push(Part { opening, own: phrase[(opening?.size else 0)..] })
   proof holds_the_phrase(earlier, @parts, phrase)
-  prove keeps_parts(earlier, @parts)
-  prove every piece in @pieces { played(@parts, piece) == played(earlier, piece) }
-  proof change.applies_exactly(Change {}, phrase, phrase)
   proof flat_map_same(
     @pieces,
     piece => played(earlier, piece),
@@ -222,8 +215,6 @@ fn Kit.piece_for(self, phrase: [Note], scale: Scale) -> Piece? {
   claim matches_none(@parts, result?.part else @parts.size, phrase, scale)
 
   for part in 0..@parts.size {
-    invariant matches_none(@parts, part, phrase, scale)
-
     if @parts[part].size() != phrase.size { continue }
     if change_into(@notes_in(part), phrase, scale) is some(found) {
       return Piece { part, change: found, start: phrase[0].start }
