@@ -1,7 +1,7 @@
 import test_tabs { BrowserTab, css, open_tab, role, wait }
 import ../fixtures {
-  SilentSpeaker, attributes, higher, last_echo, last_played, numbers, open_tune, upside_down,
-  varied_tune,
+  SilentSpeaker, attributes, higher, last_echo, last_played, last_tones, numbers, open_tune,
+  upside_down, varied_tune,
 }
 import ../speaker { Speaker }
 
@@ -100,6 +100,30 @@ test "a marked tune's notes are drawn where they were unmarked, after a fold too
   fold(tab)
   tab.click("Unfold")
   expect ["x", "y", "width"].map(name => numbers(tab, ".note", name)) == before
+}
+
+test "the folded kit follows the typing, as variants and letters come and go" {
+  tab = open_tune("C4 D ; {varied_tune} ; C4/4 D/2")
+  fold(tab)
+  for (text, letters, folded) in [
+    (varied_tune, "a", "20 notes folded down to 7, in 3 parts"),
+    ("C E D G F C ; C E D G", "a", "10 notes folded down to 6, in 2 parts"),
+    ("C E D G F C ; C E D", "a b", "9 notes folded down to 9, in 2 parts"),
+    ("C E D G ; C E D G A B", "a", "10 notes folded down to 6, in 2 parts"),
+    ("C ;", "a", "1 note folded down to 1, in 1 part"),
+  ] {
+    tab.type("Notes", text)
+    expect tab.texts(css(".part .letter")).join(" ") == letters and tab.texts(caption) == [folded]
+  }
+}
+
+test "a marked tune is played just as it is without its marks" {
+  tab = open_tune(varied_tune.replace(";", ""))
+  tab.click("Play")
+  unmarked = last_tones()
+  tab.type("Notes", varied_tune)
+  tab.click("Play")
+  expect Speaker.play.calls.size == 2 and last_tones() == unmarked and unmarked.size == 20
 }
 
 fn chosen_grain(tab: BrowserTab) -> List<Text> { tab.texts(css(".grain [aria-pressed=true]")) }
