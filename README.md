@@ -37,7 +37,10 @@ The limit of this is that phrases which only end alike, or whose upbeats differ,
 Where [the brief](SPEC.md) was silent, this is what was decided:
 
 - A transformation moves a phrase, may mirror it, and multiplies its lengths and inner rests by one ratio.
-- Steps are counted in semitones, or else along the scale, and the arch's name says which. The scale is major or natural minor, and is guessed unless you choose it. A note outside it counts as halfway between its neighbors. There's no harmonic minor, so in A minor `A4/8 B C5/4 | G#4/8 A B/4` has no arch.
+- Steps are counted in semitones, or else along the scale, and the arch's name says which. The scale is major, natural minor or harmonic minor, and is guessed unless you choose it. A note outside it counts as halfway between its neighbors. The limit of this is that a tune has one scale throughout, and there's no melodic minor. The scale never changes how a tune sounds.
+- The guess is the scale that holds the most notes, but a harmonic minor has to hold more than each of the other twelve. A tie goes to one whose keynote ends the tune, and then to the first in the menu.
+- A harmonic minor's sixth and seventh are one step apart, with two keys between them, and both are halfway. In A harmonic minor, `G# F# G# B` and `G# G G# B` are each `E D# E G#`, 2 scale steps higher. The label doesn't say which key it is, so the kits remember that, and it isn't counted as a note that they keep.
+- Rules 1 and 4 come before that. Where a name says that a passage is the same, only slower or faster, or whole octaves away, F♯ doesn't pass for G. So `G# F# G# B` and `G# G G# B` don't match each other. If the passage is upside down, that goes for its first note.
 - Pitches are the piano's keys, so A♯ matches B♭. A tune has one voice, and up to 400 notes, and lasts for at most 2,000 whole notes.
 - An arch's two ends never overlap, and each has at least the "shortest echo" of notes. The second rule holds even if the longer match has another transformation.
 - When a figure of three notes or more is played several times running, its playings are counted from the run's first note, with or without bar lines. The figure may change in a different way each time, and may itself be a group of playings. Two neighboring playings get their arch unless a longer match hides it. A match that only slides along the run, with ends that touch but start partway through a playing, gets no arch.
@@ -48,6 +51,7 @@ Where [the brief](SPEC.md) was silent, this is what was decided:
 - Each tune opens on "Phrases". The switch changes the strip and the kit, and nothing else. It isn't saved or shared, and goes back to "Phrases" if another tab changes the notes.
 - On its stack, a variant is turned back into its original's key, direction and speed, and its own notes are orange. A stack's count includes its variants, and clicking it plays the original.
 - A phrase doesn't dim an arch that's lit, or that's under the pointer.
+- While a phrase, piece or stack is pointed at or tabbed to, the caption names it, even if an arch is chosen. Afterward it names that arch again. If the pointer is on some other arch, the caption names that one.
 - A phrase's name shrinks to fit its place in the strip. A form of more than two lines scrolls within the headline.
 - A first bar that's shorter than the second is an upbeat. Rests count toward a bar's length, and the tune's end closes its last bar. The bar after an upbeat is bar 1. The upbeat has no number under the notes, and the arches, table, captions and kit call it bar 0. There's no time signature, so a first bar that's mistyped short is taken for an upbeat.
 - A bar has the same number everywhere on the page.
