@@ -38,6 +38,13 @@ pub live pointed_phrase: Use? = if @shows_phrases and @target is some(:piece(_))
 
 pub fn point_at(pointed_target: Target?) { @target = pointed_target }
 
+// A stack that goes while it has the focus never hears that it has lost it.
+task forget_stack {
+  run while @progress == 0.0
+
+  if @target is some(:stack(_)) { @target = none }
+}
+
 // What was pointed at in one kit is something else in the other.
 task forget_target {
   restart on @shows_phrases

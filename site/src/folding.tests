@@ -1,5 +1,8 @@
 import test_tabs { BrowserTab, css, wait }
-import ./fixtures { SilentSpeaker, attributes, higher, last_played, numbers, open_tune, study_tune }
+import ./fixtures {
+  SilentSpeaker, attributes, click_at, higher, last_played, numbers, open_tune, study_tune,
+  upside_down,
+}
 import ./speaker { Speaker }
 
 with test_tabs, Speaker = SilentSpeaker {}
@@ -119,4 +122,54 @@ test "choosing an arch from the table opens the tune" {
   expect attributes(tab, ".arch.lit", "aria-label") == [higher]
   tab.click("Fold")
   expect tab.count(css(".part")) == 2
+}
+
+test "Tab takes the caption from a clicked arch to each phrase, and goes on to the arch's buttons" {
+  tab = open_tune("C4/8 E D G ; | D F# E A | R/2 | C5/4 Ab4 Bb F")
+  click_at(tab, 620.0, 20.0)
+  for label in attributes(tab, ".piece", "aria-label") {
+    tab.press("tab")
+    expect tab.texts(caption)[0] == label
+  }
+
+  tab.press("tab")
+  expect tab.texts(caption)[0] == upside_down
+  for _ in 0..3 {
+    if not tab.is_focused("Together") { tab.press("tab") }
+  }
+
+  expect tab.is_focused("Together")
+}
+
+test "a piece takes the caption from a chosen arch, but not from another that's under the pointer" {
+  piece = "Bar 1: part a, the original"
+  tab = open_tune(study_tune)
+  tab.click("Hear {higher}")
+  tab.hover(piece)
+  expect tab.texts(caption) == [piece, "C4 E4 D4 G4"]
+  tab.focus(piece)
+  tab.hover("Hear {upside_down}")
+  expect tab.texts(caption)[0] == upside_down
+}
+
+test "a stack is no longer pointed at once a chosen arch has unfolded it" {
+  stack = "Part a: 4 notes, used 3 times"
+  tab = open_folded()
+  tab.focus("Hear {higher}")
+  tab.hover(stack)
+  expect tab.texts(caption)[0] == stack
+  tab.press("enter")
+  expect tab.count(css(".part, .pointed")) == 0
+}
+
+test "a stack that's tabbed to as it unfolds has the caption until it's gone" {
+  stack = "Part a: 4 notes, used 3 times"
+  tab = open_folded()
+  tab.set_reduced_motion(false)
+  tab.set_frame_rate(4)
+  tab.click("Hear {higher}")
+  tab.focus(stack)
+  expect tab.texts(caption)[0] == stack
+  wait(2s)
+  expect tab.count(css(".part")) == 0 and tab.texts(caption)[0] == higher
 }

@@ -12,8 +12,15 @@ pub view Caption() {
   live newest_lit =
     study.shown_echoes.filter(echo => player.is_lit(echo)).min_by(echo => -echo.second)
 
+  // The chosen arch gives way to the kit, even if the pointer still rests where it was clicked.
+  live arch: Echo? = if study.featured == study.chosen and not folding.pointed.is_empty() {
+    none
+  } else {
+    study.featured
+  }
+
   <div class="caption" class.marked={study.findings.form is not none}>
-    if study.featured is some(echo) {
+    if @arch is some(echo) {
       <EchoCaption echo={echo}/>
     } else if not folding.pointed.is_empty() {
       <PieceCaption uses={folding.pointed}/>
@@ -24,7 +31,7 @@ pub view Caption() {
     } else {
       <p><strong class="headline">{headline()}</strong> <span>{hint()}</span></p>
     }
-    if study.chosen is some(echo) and study.featured == echo { <EchoButtons echo={echo}/> }
+    if study.chosen is some(echo) and @arch == echo { <EchoButtons echo={echo}/> }
   </div>
 }
 
