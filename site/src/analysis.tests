@@ -1,7 +1,7 @@
 import ./examples
 import ./music/musician
 import ./music/note { Length }
-import ./music/samples { Variations }
+import ./music/samples { Variations, Winding }
 import ./words
 
 fn describe(text: Str, shortest: Shortest) -> List<Text> {
@@ -173,9 +173,48 @@ test "a slide gets no arch, even when its figure is too short to draw" {
   expect describe("G/4 G/8 E/2 | D/4 D/8 F/2 | E/4 E/8 G/2 | F/4 F/8 A/2 | G/4 G/8 E/2", 6) == []
 }
 
-test "a minor scale has no raised seventh" {
+test "only a harmonic minor has a raised seventh" {
   expect Analysis(score.read("A4/8 B C5/4 | G4/8 A B/4"), :c, 3).echoes.size == 1
   expect Analysis(score.read("A4/8 B C5/4 | G#4/8 A B/4"), :c, 3).echoes.size == 0
+  expect Analysis(score.read("A4/8 B C5/4 | G#4/8 A B/4"), :a_harmonic, 3).echoes.size == 1
+}
+
+// The names of the arches in A harmonic minor, where F♯ and G are both halfway from F to G♯.
+fn harmonic_names(text: Str) -> List<Text> {
+  Analysis(score.read(text), :a_harmonic, 4).echoes.map(found => words.change_name(found.change))
+}
+
+test "either key between a harmonic minor's sixth and seventh can be a step along it" {
+  key = each("F#", "G")
+  expect harmonic_names("E D# E G# | G# {key} G# B") == ["2 scale steps higher"]
+  expect harmonic_names("G# {key} G# B | E D# E G#") == ["2 scale steps lower"]
+  expect harmonic_names("A G E C | E {key} A C5")
+    == ["upside down in the scale, starting 3 scale steps lower"]
+}
+
+test "neither of them is called the same as the other, or octaves from it" {
+  expect harmonic_names(
+    each(
+      "G# F# G# B | G# G G# B",
+      "G# G G# B | G#/2 F# G# B",
+      "G# F# G# B | G#5 G G# B",
+      "G G# A C5 | F#2 G# A C3",
+      "F# G# A C5 | G4 F E C",
+      "F# G# A C5 | G5 F E C",
+    )
+  ) == []
+
+  expect harmonic_names("F# G# A C5 | F#5 F E C")
+    == ["upside down in the scale, starting 1 octave higher"]
+}
+
+test "both kits remember which of them a return or a variant has" {
+  tune = score.read("E D# E G# ; G# F# G# B ; G# G G# B ; G# G G# B C ; G# F# G# B D")
+  found = Analysis(tune, :a_harmonic, 4)
+  phrases = found.form else panic("it isn't marked")
+  expect words.form_name(phrases) == "a a a a′ a′′" and phrases.kept_size() == 6
+  expect phrases.unfold() == tune.notes
+  expect found.kit.kept_size() == 5 and found.kit.unfold() == tune.notes
 }
 
 test "a run that begins among the slides of another gets one arch" {
@@ -379,6 +418,13 @@ test "so do runs with marks anywhere in them, and their kit of figures is the sa
 test "a varied motif gets the musician's arches, in any scale" (variations: Variations) {
   (notes, key) = (variations.notes(), variations.scale)
   expect Analysis(Score { notes }, key, 3).echoes == musician.arches(notes, key, 3)
+}
+
+test "so does a tune that winds round the raised seventh, and its kits unfold" (winding: Winding) {
+  tune = winding.score()
+  found = Analysis(tune, :a_harmonic, 3)
+  expect found.echoes == musician.arches(tune.notes, :a_harmonic, 3, marks: tune.marks)
+  expect found.kit.unfold() == tune.notes and found.form?.unfold() == tune.notes
 }
 
 test "the examples get the musician's arches" {

@@ -2,7 +2,7 @@ import ./analysis { Analysis }
 import ./examples
 import ./music/change { Ruler }
 import ./music/echo
-import ./music/samples { Song, Variations }
+import ./music/samples { Song, Variations, Winding }
 import ./music/scale { Scale }
 import ./music/score
 import ./student
@@ -58,7 +58,7 @@ test "a piece's label is enough to work it out from its part" (variations: Varia
     (_, some(how)) = label.cut_text(": part {part_name(use.name)}, ") else panic("no part")
     part = kit.notes_in(use.piece.part)
     if how == "the original" { return part }
-    student.work_out(part, how, scale, use.piece.start) else panic("can't play {label}")
+    student.work_out(part, how, scale, tune.notes[use.first..]) else panic("can't play {label}")
   })
 
   expect rebuilt == tune.notes
@@ -89,6 +89,13 @@ test "the phrases' labels take each note once, and are true of it" (song: Song) 
     labels = phrase_labels(song.score(), scale: scale)
     expect student.follow_form(labels, song.score().notes, scale) == song.phrase_notes()
   }
+}
+
+test "labels are true of a tune that winds round a raised seventh" (winding: Winding) {
+  tune = winding.score()
+  check_labels(tune, :a_harmonic)
+  expect student.follow_form(phrase_labels(tune, scale: :a_harmonic), tune.notes, :a_harmonic)
+    == samples.phrases_of(tune)
 }
 
 test "every move that fits on a piano reads back from its name" {

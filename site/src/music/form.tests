@@ -1,5 +1,5 @@
 import ./musician
-import ./samples { Song, Variations }
+import ./samples { Song, Variations, Winding }
 
 // Each phrase's name in C major, with an apostrophe for a prime.
 fn names(text: Str) -> Text {
@@ -77,7 +77,7 @@ fn check_against_musician(tune: Score, phrases: [List<Note>], scale: Scale) {
           start: piece.start,
         }
 
-        expect part == Part { opening, own: phrases[index][verdict.size..] }
+        expect part.opening == opening and part.own == phrases[index][verdict.size..]
         expect piece.change == Change {}
       }
     }
@@ -95,7 +95,11 @@ test "phrases get the names that a musician would give them" (song: Song) {
 test "that goes for marks anywhere, in any scale" (variations: Variations, places: List<u8>) {
   notes = variations.notes()
   marks = samples.marks_at(places[..min(places.size, 5)], notes.size)
-  edges = [0] + marks + [notes.size]
-  phrases = List.filled_by(marks.size + 1, i => notes[edges[i]..edges[i + 1]].map(note => note))
-  check_against_musician(Score { notes, marks }, phrases, variations.scale)
+  tune = Score { notes, marks }
+  check_against_musician(tune, samples.phrases_of(tune), variations.scale)
+}
+
+test "and for phrases that wind round a raised seventh" (winding: Winding) {
+  tune = winding.score()
+  check_against_musician(tune, samples.phrases_of(tune), :a_harmonic)
 }

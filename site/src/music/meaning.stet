@@ -8,34 +8,42 @@ import ./scale { Scale }
 // A flat counts as minus one.
 spec fn sharps(scale: Scale) -> Int {
   match scale {
-    :d_flat => -5
-    :a_flat => -4
-    :e_flat => -3
-    :b_flat => -2
-    :f => -1
-    :c => 0
-    :g => 1
-    :d => 2
-    :a => 3
-    :e => 4
-    :b => 5
-    :f_sharp => 6
+    :d_flat | :b_flat_harmonic => -5
+    :a_flat | :f_harmonic => -4
+    :e_flat | :c_harmonic => -3
+    :b_flat | :g_harmonic => -2
+    :f | :d_harmonic => -1
+    :c | :a_harmonic => 0
+    :g | :e_harmonic => 1
+    :d | :b_harmonic => 2
+    :a | :f_sharp_harmonic => 3
+    :e | :c_sharp_harmonic => 4
+    :b | :g_sharp_harmonic => 5
+    :f_sharp | :d_sharp_harmonic => 6
   }
 }
 
 // The white keys are seven fifths in a row, from F to B. Each sharp moves that row along by one.
+// A harmonic minor sharpens the third in the row, which moves it seven fifths on.
 spec fn is_in_scale(scale: Scale, pitch: Int) -> Bool {
   fifths_above_f = 7 * pitch + 1
-  (fifths_above_f - sharps(scale)).floor_mod(12) < 7
+  place = (fifths_above_f - sharps(scale)).floor_mod(12)
+  if scale.is_harmonic { (place < 7 and place != 2) or place == 2 + 7 } else { place < 7 }
 }
 
-// Walks up the keyboard, counting halves of a scale step. A key outside the scale is halfway.
+// A key outside the scale is halfway, so it's half a step to leave a note of the scale, and half a
+// step to reach one.
+spec fn halves_into(scale: Scale, pitch: Int) -> Int {
+  (if is_in_scale(scale, pitch - 1) { 1 } else { 0 })
+    + (if is_in_scale(scale, pitch) { 1 } else { 0 })
+}
+
+// Walks up the keyboard, counting halves of a scale step.
 spec fn halves_up(scale: Scale, low: Int, high: Int) -> Int {
   decreases max(high - low, 0)
 
   if high <= low { return 0 }
-  is_whole_step = is_in_scale(scale, high - 1) and is_in_scale(scale, high)
-  halves_up(scale, low, high - 1) + (if is_whole_step { 2 } else { 1 })
+  halves_up(scale, low, high - 1) + halves_into(scale, high)
 }
 
 // How far the tune moves, in halves of the ruler's step. A fall is negative.
@@ -67,6 +75,14 @@ spec fn goes_on_alike(notes: [Note], index: Int, echo_index: Int, change: Change
   step_into(notes, echo_index, change.ruler) == (if change.is_mirrored { -step } else { step })
     and is_in_ratio(rest_before(notes, index), rest_before(notes, echo_index), change.stretch)
     and is_in_ratio(notes[index].length, notes[echo_index].length, change.stretch)
+    and (change.is_mirrored or has_true_octaves(notes[index], notes[echo_index], change))
+}
+
+// A move along the scale by whole octaves, or by nothing, is twelve keys for each octave.
+spec fn has_true_octaves(note: Note, echo: Note, change: Change) -> Bool {
+  if change.ruler is :scale_steps(_) and change.shift % 7 == 0 {
+    echo.pitch - note.pitch == 12 * (change.shift / 7)
+  }
 }
 
 spec fn is_in_ratio(ticks: Int, echo_ticks: Int, stretch: Stretch) -> Bool {
@@ -78,6 +94,7 @@ pub spec fn is_true_echo(notes: [Note], found: Echo) -> Bool {
   Echo { first, second, size, change } = found
   if size < 1 or first + size > second or second + size > notes.size { return false }
   rise(change.ruler, notes[first].pitch, notes[second].pitch) == 2 * change.shift
+    and has_true_octaves(notes[first], notes[second], change)
     and is_in_ratio(notes[first].length, notes[second].length, change.stretch)
     and every i in 1..size { goes_on_alike(notes, first + i, second + i, change) }
 }
@@ -137,6 +154,5 @@ proof fn rungs_are_halves(scale: Scale, low: Pitch, high: Pitch) {
 }
 
 proof fn next_rung(scale: Scale, pitch: Pitch) {
-  claim scale.rung(pitch) - scale.rung(pitch - 1)
-    == (if is_in_scale(scale, pitch - 1) and is_in_scale(scale, pitch) { 2 } else { 1 })
+  claim scale.rung(pitch) - scale.rung(pitch - 1) == halves_into(scale, pitch)
 }

@@ -5,15 +5,17 @@ import ./echo { Echo }
 import ./note { Note }
 import ./scale { Scale }
 
-// A scale's keys from the bottom up. Between each two of them is the key that it skips, or none.
-fn climb(scale: Scale) -> List<Int?> {
-  tonics = ["C", "D♭", "D", "E♭", "E", "F", "F♯", "G", "A♭", "A", "B♭", "B"]
-  var key = tonics.find(scale.label.cut(' ').0) else panic("an unknown tonic")
-  var keys = List<Int?>()
+// A scale's keys from the bottom up. Between each two of them are the keys that it skips, if any.
+fn climb(scale: Scale) -> List<List<Int>> {
+  name = scale.label.cut(' ').0
+  letter = "C D EF G A B".find(name[0]) else panic("an unknown tonic")
+  var key = letter + (if name.ends_with("♯") { 1 } else if name.ends_with("♭") { -1 } else { 0 })
+  is_harmonic = scale.label.ends_with("harmonic minor")
+  var keys = List<List<Int>>()
   while key < 120 {
-    for semitones in [2, 2, 1, 2, 2, 2, 1] {
-      keys.push(key)
-      keys.push(if semitones == 2 { key + 1 } else { none })
+    for semitones in if is_harmonic { [2, 1, 2, 2, 1, 3, 1] } else { [2, 2, 1, 2, 2, 2, 1] } {
+      keys.push([key])
+      keys.push(List.filled_by(semitones - 1, skipped => key + 1 + skipped))
       key += semitones
     }
   }
@@ -21,10 +23,11 @@ fn climb(scale: Scale) -> List<Int?> {
   keys
 }
 
-const ladders: List<List<Int?>> = Scale.all.map(climb)
+const ladders: List<List<List<Int>>> = Scale.all.map(climb)
 
-const places: List<List<Int?>> =
-  ladders.map(ladder => List.filled_by(120, key => ladder.find(key).map(place => Int(place))))
+const places: List<List<Int?>> = ladders.map(ladder => {
+  List.filled_by(120, key => ladder.find_where(keys => keys.has(key)).map(place => Int(place)))
+})
 
 // This counts in halves of the ruler's step.
 pub fn interval(ruler: Ruler, from: Int, to: Int) -> Int {
@@ -33,10 +36,11 @@ pub fn interval(ruler: Ruler, from: Int, to: Int) -> Int {
   high - low
 }
 
-// It's none where there's no such key.
-pub fn key_above(ruler: Ruler, from: Int, halves: Int) -> Int? {
+// It's none where there's no such key. Where there are two, it's the one that's nearer to `near`.
+pub fn key_above(ruler: Ruler, from: Int, halves: Int, near: Int = 0) -> Int? {
   :scale_steps(scale) = ruler else return from + halves / 2
-  try ladders[Int(scale)].get((try places[Int(scale)][from]) + halves)
+  keys = try ladders[Int(scale)].get((try places[Int(scale)][from]) + halves)
+  keys.min_by(key => (key - near).abs())
 }
 
 pub fn steps(ruler: Ruler, phrase: [Note]) -> List<Int> {
@@ -57,6 +61,13 @@ pub fn plainest_change(scale: Scale, a: [Note], b: [Note]) -> Change? {
   for sign in [1, -1] {
     for ruler in [Ruler.semitones, :scale_steps(scale)] {
       halves = interval(ruler, a[0].pitch, b[0].pitch)
+
+      // What's called the same, or octaves away, has to be so on the keyboard.
+      if ruler != :semitones and halves % 14 == 0 {
+        named = if sign < 0 { 1 } else { a.size }
+        if any i in 0..named { b[i].pitch != a[i].pitch + halves / 14 * 12 } { continue }
+      }
+
       if halves % 2 == 0 and steps(ruler, a).map(step => sign * step) == steps(ruler, b) {
         return Change { ruler, is_mirrored: sign < 0, shift: i16(halves / 2), stretch }
       }

@@ -30,6 +30,11 @@ pub fn marks_at(places: [u8], note_count: Int) -> List<Size> {
     .filter(index => index > 0 and places.any(place => place % note_count == index))
 }
 
+pub fn phrases_of(tune: Score) -> List<List<Note>> {
+  edges = [0] + tune.marks + [tune.notes.size]
+  List.filled_by(edges.size - 1, i => tune.notes[edges[i]..edges[i + 1]].map(note => note))
+}
+
 // These have a motif on any keys, which returns under every kind of change, and sometimes just
 // misses.
 type Key = Int where 60 <= it < 72
@@ -45,6 +50,7 @@ data Variation {
   is_mirrored: Bool,
   shift: Shift,
   slowness: Slowness,
+  takes_upper_keys: Bool,
   flaw: Flaw?,
 }
 
@@ -59,7 +65,8 @@ pub fn Variations.notes(self) -> List<Note> {
     for index, beat in @motif {
       rise = musician.interval(ruler, @motif[0].key, beat.key)
       halves = 2 * variation.shift + (if variation.is_mirrored { -rise } else { rise })
-      var pitch = musician.key_above(ruler, @motif[0].key, halves)
+      near = if variation.takes_upper_keys { 120 } else { 0 }
+      var pitch = musician.key_above(ruler, @motif[0].key, halves, near: near)
         else (musician.key_above(ruler, @motif[0].key, halves + 1) else panic("no key is near"))
       var length = beat.length * sixteenth
       match variation.flaw {
@@ -75,6 +82,38 @@ pub fn Variations.notes(self) -> List<Note> {
   }
 
   notes
+}
+
+// These are marked tunes in A harmonic minor. Their one figure often falls between F and G♯, where
+// there are two keys to choose from.
+type Halves = Int where -3 <= it <= 3
+
+table Middle   | key: Int {
+  d_sharp      | 63
+  f            | 65
+  f_sharp      | 66
+  g_sharp      | 68
+  high_f_sharp | 78
+}
+
+data Turn { middle: Middle, is_mirrored: Bool, is_cut_short: Bool, uppers: [Bool; 5] }
+type Turns = List<Turn> where 2 <= it.size <= 6
+pub type Winding { shape: [Halves; 5], turns: Turns }
+
+pub fn Winding.score(self) -> Score {
+  ruler = Ruler.scale_steps(:a_harmonic)
+  var tune = Score {}
+  for turn in @turns {
+    if not tune.notes.is_empty() { tune.marks.push(tune.notes.size) }
+    for index, rise in @shape[..if turn.is_cut_short { 4 } else { 5 }] {
+      (halves, near) =
+        (if turn.is_mirrored { -rise } else { rise }, if turn.uppers[index] { 120 } else { 0 })
+      pitch = musician.key_above(ruler, turn.middle.key, halves, near: near) else turn.middle.key
+      tune.notes.push(Note { pitch, start: 48 * tune.notes.size, length: 48 })
+    }
+  }
+
+  tune
 }
 
 // These are marked tunes. Each phrase plays the start of a theme, in one of a few ways, and may end
