@@ -259,6 +259,11 @@ test "each example has its number of arches, and these are the ones whose ends t
     == touching
 }
 
+test "no example is guessed to be in a harmonic minor, though the waltz has a G♯" {
+  expect examples.all.map(example => scale.guess(score.read(example.text).notes))
+    == [:g, :c, :c, :c, :f]
+}
+
 test "three examples are marked, every few bars, and keep their notes and their arches" {
   (index, bars) = each((0, 4), (3, 4), (4, 1))
   example = examples.all[index]

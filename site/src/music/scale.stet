@@ -68,12 +68,14 @@ pub fn Scale.has(self, pitch: Int) -> Bool {
   @rung(pitch).floor_mod(2) == 0
 }
 
-// The scale that holds the most notes. A tie goes to one in which the tune ends at home.
+// The scale that holds the most notes. A harmonic minor loses a tie with any other kind, and then a
+// tie goes to one in which the tune ends at home.
 pub fn guess(notes: [Note]) -> Scale {
   last = notes.last() else return :c
-  Scale.all.filter(scale => not scale.is_harmonic).min_by(scale => {
+  Scale.all.min_by(scale => {
     strangers = notes.count(note => not scale.has(note.pitch))
-    ends_at_home = (last.pitch - scale.tonic).floor_mod(12) is 0 | 9
-    (strangers, not ends_at_home)
-  }) else panic("there are twelve scales")
+    above_tonic = (last.pitch - scale.tonic).floor_mod(12)
+    ends_at_home = above_tonic == 0 or (above_tonic == 9 and not scale.is_harmonic)
+    (strangers, scale.is_harmonic, not ends_at_home)
+  }) else panic("there's always a scale")
 }

@@ -35,3 +35,23 @@ test "the guess goes by the notes, and then by the last note" {
   expect guess_for("E D C") == :c
   expect guess_for("G A B") == :d
 }
+
+test "a harmonic minor is only guessed if it holds more notes than every other kind of scale" {
+  expect guess_for("A4/8 B C5 A4/4 | G#4/8 A B G#/4 |") == :a_harmonic
+  expect guess_for("G4/4 A Bb D5 G4/2 F# Eb C") == :g_harmonic
+  expect guess_for("E4/4 D# E G# | D C# D F") == :a
+
+  // G major and A harmonic minor each hold ten of these, and only the minor ends at home.
+  expect guess_for("F# F# G G C C B E D G# G# G# F A") == :g
+}
+
+test "a tie between harmonic minors goes by the keynote, and then by the menu" {
+  expect guess_for("F4/4 G# B C5") == :c_harmonic
+  expect guess_for("C4/4 F G# B") == :a_harmonic
+
+  // A and C harmonic minor tie, and this ends on neither keynote.
+  expect guess_for("F F G# G# B B C C D D F#") == :a_harmonic
+
+  // F♯ and C harmonic minor tie. To end on A is at home in C major, but not in C minor.
+  expect guess_for("D D F F G# G# B B G G C# A") == :f_sharp_harmonic
+}

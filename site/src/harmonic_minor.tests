@@ -1,0 +1,115 @@
+// The harmonic minor scales, as they're seen on the page.
+import test_tabs { BrowserTab, css, open_tab, role, wait }
+import ./fixtures { SilentSpeaker, attributes, last_played, last_tones, numbers, open_tune }
+import ./speaker { Speaker }
+
+with test_tabs, Speaker = SilentSpeaker {}
+
+const caption = css(".caption strong")
+const sequence = "A4/8 B C5 A4/4 | G#4/8 A B G#/4 |"
+const step_lower = "Bar 1 to bar 2: 1 scale step lower"
+
+fn guessed(tab: BrowserTab) -> Text { tab.texts(css("option"))[0] }
+fn arches(tab: BrowserTab) -> List<Text> { attributes(tab, ".arch", "aria-label").sorted() }
+
+fn fold(tab: BrowserTab) {
+  tab.set_reduced_motion(true)
+  tab.click("Fold")
+}
+
+test "the menu ends with the twelve harmonic minors" {
+  keys = ["A", "E", "D", "B", "G", "F♯", "C", "C♯", "F", "G♯", "B♭", "D♯"]
+  expect open_tune("").texts(css("option"))[13..] == keys.map(key => "{key} harmonic minor")
+}
+
+test "a sequence through the raised seventh has its arch and folds, but not in the natural minor" {
+  tab = open_tune(sequence)
+  expect guessed(tab) == "A harmonic minor (guessed)" and arches(tab) == [step_lower]
+  fold(tab)
+  expect tab.texts(caption) == ["8 notes folded down to 4, in 1 part"]
+  tab.click("Unfold")
+  tab.type("Scale", "C major / A minor")
+  expect arches(tab) == [] and tab.texts(caption) == ["8 notes, 0 echoes"]
+}
+
+test "it sounds the same in either scale" {
+  tab = open_tune(sequence)
+  tab.click("Play")
+  harmonic = last_tones()
+  expect harmonic.map(tone => Int(tone.pitch)) == [69, 71, 72, 69, 68, 69, 71, 68]
+  wait(3s)
+  tab.type("Scale", "C major / A minor")
+  tab.click("Play")
+  expect Speaker.play.calls.size == 2 and last_tones() == harmonic
+}
+
+test "Hava Nagila opens with one phrase, played three times" {
+  tab = open_tune("E4/4 E/4. G#/8 F E ; | G#/4 G#/4. B/8 A G# ; | A/4 A/4. C5/8 B4 A |")
+  expect guessed(tab) == "A harmonic minor (guessed)"
+  expect tab.texts(caption) == ["15 notes, 3 echoes. Form: a a a"]
+  expect arches(tab) == [
+    "Bar 1 to bar 2: 2 scale steps higher",
+    "Bar 1 to bar 3: 3 scale steps higher",
+    "Bar 2 to bar 3: 1 scale step higher",
+  ]
+
+  expect attributes(tab, ".piece", "aria-label")[2] == "Bar 3: part a, 3 scale steps higher"
+  fold(tab)
+  expect tab.texts(caption) == ["15 notes folded down to 5, in 1 part"]
+
+  // Each layer is lifted by 5.
+  (xs, ys) = (numbers(tab, ".note", "x"), numbers(tab, ".note", "y"))
+  expect xs[5..10] == xs[..5] and xs[10..] == xs[..5]
+  expect ys[5..10] == ys[..5].map(y => y - 5.0) and ys[10..] == ys[..5].map(y => y - 10.0)
+}
+
+test "a phrase can be upside down in a harmonic minor" {
+  tab = open_tune("G4/4 A Bb D5 G4/2 F# Eb C")
+  expect guessed(tab) == "G harmonic minor (guessed)"
+  expect arches(tab) == ["Notes 1–4 to notes 5–8: upside down in the scale, twice as slow"]
+}
+
+test "a chosen harmonic minor goes into the link, and outlasts a reload" {
+  tab = open_tune("E4/4 D# E G# | D C# D F")
+  expect guessed(tab) == "A major / F♯ minor (guessed)" and arches(tab) == []
+  tab.type("Scale", "A harmonic minor")
+  expect arches(tab) == [step_lower]
+  tab.click("Copy link")
+  (_, some(link)) = (tab.copied() else "").cut('#') else panic("no link was copied")
+  friend = open_tab("/#{link}", browser: "friend")
+  expect friend.value("Scale") == "a_harmonic" and arches(friend) == [step_lower]
+  tab.reload()
+  expect tab.value("Scale") == "a_harmonic" and arches(tab) == [step_lower]
+}
+
+// The page wrote these two before it had harmonic minors.
+const old_shelf = `{"open":{"title":"Chosen","text":"A4/8 B C5 A4/4 | G#4/8 A B G#/4 |","tempo":120,"shortest":4,"scale":"f"},"others":[{"title":"Guessed","text":"A4/8 B C5 A4/4 | G#4/8 A B G#/4 |","tempo":120,"shortest":4}]}`
+const old_link = "eyJ0aXRsZSI6IkNob3NlbiIsInRleHQiOiJBNC84IEIgQzUgQTQvNCB8IEcjNC84IEEgQiBHIy80IHwiLCJ0ZW1wbyI6MTIwLCJzaG9ydGVzdCI6NCwic2NhbGUiOiJmIn0"
+
+test "tunes that were saved before keep a chosen scale, and otherwise get the new guess" {
+  tab = open_tab("/")
+  tab.store(:local, "shelf", old_shelf, is_heard: false)
+  tab.reload()
+  expect tab.value("Title") == "Chosen" and tab.value("Scale") == "f" and arches(tab) == []
+  tab.click("Tunes")
+  tab.click(role(:menuitem, "Guessed yours"))
+  expect tab.value("Scale") == "" and arches(tab) == [step_lower]
+}
+
+test "a link that was copied before keeps its scale" {
+  tab = open_tab("/#{old_link}")
+  expect tab.value("Notes") == sequence and tab.value("Scale") == "f" and arches(tab) == []
+}
+
+test "pieces with one label are each played and drawn on their own keys" {
+  tab = open_tune("E4/4 D# E G# ; | G# F# G# B ; | G# G G# B")
+  drawn = numbers(tab, ".note", "y")
+  tab.type("Scale", "A harmonic minor")
+  expect arches(tab)
+    == ["Bar 1 to bar 2: 2 scale steps higher", "Bar 1 to bar 3: 2 scale steps higher"]
+  expect numbers(tab, ".note", "y") == drawn and drawn[9] < drawn[5]
+  for (bar, key) in [(2, 66), (3, 67)] {
+    tab.click("Bar {bar}: part a, 2 scale steps higher")
+    expect last_played().map(tone => tone.0) == [68, key, 68, 71]
+  }
+}
