@@ -106,21 +106,34 @@ fn spots(kit: Kit, part: Size) -> List<Spot> {
   notes = kit.notes_in(part)
   opening = kit.parts[part].opening
   Change { ruler, is_mirrored, stretch, .. } = (opening?.change else Change {})
-  home = ruler.height(kit.parts[opening?.original else part].own[0].pitch)
-  notes.map(note => {
+  original = kit.parts[opening?.original else part].own
+  home = ruler.height(original[0].pitch)
+  List.filled_by(notes.size, index => {
+    note = notes[index]
     rise = ruler.height(note.pitch) - ruler.height(notes[0].pitch)
+
+    // Two keys can have one height, so a shared note takes the one that its original has.
+    pitch = if index < kit.parts[part].shared_size() {
+      F64(original[index].pitch)
+    } else {
+      pitch_near(ruler, if is_mirrored { home - rise } else { home + rise })
+    }
+
     Spot {
-      pitch: pitch_near(ruler, if is_mirrored { home - rise } else { home + rise }),
+      pitch,
       delay: F64((note.start - notes[0].start) * stretch.from) / F64(stretch.to),
       length: F64(note.length * stretch.from) / F64(stretch.to),
     }
   })
 }
 
+// A note outside the scale lies halfway between its neighbors.
 fn pitch_near(ruler: Ruler, height: Int) -> F64 {
   :scale_steps(scale) = ruler else return F64(height)
-  if scale.pitch_on(height) is some(pitch) { return F64(pitch) }
-  F64(scale.pitch_on(height - 1) else panic("the rung below is in the scale")) + 0.5
+  odd = height.floor_mod(2)
+  (some(below), some(above)) = (scale.pitch_on(height - odd), scale.pitch_on(height + odd))
+    else panic("even rungs are in the scale")
+  F64(below + above) / 2.0
 }
 
 // One of `count` cells in a grid, which are about half as wide again as they're tall.

@@ -1,5 +1,5 @@
 import ./music/form
-import ./music/samples { Phrasing, Song, tune_of }
+import ./music/samples { Phrasing, Song, Winding, tune_of }
 import ./music/score
 
 fn holds(outer: Rect, inner: Rect) -> Bool {
@@ -55,4 +55,20 @@ test "a variant's own notes are turned back into its original's key and speed" {
     Spot { pitch: 69.0, delay: 384.0, length: 192.0 },
     Spot { pitch: 64.5, delay: 576.0, length: 96.0 },
   ]
+}
+
+test "a shared note lies on its original's, whichever key that has between F and G♯" (
+  winding: Winding,
+) {
+  folded = form.fold(winding.score(), :a_harmonic)
+  laid_out = cards(folded, 420.0)
+  for use in uses(folded) {
+    (card, shared) = (laid_out[use.name.letter], use.opening?.size else 0)
+    expect card.shapes[use.name.primes][..shared] == card.shapes[0][..shared]
+  }
+}
+
+test "a variant's own note that's turned back to between F and G♯ lies halfway" {
+  folded = form.fold(score.read("G# G G# B ; E D# E G# D#"), :a_harmonic)
+  expect spots(folded, 1).map(spot => spot.pitch) == [68.0, 67.0, 68.0, 71.0, 66.5]
 }
