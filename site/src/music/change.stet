@@ -19,6 +19,10 @@ pub fn Ruler.height(self, pitch: Pitch) -> Int {
 
 // Whether it's the upper of two keys that have one height, as G is over F♯ in A harmonic minor.
 fn Ruler.is_upper(self, pitch: Pitch) -> Bool {
+  claim if result {
+    self is :scale_steps(along) and along.is_harmonic and (pitch - along.tonic) % 12 == 10
+  }
+
   self is :scale_steps(scale) and scale.rung(pitch - 1) == scale.rung(pitch)
 }
 
@@ -72,6 +76,12 @@ pub fn Change.turns(self, head: Note, note: Note, echo_head: Note, echo: Note) -
 // to its own kind, and not to another that shares its height.
 fn Change.keeps_octaves(self, note: Note, echo: Note) -> Bool {
   @ruler is :semitones or @shift % 7 != 0 or (echo.pitch - note.pitch) % 12 == 0
+}
+
+// However steps are counted, a phrase that's said to stay where it was has the very same keys.
+pub proof fn unmoved_keeps_its_keys(change: Change, size: Int, phrase: [Note], echo: [Note]) {
+  require change.turns_first(size, phrase, echo) and change.shift == 0 and not change.is_mirrored
+  claim every i in 0..size { echo[i].pitch == phrase[i].pitch }
 }
 
 pub fn Change.turns_all(self, phrase: [Note], echo: [Note]) -> Bool {

@@ -71,6 +71,23 @@ pub fn Scale.has(self, pitch: Int) -> Bool {
 // The scale that holds the most notes. A harmonic minor loses a tie with any other kind, and then a
 // tie goes to one in which the tune ends at home.
 pub fn guess(notes: [Note]) -> Scale {
+  claim every other: Scale { left_out(result, notes) <= left_out(other, notes) }
+  claim every other: Scale {
+    if result.is_harmonic and not other.is_harmonic {
+      left_out(result, notes) < left_out(other, notes)
+    }
+  }
+
+  // Of the harmonic minors that tie, it's the one whose keynote ends the tune, or else the first.
+  claim every other: Scale {
+    if result.is_harmonic
+        and other.is_harmonic
+        and left_out(other, notes) == left_out(result, notes) {
+      ends_on_tonic(result, notes)
+        or (not ends_on_tonic(other, notes) and Int(result) <= Int(other))
+    }
+  }
+
   last = notes.last() else return :c
   Scale.all.min_by(scale => {
     strangers = notes.count(note => not scale.has(note.pitch))
@@ -78,4 +95,12 @@ pub fn guess(notes: [Note]) -> Scale {
     ends_at_home = above_tonic == 0 or (above_tonic == 9 and not scale.is_harmonic)
     (strangers, scale.is_harmonic, not ends_at_home)
   }) else panic("there's always a scale")
+}
+
+spec fn left_out(scale: Scale, notes: [Note]) -> Int {
+  notes.count(note => not scale.has(note.pitch))
+}
+
+spec fn ends_on_tonic(scale: Scale, notes: [Note]) -> Bool {
+  notes.last() is some(last) and last.pitch % 12 == scale.tonic
 }
