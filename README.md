@@ -39,8 +39,8 @@ Where [the brief](SPEC.md) was silent, this is what was decided:
 - A transformation moves a phrase, may mirror it, and multiplies its lengths and inner rests by one ratio.
 - Steps are counted in semitones, or else along the scale, and the arch's name says which. The scale is major, natural minor or harmonic minor, and is guessed unless you choose it. A note outside it counts as halfway between its neighbors. The limit of this is that a tune has one scale throughout, and there's no melodic minor. The scale never changes how a tune sounds.
 - The guess is the scale that holds the most notes, but a harmonic minor has to hold more than each of the other twelve. A tie goes to one whose keynote ends the tune, and then to the first in the menu.
-- A harmonic minor's sixth and seventh are one step apart, with two keys between them, and both are halfway. In A harmonic minor, `G# F# G# B` and `G# G G# B` are each `E D# E G#`, 2 scale steps higher. The label doesn't say which key it is, so the kits remember that, and it isn't counted as a note that they keep.
-- Rules 1 and 4 come before that. Where a name says that a passage is the same, only slower or faster, or whole octaves away, F♯ doesn't pass for G. So `G# F# G# B` and `G# G G# B` don't match each other. If the passage is upside down, that goes for its first note.
+- A harmonic minor's sixth and seventh are one step apart, with two keys between them, and both are halfway, so it's no step from one to the other. In A harmonic minor, `G# F# G# B` and `G# G G# B` are each `E D# E G#`, 2 scale steps higher. The label doesn't say which key it is, so the kits remember that, and it isn't counted as a note that they keep.
+- Rules 1 and 4 come before that. Where a name says that a passage is the same, only slower or faster, or whole octaves away, F♯ doesn't pass for G. So `G# F# G# B` and `G# G G# B` don't match each other. If the passage is upside down, that only goes for its first note.
 - Pitches are the piano's keys, so A♯ matches B♭. A tune has one voice, and up to 400 notes, and lasts for at most 2,000 whole notes.
 - An arch's two ends never overlap, and each has at least the "shortest echo" of notes. The second rule holds even if the longer match has another transformation.
 - When a figure of three notes or more is played several times running, its playings are counted from the run's first note, with or without bar lines. The figure may change in a different way each time, and may itself be a group of playings. Two neighboring playings get their arch unless a longer match hides it. A match that only slides along the run, with ends that touch but start partway through a playing, gets no arch.
@@ -49,7 +49,7 @@ Where [the brief](SPEC.md) was silent, this is what was decided:
 - Where two runs overlap, the earlier keeps its count. A figure of another size that repeats inside a run has its own count, unless it's as long as a group of that run's playings. Then its count waits for a playing to start.
 - Marks come before those rules. A figure that repeats at once from a phrase's first note is counted from there, even partway through a shorter figure's playing. A repeat of the same size whose first playing would cross that mark gives way, even if its run began on an earlier phrase. But if that repeat starts a phrase itself, as it does on the tune's first note, the earlier keeps its count. Otherwise arches may cross marks.
 - Each tune opens on "Phrases". The switch changes the strip and the kit, and nothing else. It isn't saved or shared, and goes back to "Phrases" if another tab changes the notes.
-- On its stack, a variant is turned back into its original's key, direction and speed, and its own notes are orange. A stack's count includes its variants, and clicking it plays the original.
+- On its stack, a variant is turned back into its original's key, direction and speed, and its own notes are orange. One that comes back to between a harmonic minor's sixth and seventh is drawn halfway. A stack's count includes its variants, and clicking it plays the original.
 - A phrase doesn't dim an arch that's lit, or that's under the pointer.
 - While a phrase, piece or stack is pointed at or tabbed to, the caption names it, even if an arch is chosen. Afterward it names that arch again. If the pointer is on some other arch, the caption names that one.
 - A phrase's name shrinks to fit its place in the strip. A form of more than two lines scrolls within the headline.
@@ -69,7 +69,7 @@ These hold for every input, in calls that return. Nothing proves that a call end
 
 **Arches**
 
-- An arch's second end starts on the key that its transformation says, and takes the first end's steps, or their opposites if it's mirrored. Its lengths and rests are all in the transformation's ratio. That's defined from key signatures and neighboring notes, shares no code with the search, and is what "match" means below.
+- An arch's second end starts as many steps away as its transformation says, and takes the first end's steps, or their opposites if it's mirrored. If that's no steps or whole octaves, it starts on just that key, and unless it's mirrored, every note is moved by just that many octaves. Its lengths and rests are all in the transformation's ratio. That's defined from key signatures and neighboring notes, shares no code with the search, and is what "match" means below.
 - A name such as "upside down, starting 2 semitones higher, twice as slow" says all that its transformation does, and nothing else. The proof reads the name's text. It stops short of the "Bar 1 to bar 2" in front.
 - No arch lies, at both ends, inside any longer match, whether or not that one is drawn.
 - Two passages that match without touching have their arch, unless they're too short or a longer match hides them.
@@ -96,6 +96,11 @@ These hold for every input, in calls that return. Nothing proves that a call end
 - Unfolding either gives back every note, with its pitch, its length and its start. So do the pieces that are handed to the picture.
 - Each piece matches its part, and each variant's opening its original's, under its transformation as exactly as an arch's ends do, with no rounding.
 
+**Scales**
+
+- No scale holds more of a tune's notes than the guessed one. A harmonic minor is only guessed if it holds more than each of the other twelve. If several tie, its keynote ends the tune, or else none's does and it's the first in the menu.
+- Two keys only count as one place in a scale if they're between a harmonic minor's sixth and seventh.
+
 **Typed tunes**
 
 - Any text gives at most 400 notes, in order, and no two sound at once.
@@ -107,10 +112,10 @@ These hold for every input, in calls that return. Nothing proves that a call end
 ## What's only tested
 
 - Splitting the text into words, recognizing each, taking them all in turn, bar lines, and which note a mark falls before. Every note's name and every length is tried, and generated tunes are typed in many ways and read back. Generated texts give the same notes with their marks as without.
-- The places in a label, and that the page puts the right label on each arch and piece. A student in the tests works out the second end from a label's words alone, and plays a marked tune from its phrases' labels. Places that are given in bars are checked on generated tunes with ties, rests and upbeats, and against the numbers under the notes.
-- That a match which fits several transformations takes the plainest, and that no arch is listed twice. All the arches are compared with a slow model's, on generated tunes in every scale and with runs that overlap, with marks and without. So are the phrases' names, and the transformations in their labels.
+- The places in a label, and that the page puts the right label on each arch and piece. A student in the tests works out the second end from a label's words alone, and plays a marked tune from its phrases' labels. Where scale steps lead to both of the keys between a harmonic minor's sixth and seventh, the student is shown which it is. Places that are given in bars are checked on generated tunes with ties, rests and upbeats, and against the numbers under the notes.
+- That a match which fits several transformations takes the plainest, and that no arch is listed twice. All the arches are compared with a slow model's, on generated tunes in every scale, around the raised seventh and with runs that overlap, with marks and without. So are the phrases' names, and the transformations in their labels.
 - That marks don't change the kit of figures, that it's small, that no two of its parts match, that the piece which is called "the original" is unchanged, and that its pieces count their steps in the page's scale. The cuts are a greedy guess, so it isn't always the smallest.
-- Guessing the scale, an arch's color, the drawing and the stacks, the controls, the examples' old texts, links, typing into and saving tunes in the browser, and which tones are sent to the synthesizer and when.
+- Ties between major scales in the guess, the scales' names, that the scale doesn't change the sound, the caption, an arch's color, the drawing and the stacks, the controls, the examples' old texts, links, typing into and saving tunes in the browser, opening those from before the harmonic minors, and which tones are sent to the synthesizer and when.
 - The sound. test/sound.mjs records the built page, and listens for each note's pitch, time and side, and for silence after a pause. It measures the examples' loudness, the peaks of notes that are repeated in phase, and what the limiter lets through. It renders into memory, so it says nothing of whether a device's speakers wake up.
 
 A saved or linked tune's tempo and shortest echo are checked at run time, as it's read. So is any index or range that the compiler couldn't prove safe. If what's saved can't be read, the page opens on the minuet without saying so, and the next save copies the old text to the browser's key "shelf.unread".

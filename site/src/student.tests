@@ -1,4 +1,4 @@
-// A student who has only the words of a name to go by, and works out the echo from its phrase.
+// A student who goes by the words of a name, and works out the echo from its phrase.
 import ./music/change { Change, Ruler, Stretch }
 import ./music/musician
 import ./music/note { Note }
@@ -109,7 +109,7 @@ pub fn is_true(label: Str, notes: [Note], scale: Scale) -> Bool {
 }
 
 // Plays each phrase from its label, such as "Notes 5–8: part a, the same". Of the tune, the student
-// is only shown when each phrase starts, and the notes that are called original or its own.
+// is only shown what `work_out` looks at, and the notes that are called original or its own.
 pub fn follow_form(labels: [Text], notes: [Note], scale: Scale) -> List<List<Note>> {
   var parts = Map<Text, List<Note>>(), phrases = List<List<Note>>()
   for label in labels {
