@@ -65,49 +65,58 @@ Where [the brief](SPEC.md) was silent, this is what was decided:
 
 ## What's proved
 
-These hold for every input, in calls that return. Nothing proves that a call ends, or doesn't panic. The first three rules, and those about runs and names, are claims on the type `Analysis`, from which the page draws its arches and its kits.
+These hold for every input, in calls that return. Nothing proves that a call ends, or doesn't panic. The proofs are about what the page works out from a tune's notes, marks, scale and shortest echo. That it uses the settings you chose, and shows and plays the answers faithfully, is only tested.
+
+**What a match is.** This is defined apart from the search, from key signatures and neighboring notes, and it's what "match" means below.
+
+- The second passage starts as many steps away as the transformation says. It takes the same steps as the first, or their opposites if it's upside down. Its lengths and rests are all in the transformation's ratio.
+- "The same" and "an octave higher" are true on the keyboard, note for note, and so is any move by whole octaves. If the passage is upside down, that only goes for its first note.
+- Otherwise, a match in scale steps doesn't tell apart the two keys between a harmonic minor's sixth and seventh, such as F♯ and G in A harmonic minor. No other two keys are ever counted as one.
 
 **Arches**
 
-- An arch's second end starts as many steps away as its transformation says, and takes the first end's steps, or their opposites if it's mirrored. If that's no steps or whole octaves, it starts on just that key, and unless it's mirrored, every note is moved by just that many octaves. Its lengths and rests are all in the transformation's ratio. That's defined from key signatures and neighboring notes, shares no code with the search, and is what "match" means below.
-- A name such as "upside down, starting 2 semitones higher, twice as slow" says all that its transformation does, and nothing else. The proof reads the name's text. It stops short of the "Bar 1 to bar 2" in front.
+- An arch's two ends match, and don't overlap.
+- A name such as "upside down, starting 2 semitones higher, twice as slow" says all that its transformation does, and nothing else. The "Bar 1 to bar 2" in front is only tested.
 - No arch lies, at both ends, inside any longer match, whether or not that one is drawn.
-- Two passages that match without touching have their arch, unless they're too short or a longer match hides them.
+- Two passages that match, and have a note between them, have their arch, unless they're too short or a longer match hides them.
 - Of the arches whose color is switched on, all are chosen for drawing, or else the longest 120.
-- An arch is said to have a note in a phrase just when one of its ends does. Dimming the others is only tested.
+- An arch counts as having a note in a phrase just when one of its ends does. Dimming the others is only tested.
 
-**Runs,** including those that begin in the middle of another
+**Runs,** including those that begin in the middle of another. An arch's ends touch if there's no note between them.
 
 - An arch whose ends touch goes from one playing to the next, as they're counted above. Two neighboring playings have their arch, unless they're too short or a longer match hides them.
-- No such arch starts partway through a playing of its own size that another follows. A new run may start within a run's last playing.
+- No such arch starts partway through a playing of its own size, unless that's a run's last playing.
 - No two such arches of one size have first ends that overlap, so a run never has an arch for each slide.
-- A match is only dropped as a slide if it starts partway through an earlier figure that repeats at once, and is as long as that figure or a group of them. Or else it doesn't start a phrase, and crosses a mark from which a figure of its size repeats at once. Either way, that repeat has its arch, unless it's too short or hidden.
+- A match is only dropped as a slide in favor of another repeat, which has its arch unless it's too short or hidden. Either the match starts partway through that repeat's figure, and is as long as one or more of its playings. Or that repeat has its size, and starts on a mark that the match crosses, while the match doesn't start a phrase.
 - A figure that repeats at once from a phrase's first note is counted from there, unless that's partway through a playing of its size that starts an earlier phrase.
 
 **Phrases**
 
-- A marked tune's kit of phrases has one piece for each, which plays just the notes between its marks. So every note is in exactly one.
+- A marked tune's kit has one piece for each phrase, which plays just the notes between its marks. So every note is in exactly one.
 - A phrase belongs to the earliest part that it matches whole. It only makes a new part if it matches none, and then that part is the phrase, unchanged.
-- A new part is a variant just when it begins like an earlier original, for four notes and a third of each one's. It has the longest such opening, and then the earliest original's. It keeps only the notes after that.
-- No two parts have the same letter and number of primes. That those come in order, and how they're written, is only tested.
+- A new part is a variant just when it begins like an earlier original, for at least four notes and a third of each one's. The longest such opening wins, and then the earliest original. The variant keeps only the notes after that.
+- No two parts have the same letter and number of primes. The rest of a phrase's label is only tested: that a variant has its original's letter, that letters and primes come in order, and the counts in "the first 10 notes of b, the same, then 6 of its own".
 
 **The kits**
 
 - Unfolding either gives back every note, with its pitch, its length and its start. So do the pieces that are handed to the picture.
-- Each piece matches its part, and each variant's opening its original's, under its transformation as exactly as an arch's ends do, with no rounding.
+- Each piece matches its part, and each variant's opening matches its original's, with no rounding.
 
-**Scales**
+**The guessed scale**
 
-- No scale holds more of a tune's notes than the guessed one. A harmonic minor is only guessed if it holds more than each of the other twelve. If several tie, its keynote ends the tune, or else none's does and it's the first in the menu.
-- Two keys only count as one place in a scale if they're between a harmonic minor's sixth and seventh.
+- No scale holds more of the tune's notes.
+- A harmonic minor is only guessed if it holds more than each of the twelve major scales. If several harmonic minors tie, one whose keynote ends the tune wins, or else the first in the menu.
 
-**Typed tunes**
+**Typed tunes.** Recognizing words and marks, and taking them all in turn, is only tested.
 
-- Any text gives at most 400 notes, in order, and no two sound at once.
-- Once a word has been recognized, it adds just its key for just its length, or a rest, or holds a tied note on. Its octave and length carry on. It's only refused if it's off the piano or the tune is full, and then it changes nothing. That's proved a word at a time, and not of a whole text.
-- Once a mark has been recognized, it changes no note, time, bar line, octave, length or tie. Every mark that counts has a note on each side, and no two are in one place.
-- Opening a tune keeps every other one, unless its title and notes are both blank, or both an example's, with its marks or without. Those are never added to the menu.
-- Deleting a tune takes just that one from the list of someone's tunes. Every other keeps its title, notes and settings. That the menu passes it the tune that's shown, and saves the list, is only tested.
+- Any text gives notes that are in order, and no two sound at once. There are never more than the page's limit. That the limit is 400 is only tested.
+- A recognized word adds just its key for just its length, or a rest, or holds a tied note on. Its octave and length carry on. It's only refused if it's off the piano or the tune is full, and then it changes nothing.
+- A recognized mark changes no note, time, bar line, octave, length or tie. Every mark that counts has a note on each side, and no two are in one place.
+
+**Your list of tunes.** That the menu acts on the right tune, and that the browser saves the list, is only tested.
+
+- Opening a tune keeps all your other tunes, though exact copies of the one that's opened become one. A tune isn't yours, and is never added to the menu, if its title and notes are both blank, or both an example's, with its marks or without.
+- Deleting a tune takes just that one from the list. Every other keeps its title, notes and settings.
 
 ## What's only tested
 
