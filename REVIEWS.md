@@ -1,5 +1,41 @@
 # Reviews
 
+## 2027-01-08, a second review, at bd3788b
+
+Two more bugs, in the live sound and in opening links. The code hasn't changed since the review below, so its bugs and questions are still open.
+
+### Bugs
+
+**1. Holding the period key while a tune plays stalls the sound, and the notes go on lighting.** Paste the Minuet in G's notes twice over, which makes 252 notes, and press Play. Hold period for two seconds, at 30 repeats a second, and let go.
+
+The tune should sound at once from the note that was reached. README.md offers that key for moving through a tune, and says that every note that's lit has been struck. But in all five tries, the browser made only 0.2 seconds of sound in the 2.8 to 4.6 seconds after the key was let go, while 11 to 17 notes lit up. Then it recovered.
+
+- With the minuet three times over, holding the key for one second stalled it for another 3.0 to 4.2 seconds, in all five tries.
+- The minuet as it comes stalled in two tries of five, for about a second after a two-second hold. Comma does it too.
+- Plain playing kept time, even with 400 notes, and so did the minuet when the key was held during a pause.
+
+These times are from the page's audio clock, in headless Chromium on four cores with no speakers, so they'll differ by machine. Nobody listened.
+
+**2. When two links are opened at the same moment, one of their tunes is dropped without a word.** Make a link to "One", `C D E`, and another to "Two", `G A B`. In a browser that has neither, open both in new tabs at once, as "Open all" does for a folder of bookmarks.
+
+One should be open and the other in the menu, as they are if the links are opened a tenth of a second apart. README.md says that opening a tune keeps all your other tunes. But in all nine tries only one was saved. Both tabs show that one, with no message. With three links, one or two were dropped in each of six tries. The tab's address and history no longer hold the link, so it has to be found and opened again. A tune that was saved beforehand was never lost.
+
+### For the owner to decide
+
+1. **Should F fold the tune just after a scale is chosen?** In the minuet, choose "C major / A minor" and press F. The Scale menu still has the focus, so nothing folds, and the scale is changed to "F major / D minor" and saved. The echoes go from 10 to 7. P does nothing there. That's how a browser's menus work, but a student may not notice the new scale.
+2. **Should "New tune" unfold the picture?** Fold the minuet, and press "New tune". The picture says "Type a phrase twice, and an arch will rise." Type `C E D G C E D G`, and none rises until Unfold is pressed.
+3. **Should the picture follow the focus when it's zoomed?** Zoom in twice on the minuet, and Tab through its phrases. The caption names each, but the strip stays out of sight.
+4. **Does a screen 320 pixels wide matter?** There the minuet's counts for "Higher or lower" and "Upside down" are cut off. At 360 they fit.
+
+### What was tried
+
+All of it was on the built page, in Chromium. The matching rules weren't modeled again.
+
+- **Random use.** About 24,000 clicks, taps, keys, edits and changes of tune or setting, mixed with playing and folding, at a desktop's size and a phone's. Nothing panicked. After each, the saved title, notes, tempo and scale were those on the page, and every row in view had its arch.
+- **Typing.** Tab and Enter in the notes, Undo and Redo across both fields and across tunes, an input method, half an emoji in a title, and where mistakes are marked. With storage blocked, the page works, and says that it can't save.
+- **Reaching an arch.** Every arch of the five examples has a place where it can be clicked. Scrolling the table reaches every arch, even in a tune of 400 notes, and Tab reaches all 22 of the minuet's rows. F and Escape in the menu of tunes don't fold or stop the tune.
+- **The kit's size.** Six figures, each played from 2 to 11 times, always folded into one part. The unmarked minuet's kit is the same size whether it's written once, twice or three times.
+
 ## 2027-01-08, at 9d92471
 
 Two small bugs, both in the caption. No wrong arch, form, kit or note was found.
