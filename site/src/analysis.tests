@@ -192,6 +192,18 @@ test "either key between a harmonic minor's sixth and seventh can be a step alon
     == ["upside down in the scale, starting 3 scale steps lower"]
 }
 
+test "a passage with F♯ or G doesn't match in scale steps" {
+  expect harmonic_names(
+    each("C#4/4 C# C# C# | F# G F# G", "F#4/4 F# F# F# | F# G F# G", "C5/4 A4 F# E | C5 A4 G E")
+  ) == []
+}
+
+test "it still matches in semitones, and other notes outside the scale are still halfway" {
+  expect harmonic_names("E4/4 F# G# A | B C#5 D# E") == ["7 semitones higher"]
+  expect harmonic_names("E4/4 F# G# A | E5 F# G# A") == ["1 octave higher"]
+  expect harmonic_names("E4/4 D# E G# | D C# D F") == ["1 scale step lower"]
+}
+
 test "neither of them is called the same as the other, or octaves from it" {
   expect harmonic_names(
     each(

@@ -113,3 +113,33 @@ test "pieces with one label are each played and drawn on their own keys" {
     expect last_played().map(tone => tone.0) == [68, key, 68, 71]
   }
 }
+
+fn open_in_a_harmonic(text: Str) -> BrowserTab {
+  tab = open_tune(text)
+  tab.type("Scale", "A harmonic minor")
+  tab
+}
+
+test "a repeated note doesn't pass for a rising one" {
+  tab = open_in_a_harmonic("C#5/4 C# D E ; | F#4 G G# A |")
+  expect arches(tab) == [] and tab.texts(caption) == ["8 notes, 0 echoes. Form: a b"]
+}
+
+test "phrases that differ between F and G♯ are different parts, and the kit counts all their notes" {
+  tab = open_tune("E4/4 D# E G# ; | G# F# G# B ; | G# G G# B ; | C5 F F C | A4/1")
+  expect guessed(tab) == "A harmonic minor (guessed)" and arches(tab) == []
+  expect tab.texts(caption) == ["17 notes, 0 echoes. Form: a b c d"]
+  fold(tab)
+  expect tab.texts(caption) == ["17 notes folded down to 17, in 4 parts"]
+}
+
+test "a match in scale steps stops short of F♯, which is then a variant's own note" {
+  tab = open_in_a_harmonic("A4/4 B C5 D C# D ; | D4 E F G# F# G# |")
+  expect tab.texts(css("tbody tr:has(.hear)")) == ["4 scale steps lower bar 1 bar 2 4 notes"]
+  expect arches(tab) == ["Bar 1 to bar 2: 4 scale steps lower"]
+  expect attributes(tab, ".piece", "aria-label")[1]
+    == "Bar 2: part a′, the first 4 notes of a, 4 scale steps lower, then 2 of its own"
+  fold(tab)
+  expect tab.texts(caption) == ["12 notes folded down to 8, in 2 parts"]
+  expect tab.count(css(".note")) == 12 and tab.count(css(".note.own")) == 2
+}
