@@ -1,4 +1,4 @@
-// A student who goes by the words of a name, and works out the echo from its phrase.
+// A student who has only the words of a name to go by, and works out the echo from its phrase.
 import ./music/change { Change, Ruler, Stretch }
 import ./music/musician
 import ./music/note { Note }
@@ -65,17 +65,14 @@ fn Directions.stretch(self, ticks: Int) -> Int? {
   if ticks * @longer % @shorter == 0 { ticks * @longer / @shorter } else { none }
 }
 
-// Plays the phrase as its name says. It's none if that can't be done. The student only looks at
-// `echo` to see when it starts, and to choose where scale steps lead to two keys at once.
-pub fn work_out(phrase: [Note], name: Str, scale: Scale, echo: [Note]) -> List<Note>? {
-  (said, start) = (read(name, scale), echo[0].start)
+// Plays the phrase as its name says, from the time `start`. It's none if that can't be done.
+pub fn work_out(phrase: [Note], name: Str, scale: Scale, start: Int) -> List<Note>? {
+  said = read(name, scale)
   ruler = said.mirror else said.ruler
-  var pitches: List<Int> = [
-    try musician.key_above(said.ruler, phrase[0].pitch, 2 * said.rise, near: echo[0].pitch),
-  ]
+  var pitches: List<Int> = [try musician.key_above(said.ruler, phrase[0].pitch, 2 * said.rise)]
   for index, step in musician.steps(ruler, phrase) {
     turned = if said.mirror is none { step } else { -step }
-    pitches.push(try musician.key_above(ruler, pitches[index], turned, near: echo[index + 1].pitch))
+    pitches.push(try musician.key_above(ruler, pitches[index], turned))
   }
 
   var played = List<Note>()
@@ -105,11 +102,11 @@ pub fn is_true(label: Str, notes: [Note], scale: Scale) -> Bool {
   (places, some(name)) = lowered.cut_text(": ") else panic("not a label: {label}")
   (from, some(to)) = places.cut_text(" to ") else panic("not a label: {label}")
   echo = passage(notes, to)
-  work_out(passage(notes, from), name, scale, echo) == echo
+  work_out(passage(notes, from), name, scale, echo[0].start) == echo
 }
 
 // Plays each phrase from its label, such as "Notes 5–8: part a, the same". Of the tune, the student
-// is only shown what `work_out` looks at, and the notes that are called original or its own.
+// is only shown when each phrase starts, and the notes that are called original or its own.
 pub fn follow_form(labels: [Text], notes: [Note], scale: Scale) -> List<List<Note>> {
   var parts = Map<Text, List<Note>>(), phrases = List<List<Note>>()
   for label in labels {
@@ -118,7 +115,7 @@ pub fn follow_form(labels: [Text], notes: [Note], scale: Scale) -> List<List<Not
     (name, some(how)) = said.cut_text(", ") else panic("not a label: {label}")
     shown = passage(notes, place)
     if parts.get(name) is some(part) {
-      phrases.push(work_out(part, how, scale, shown) else panic("can't play {label}"))
+      phrases.push(work_out(part, how, scale, shown[0].start) else panic("can't play {label}"))
       continue
     }
 
@@ -147,6 +144,7 @@ fn variant(
 
   original = parts.get(letter) else panic("no part {letter}")
   own = number(ending?.strip_suffix(" of its own") else "0")
-  shared = work_out(original[..number(size)], change, scale, shown) else panic("can't play {how}")
+  shared =
+    work_out(original[..number(size)], change, scale, shown[0].start) else panic("can't play {how}")
   shared + shown[shown.size - own..]
 }

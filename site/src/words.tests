@@ -58,7 +58,7 @@ test "a piece's label is enough to work it out from its part" (variations: Varia
     (_, some(how)) = label.cut_text(": part {part_name(use.name)}, ") else panic("no part")
     part = kit.notes_in(use.piece.part)
     if how == "the original" { return part }
-    student.work_out(part, how, scale, tune.notes[use.first..]) else panic("can't play {label}")
+    student.work_out(part, how, scale, use.piece.start) else panic("can't play {label}")
   })
 
   expect rebuilt == tune.notes

@@ -84,6 +84,23 @@ pub proof fn unmoved_keeps_its_keys(change: Change, size: Int, phrase: [Note], e
   claim every i in 0..size { echo[i].pitch == phrase[i].pitch }
 }
 
+// A change and one phrase give every key of the other, whichever of the two is given.
+pub proof fn leaves_no_choice(
+  change: Change,
+  size: Int,
+  given: [Note],
+  one: [Note],
+  other: [Note],
+) {
+  claim if change.turns_first(size, given, one) and change.turns_first(size, given, other) {
+    every i in 0..size { one[i].pitch == other[i].pitch }
+  }
+
+  claim if change.turns_first(size, one, given) and change.turns_first(size, other, given) {
+    every i in 0..size { one[i].pitch == other[i].pitch }
+  }
+}
+
 pub fn Change.turns_all(self, phrase: [Note], echo: [Note]) -> Bool {
   phrase.size == echo.size
     and every i in 0..phrase.size { @turns(phrase[0], phrase[i], echo[0], echo[i]) }

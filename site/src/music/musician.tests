@@ -36,11 +36,18 @@ pub fn interval(ruler: Ruler, from: Int, to: Int) -> Int {
   high - low
 }
 
-// It's none where there's no such key. Where there are two, it's the one that's nearer to `near`.
-pub fn key_above(ruler: Ruler, from: Int, halves: Int, near: Int = 0) -> Int? {
-  :scale_steps(scale) = ruler else return from + halves / 2
-  keys = try ladders[Int(scale)].get((try places[Int(scale)][from]) + halves)
-  keys.min_by(key => (key - near).abs())
+// There's no key inside a scale's semitone, and there are two inside a harmonic minor's widest
+// step.
+pub fn keys_above(ruler: Ruler, from: Int, halves: Int) -> List<Int> {
+  :scale_steps(scale) = ruler else return [from + halves / 2]
+  place = places[Int(scale)][from] else return []
+  ladders[Int(scale)].get(place + halves) else []
+}
+
+// It's none unless the steps lead to just one key.
+pub fn key_above(ruler: Ruler, from: Int, halves: Int) -> Int? {
+  [key] = keys_above(ruler, from, halves) else return none
+  key
 }
 
 pub fn steps(ruler: Ruler, phrase: [Note]) -> List<Int> {

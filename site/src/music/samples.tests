@@ -65,8 +65,8 @@ pub fn Variations.notes(self) -> List<Note> {
     for index, beat in @motif {
       rise = musician.interval(ruler, @motif[0].key, beat.key)
       halves = 2 * variation.shift + (if variation.is_mirrored { -rise } else { rise })
-      near = if variation.takes_upper_keys { 120 } else { 0 }
-      var pitch = musician.key_above(ruler, @motif[0].key, halves, near: near)
+      keys = musician.keys_above(ruler, @motif[0].key, halves)
+      var pitch = (if variation.takes_upper_keys { keys.last() } else { keys.first() })
         else (musician.key_above(ruler, @motif[0].key, halves + 1) else panic("no key is near"))
       var length = beat.length * sixteenth
       match variation.flaw {
@@ -106,9 +106,9 @@ pub fn Winding.score(self) -> Score {
   for turn in @turns {
     if not tune.notes.is_empty() { tune.marks.push(tune.notes.size) }
     for index, rise in @shape[..if turn.is_cut_short { 4 } else { 5 }] {
-      (halves, near) =
-        (if turn.is_mirrored { -rise } else { rise }, if turn.uppers[index] { 120 } else { 0 })
-      pitch = musician.key_above(ruler, turn.middle.key, halves, near: near) else turn.middle.key
+      keys =
+        musician.keys_above(ruler, turn.middle.key, if turn.is_mirrored { -rise } else { rise })
+      pitch = (if turn.uppers[index] { keys.last() } else { keys.first() }) else turn.middle.key
       tune.notes.push(Note { pitch, start: 48 * tune.notes.size, length: 48 })
     }
   }
