@@ -20,9 +20,9 @@ It's written in Stet, whose pages are experimental, and has only been tried in C
 
 ## Its rules
 
-1. Every arch joins passages that match exactly under its named transformation.
+1. Every arch joins passages that match exactly under its named transformation. A label's words and the first passage give every key of the second.
 2. A match wholly contained in a longer one at both ends is hidden.
-3. Unfolding either kit restores every note's pitch, length and start.
+3. Unfolding either kit restores every note's pitch, length and start. A kit keeps no pitch that it doesn't show and count.
 4. Every note of a marked tune is in exactly one phrase, whose label is exactly true of it. A phrase gets a new letter only if it's neither a return nor a variant.
 5. Marks never change how the tune sounds, or its kit of figures. They only change its arches by settling where a run starts.
 
@@ -37,10 +37,9 @@ The limit of this is that phrases which only end alike, or whose upbeats differ,
 Where [the brief](SPEC.md) was silent, this is what was decided:
 
 - A transformation moves a phrase, may mirror it, and multiplies its lengths and inner rests by one ratio.
-- Steps are counted in semitones, or else along the scale, and the arch's name says which. The scale is major, natural minor or harmonic minor, and is guessed unless you choose it. A note outside it counts as halfway between its neighbors. The limit of this is that a tune has one scale throughout, and there's no melodic minor. The scale never changes how a tune sounds.
+- Steps are counted in semitones, or else along the scale, and the arch's name says which. The scale is major, natural minor or harmonic minor, and is guessed unless you choose it. A note outside it counts as halfway between its neighbors, except as below. The limit of this is that a tune has one scale throughout, and there's no melodic minor. The scale never changes how a tune sounds.
 - The guess is the scale that holds the most notes, but a harmonic minor has to hold more than each of the other twelve. A tie goes to one whose keynote ends the tune, and then to the first in the menu.
-- A harmonic minor's sixth and seventh are one step apart, with two keys between them, and both are halfway, so it's no step from one to the other. In A harmonic minor, `G# F# G# B` and `G# G G# B` are each `E D# E G#`, 2 scale steps higher. The label doesn't say which key it is, so the kits remember that, and it isn't counted as a note that they keep.
-- Rules 1 and 4 come before that. Where a name says that a passage is the same, only slower or faster, or whole octaves away, F♯ doesn't pass for G. So `G# F# G# B` and `G# G G# B` don't match each other. If the passage is upside down, that only goes for its first note.
+- A harmonic minor's sixth and seventh are one step apart, and the two keys between them aren't halfway. The limit of this is that a passage with either one only matches in semitones, for arches, the form and both kits. So in A harmonic minor, `E D# E G#` matches `D C# D F`, 1 scale step lower, but neither `G# F# G# B` nor `G# G G# B`.
 - Pitches are the piano's keys, so A♯ matches B♭. A tune has one voice, and up to 400 notes, and lasts for at most 2,000 whole notes.
 - An arch's two ends never overlap, and each has at least the "shortest echo" of notes. The second rule holds even if the longer match has another transformation.
 - When a figure of three notes or more is played several times running, its playings are counted from the run's first note, with or without bar lines. The figure may change in a different way each time, and may itself be a group of playings. Two neighboring playings get their arch unless a longer match hides it. A match that only slides along the run, with ends that touch but start partway through a playing, gets no arch.
@@ -49,7 +48,7 @@ Where [the brief](SPEC.md) was silent, this is what was decided:
 - Where two runs overlap, the earlier keeps its count. A figure of another size that repeats inside a run has its own count, unless it's as long as a group of that run's playings. Then its count waits for a playing to start.
 - Marks come before those rules. A figure that repeats at once from a phrase's first note is counted from there, even partway through a shorter figure's playing. A repeat of the same size whose first playing would cross that mark gives way, even if its run began on an earlier phrase. But if that repeat starts a phrase itself, as it does on the tune's first note, the earlier keeps its count. Otherwise arches may cross marks.
 - Each tune opens on "Phrases". The switch changes the strip and the kit, and nothing else. It isn't saved or shared, and goes back to "Phrases" if another tab changes the notes.
-- On its stack, a variant is turned back into its original's key, direction and speed, and its own notes are orange. One that comes back to between a harmonic minor's sixth and seventh is drawn halfway. A stack's count includes its variants, and clicking it plays the original.
+- On its stack, a variant is turned back into its original's key, direction and speed, and its own notes are orange. One that comes back to between a harmonic minor's sixth and seventh is drawn halfway. One that starts there is turned back as a third or two thirds of its step. A stack's count includes its variants, and clicking it plays the original.
 - A phrase doesn't dim an arch that's lit, or that's under the pointer.
 - While a phrase, piece or stack is pointed at or tabbed to, the caption names it, even if an arch is chosen. Afterward it names that arch again. If the pointer is on some other arch, the caption names that one.
 - A phrase's name shrinks to fit its place in the strip. A form of more than two lines scrolls within the headline.
@@ -71,7 +70,8 @@ These hold for every input, in calls that return. Nothing proves that a call end
 
 - The second passage starts as many steps away as the transformation says. It takes the same steps as the first, or their opposites if it's upside down. Its lengths and rests are all in the transformation's ratio.
 - "The same" and "an octave higher" are true on the keyboard, note for note, and so is any move by whole octaves. If the passage is upside down, that only goes for its first note.
-- Otherwise, a match in scale steps doesn't tell apart the two keys between a harmonic minor's sixth and seventh, such as F♯ and G in A harmonic minor. No other two keys are ever counted as one.
+- A match in scale steps has neither of the keys between a harmonic minor's sixth and seventh, at either end.
+- A transformation leaves no choice of key. With either passage, it gives every key of the other.
 
 **Arches**
 
@@ -121,7 +121,7 @@ These hold for every input, in calls that return. Nothing proves that a call end
 ## What's only tested
 
 - Splitting the text into words, recognizing each, taking them all in turn, bar lines, and which note a mark falls before. Every note's name and every length is tried, and generated tunes are typed in many ways and read back. Generated texts give the same notes with their marks as without.
-- The places in a label, and that the page puts the right label on each arch and piece. A student in the tests works out the second end from a label's words alone, and plays a marked tune from its phrases' labels. Where scale steps lead to both of the keys between a harmonic minor's sixth and seventh, the student is shown which it is. Places that are given in bars are checked on generated tunes with ties, rests and upbeats, and against the numbers under the notes.
+- The places in a label, and that the page puts the right label on each arch and piece. A student in the tests works out the second end from a label's words alone, and plays a marked tune from its phrases' labels. Places that are given in bars are checked on generated tunes with ties, rests and upbeats, and against the numbers under the notes.
 - That a match which fits several transformations takes the plainest, and that no arch is listed twice. All the arches are compared with a slow model's, on generated tunes in every scale, around the raised seventh and with runs that overlap, with marks and without. So are the phrases' names, and the transformations in their labels.
 - That marks don't change the kit of figures, that it's small, that no two of its parts match, that the piece which is called "the original" is unchanged, and that its pieces count their steps in the page's scale. The cuts are a greedy guess, so it isn't always the smallest.
 - Ties between major scales in the guess, the scales' names, that the scale doesn't change the sound, the caption, an arch's color, the drawing and the stacks, the controls, the examples' old texts, links, typing into and saving tunes in the browser, opening those from before the harmonic minors, and which tones are sent to the synthesizer and when.

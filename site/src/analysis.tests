@@ -179,17 +179,16 @@ test "only a harmonic minor has a raised seventh" {
   expect Analysis(score.read("A4/8 B C5/4 | G#4/8 A B/4"), :a_harmonic, 3).echoes.size == 1
 }
 
-// The names of the arches in A harmonic minor, where F♯ and G are both halfway from F to G♯.
+// The names of the arches in A harmonic minor, which leaps over F♯ and G.
 fn harmonic_names(text: Str) -> List<Text> {
   Analysis(score.read(text), :a_harmonic, 4).echoes.map(found => words.change_name(found.change))
 }
 
-test "either key between a harmonic minor's sixth and seventh can be a step along it" {
+test "neither key between a harmonic minor's sixth and seventh is a step along it" {
   key = each("F#", "G")
-  expect harmonic_names("E D# E G# | G# {key} G# B") == ["2 scale steps higher"]
-  expect harmonic_names("G# {key} G# B | E D# E G#") == ["2 scale steps lower"]
-  expect harmonic_names("A G E C | E {key} A C5")
-    == ["upside down in the scale, starting 3 scale steps lower"]
+  expect harmonic_names("E D# E G# | G# {key} G# B") == []
+  expect harmonic_names("G# {key} G# B | E D# E G#") == []
+  expect harmonic_names("A G E C | E {key} A C5") == []
 }
 
 test "a passage with F♯ or G doesn't match in scale steps" {
@@ -213,20 +212,18 @@ test "neither of them is called the same as the other, or octaves from it" {
       "G G# A C5 | F#2 G# A C3",
       "F# G# A C5 | G4 F E C",
       "F# G# A C5 | G5 F E C",
+      "F# G# A C5 | F#5 F E C",
     )
   ) == []
-
-  expect harmonic_names("F# G# A C5 | F#5 F E C")
-    == ["upside down in the scale, starting 1 octave higher"]
 }
 
-test "both kits remember which of them a return or a variant has" {
+test "both kits keep and count whichever of them a phrase has" {
   tune = score.read("E D# E G# ; G# F# G# B ; G# G G# B ; G# G G# B C ; G# F# G# B D")
   found = Analysis(tune, :a_harmonic, 4)
   phrases = found.form else panic("it isn't marked")
-  expect words.form_name(phrases) == "a a a a′ a′′" and phrases.kept_size() == 6
+  expect words.form_name(phrases) == "a b c c′ b′" and phrases.kept_size() == 14
   expect phrases.unfold() == tune.notes
-  expect found.kit.kept_size() == 5 and found.kit.unfold() == tune.notes
+  expect found.kit.kept_size() == 13 and found.kit.unfold() == tune.notes
 }
 
 test "a run that begins among the slides of another gets one arch" {

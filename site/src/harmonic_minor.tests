@@ -101,15 +101,14 @@ test "a link that was copied before keeps its scale" {
   expect tab.value("Notes") == sequence and tab.value("Scale") == "f" and arches(tab) == []
 }
 
-test "pieces with one label are each played and drawn on their own keys" {
+test "phrases that differ by F♯ and G are each played and drawn on their own keys" {
   tab = open_tune("E4/4 D# E G# ; | G# F# G# B ; | G# G G# B")
   drawn = numbers(tab, ".note", "y")
   tab.type("Scale", "A harmonic minor")
-  expect arches(tab)
-    == ["Bar 1 to bar 2: 2 scale steps higher", "Bar 1 to bar 3: 2 scale steps higher"]
+  expect arches(tab) == []
   expect numbers(tab, ".note", "y") == drawn and drawn[9] < drawn[5]
-  for (bar, key) in [(2, 66), (3, 67)] {
-    tab.click("Bar {bar}: part a, 2 scale steps higher")
+  for (phrase, key) in [("Bar 2: part b", 66), ("Bar 3: part c", 67)] {
+    tab.click("{phrase}, the original")
     expect last_played().map(tone => tone.0) == [68, key, 68, 71]
   }
 }

@@ -106,34 +106,34 @@ fn spots(kit: Kit, part: Size) -> List<Spot> {
   notes = kit.notes_in(part)
   opening = kit.parts[part].opening
   Change { ruler, is_mirrored, stretch, .. } = (opening?.change else Change {})
-  original = kit.parts[opening?.original else part].own
-  home = ruler.height(original[0].pitch)
-  List.filled_by(notes.size, index => {
-    note = notes[index]
+  home = ruler.height(kit.parts[opening?.original else part].own[0].pitch)
+  notes.map(note => {
     rise = ruler.height(note.pitch) - ruler.height(notes[0].pitch)
-
-    // Two keys can have one height, so a shared note takes the one that its original has.
-    pitch = if index < kit.parts[part].shared_size() {
-      F64(original[index].pitch)
-    } else {
-      pitch_near(ruler, if is_mirrored { home - rise } else { home + rise })
-    }
-
+    (height, share) =
+      (if is_mirrored { home - rise } else { home + rise }, share_of(ruler, note.pitch))
     Spot {
-      pitch,
+      pitch: pitch_near(ruler, height, if is_mirrored { 1.0 - share } else { share }),
       delay: F64((note.start - notes[0].start) * stretch.from) / F64(stretch.to),
       length: F64(note.length * stretch.from) / F64(stretch.to),
     }
   })
 }
 
-// A note outside the scale lies halfway between its neighbors.
-fn pitch_near(ruler: Ruler, height: Int) -> F64 {
+// How far a note outside the scale is from the one below it to the one above. That's halfway,
+// except for the two that a harmonic minor leaps over, which would then look like one.
+fn share_of(ruler: Ruler, pitch: Int) -> F64 {
+  :scale_steps(scale) = ruler else return 0.5
+  if not scale.leaps_over(pitch) { return 0.5 }
+  if scale.has(pitch - 1) { 1.0 / 3.0 } else { 2.0 / 3.0 }
+}
+
+// A note outside the scale lies that share of the way between its neighbors.
+fn pitch_near(ruler: Ruler, height: Int, share: F64) -> F64 {
   :scale_steps(scale) = ruler else return F64(height)
   odd = height.floor_mod(2)
   (some(below), some(above)) = (scale.pitch_on(height - odd), scale.pitch_on(height + odd))
     else panic("even rungs are in the scale")
-  F64(below + above) / 2.0
+  blend(F64(below), F64(above), share)
 }
 
 // One of `count` cells in a grid, which are about half as wide again as they're tall.

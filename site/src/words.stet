@@ -20,8 +20,7 @@ pub fn kind_of(change: Change) -> Kind {
   if change.shift != 0 { :moved } else { :same }
 }
 
-// The name says all that the change does, so it's enough to work out the echo from its phrase,
-// except where two keys share a place in a harmonic minor.
+// The name says all that the change does, so it's enough to work out the echo from its phrase.
 pub fn change_name(change: Change) -> Text {
   claim wording.tells(result, change)
 

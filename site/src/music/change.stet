@@ -17,35 +17,19 @@ pub fn Ruler.height(self, pitch: Pitch) -> Int {
   }
 }
 
-// Whether it's the upper of two keys that have one height, as G is over F♯ in A harmonic minor.
-fn Ruler.is_upper(self, pitch: Pitch) -> Bool {
-  claim if result {
-    self is :scale_steps(along) and along.is_harmonic and (pitch - along.tonic) % 12 == 10
-  }
-
-  self is :scale_steps(scale) and scale.rung(pitch - 1) == scale.rung(pitch)
+// A passage only matches under a ruler that has a place for each of its keys.
+fn Ruler.has_place_for(self, pitch: Pitch) -> Bool {
+  not (self is :scale_steps(scale) and scale.leaps_over(pitch))
 }
 
-// The indexes of a phrase's upper keys. A change only gives each note's height, so it takes these
-// as well to play the phrase again.
-pub fn Ruler.upper_keys(self, phrase: [Note]) -> List<Int> {
-  claim @are_upper_keys(result, phrase)
-
-  List.filled_by(phrase.size, index => Int(index)).filter(index => @is_upper(phrase[index].pitch))
-}
-
-pub spec fn Ruler.are_upper_keys(self, indexes: [Int], phrase: [Note]) -> Bool {
-  every index, note in phrase { indexes.has(index) == @is_upper(note.pitch) }
-}
-
-fn Ruler.pitch_at(self, height: Int, is_upper: Bool) -> Pitch? {
+fn Ruler.pitch_at(self, height: Int) -> Pitch? {
   claim every pitch: Pitch {
-    if @height(pitch) == height and @is_upper(pitch) == is_upper { result == pitch }
+    if @has_place_for(pitch) and @height(pitch) == height { result == pitch }
   }
 
   match self {
     :semitones => Pitch.of(height)
-    :scale_steps(scale) => Pitch.of((try scale.pitch_on(height)) + (if is_upper { 1 } else { 0 }))
+    :scale_steps(scale) => Pitch.of(try scale.pitch_on(height))
   }
 }
 
@@ -69,13 +53,8 @@ pub fn Change.turns(self, head: Note, note: Note, echo_head: Note, echo: Note) -
   @ruler.height(echo.pitch) == @height_of(head, note)
     and echo.length * @stretch.from == note.length * @stretch.to
     and (echo.start - echo_head.start) * @stretch.from == (note.start - head.start) * @stretch.to
-    and (if @is_mirrored { @keeps_octaves(head, echo_head) } else { @keeps_octaves(note, echo) })
-}
-
-// Seven steps of a scale are called an octave, and no steps "the same". That's only true from a key
-// to its own kind, and not to another that shares its height.
-fn Change.keeps_octaves(self, note: Note, echo: Note) -> Bool {
-  @ruler is :semitones or @shift % 7 != 0 or (echo.pitch - note.pitch) % 12 == 0
+    and @ruler.has_place_for(note.pitch)
+    and @ruler.has_place_for(echo.pitch)
 }
 
 // However steps are counted, a phrase that's said to stay where it was has the very same keys.
@@ -127,43 +106,35 @@ fn Change.height_of(self, head: Note, note: Note) -> Int {
 }
 
 // The changed phrase, beginning at `start`. A note that would fall off the piano is left out.
-pub fn Change.apply(self, phrase: [Note], start: Tick, upper_keys: [Int]) -> List<Note> {
-  claim result == @applied(phrase, start, upper_keys)
+pub fn Change.apply(self, phrase: [Note], start: Tick) -> List<Note> {
+  claim result == @applied(phrase, start)
 
-  List
-    .filled_by(phrase.size, index => Int(index))
-    .filter_map(index => @apply_to(phrase[0], phrase[index], start, upper_keys.has(index)))
+  phrase.filter_map(note => @apply_to(phrase[0], note, start))
 }
 
 // The same for proofs, which can't suppose that code returns if it builds a list.
-pub spec fn Change.applied(self, phrase: [Note], start: Tick, upper_keys: [Int]) -> [Note] {
-  range_list(0, phrase.size)
-    .filter_map(index => @apply_to(phrase[0], phrase[index], start, upper_keys.has(index)))
+pub spec fn Change.applied(self, phrase: [Note], start: Tick) -> [Note] {
+  phrase.filter_map(note => @apply_to(phrase[0], note, start))
 }
 
-pub proof fn applies_exactly(change: Change, phrase: [Note], echo: [Note], upper_keys: [Int]) {
+pub proof fn applies_exactly(change: Change, phrase: [Note], echo: [Note]) {
   require not echo.is_empty() and change.turns_all(phrase, echo)
-  require change.ruler.are_upper_keys(upper_keys, echo)
-  claim change.applied(phrase, echo[0].start, upper_keys) == echo
+  claim change.applied(phrase, echo[0].start) == echo
 
   prove every i in 0..phrase.size {
-    change.apply_to(phrase[0], phrase[i], echo[0].start, upper_keys.has(i)) == echo[i]
+    change.apply_to(phrase[0], phrase[i], echo[0].start) == echo[i]
   }
 }
 
-fn Change.apply_to(self, head: Note, note: Note, start: Tick, is_upper: Bool) -> Note? {
+fn Change.apply_to(self, head: Note, note: Note, start: Tick) -> Note? {
   claim every echo_head: Note {
     every echo: Note {
-      if echo_head.start == start
-          and @ruler.is_upper(echo.pitch) == is_upper
-          and @turns(head, note, echo_head, echo) {
-        result == echo
-      }
+      if echo_head.start == start and @turns(head, note, echo_head, echo) { result == echo }
     }
   }
 
   Note {
-    pitch: try @ruler.pitch_at(@height_of(head, note), is_upper),
+    pitch: try @ruler.pitch_at(@height_of(head, note)),
     start: try Tick.of(start + @stretch.apply(note.start - head.start)),
     length: try Length.of(@stretch.apply(note.length)),
   }

@@ -77,7 +77,7 @@ fn check_against_musician(tune: Score, phrases: [List<Note>], scale: Scale) {
           start: piece.start,
         }
 
-        expect part.opening == opening and part.own == phrases[index][verdict.size..]
+        expect part == Part { opening, own: phrases[index][verdict.size..] }
         expect piece.change == Change {}
       }
     }

@@ -3,17 +3,15 @@ import ./change { Change }
 import ./note { Note, Tick }
 import ./scale { Scale }
 
-// One use of a part, which is played under `change` at the time `start`. Where the change
-// leaves a choice of two keys, a note takes the lower unless its index is in `upper_keys`.
-pub data Piece { part: Size, change: Change, start: Tick, upper_keys: List<Int> = [] }
+// One use of a part, which is played under `change` at the time `start`.
+pub data Piece { part: Size, change: Change, start: Tick }
 
 // How a variant begins: with the first `size` notes of the part `original`, which are played under
 // `change` at the time `start`.
 pub data Opening { original: Size, size: Size, change: Change, start: Tick }
 
-// An original has no opening, so all of its notes are its own. `upper_keys` does for a variant's
-// opening what it does for a piece.
-pub data Part { opening: Opening? = none, upper_keys: List<Int> = [], own: List<Note> }
+// An original has no opening, so all of its notes are its own.
+pub data Part { opening: Opening? = none, own: List<Note> }
 
 pub fn Part.shared_size(self) -> Size { @opening?.size else 0 }
 pub fn Part.size(self) -> Int { @shared_size() + @own.size }
@@ -52,7 +50,7 @@ pub fn Kit.notes_in(self, part: Size) -> List<Note> {
 
   opening = @parts[part].opening else return @parts[part].own
   shared = @parts[opening.original].own[..opening.size]
-  opening.change.apply(shared, opening.start, @parts[part].upper_keys) + @parts[part].own
+  opening.change.apply(shared, opening.start) + @parts[part].own
 }
 
 pub spec fn whole(parts: [Part], index: Int) -> [Note] {
@@ -60,14 +58,14 @@ pub spec fn whole(parts: [Part], index: Int) -> [Note] {
   opening = part.opening else return part.own
   original = parts.get(opening.original) else return []
   if opening.size > original.own.size { return [] }
-  opening.change.applied(original.own[..opening.size], opening.start, part.upper_keys) + part.own
+  opening.change.applied(original.own[..opening.size], opening.start) + part.own
 }
 
 pub fn Kit.notes_of(self, piece: Piece) -> List<Note> {
   require piece.part < @parts.size
   claim result == played(@parts, piece)
 
-  piece.change.apply(@notes_in(piece.part), piece.start, piece.upper_keys)
+  piece.change.apply(@notes_in(piece.part), piece.start)
 }
 
 pub fn Kit.kept_size(self) -> Int { @parts.sum(part => part.own.size) }
@@ -79,7 +77,7 @@ pub fn Kit.unfold(self) -> List<Note> {
 }
 
 pub spec fn played(parts: [Part], piece: Piece) -> [Note] {
-  piece.change.applied(whole(parts, piece.part), piece.start, piece.upper_keys)
+  piece.change.applied(whole(parts, piece.part), piece.start)
 }
 
 pub spec fn unfolded(kit: Kit) -> [Note] { kit.pieces.flat_map(piece => played(kit.parts, piece)) }
@@ -181,15 +179,7 @@ fn Kit.add_part(edit self, phrase: [Note], opening: Opening?) -> Piece {
   claim @pieces == old @pieces and unfolded(self) == unfolded(old self)
 
   spec earlier = @parts
-  @parts.push(match opening {
-    some(shared) => Part {
-      opening,
-      upper_keys: shared.change.ruler.upper_keys(phrase[..shared.size]),
-      own: phrase[shared.size..],
-    }
-    none => Part { own: phrase }
-  })
-
+  @parts.push(Part { opening, own: phrase[(opening?.size else 0)..] })
   proof holds_the_phrase(earlier, @parts, phrase)
   proof flat_map_same(
     @pieces,
@@ -204,22 +194,13 @@ fn Kit.add_part(edit self, phrase: [Note], opening: Opening?) -> Piece {
 proof fn holds_the_phrase(earlier: [Part], parts: [Part], phrase: [Note]) {
   require parts.size == earlier.size + 1 and parts[..earlier.size] == earlier
   require phrase.size <= Size.max_items()
-  require if parts[earlier.size].opening is some(shared) {
-    opens(earlier, shared, phrase)
-      and shared.change.ruler.are_upper_keys(parts[earlier.size].upper_keys, phrase[..shared.size])
-  }
-
+  require if parts[earlier.size].opening is some(shared) { opens(earlier, shared, phrase) }
   require parts[earlier.size].own == phrase[parts[earlier.size].shared_size()..]
   claim whole(parts, earlier.size) == phrase
 
   if parts[earlier.size].opening is some(shared) {
     borrowed = parts[shared.original].own[..shared.size]
-    change.applies_exactly(
-      shared.change,
-      borrowed,
-      phrase[..shared.size],
-      parts[earlier.size].upper_keys,
-    )
+    change.applies_exactly(shared.change, borrowed, phrase[..shared.size])
   }
 }
 
@@ -236,9 +217,7 @@ fn Kit.piece_for(self, phrase: [Note], scale: Scale) -> Piece? {
   for part in 0..@parts.size {
     if @parts[part].size() != phrase.size { continue }
     if change_into(@notes_in(part), phrase, scale) is some(found) {
-      upper_keys = found.ruler.upper_keys(phrase)
-      proof change.applies_exactly(found, whole(@parts, part), phrase, upper_keys)
-      return Piece { part, change: found, start: phrase[0].start, upper_keys }
+      return Piece { part, change: found, start: phrase[0].start }
     }
   }
 
@@ -248,7 +227,9 @@ fn Kit.piece_for(self, phrase: [Note], scale: Scale) -> Piece? {
 fn change_into(part: [Note], phrase: [Note], scale: Scale) -> Change? {
   require not phrase.is_empty() and part.size == phrase.size
   claim if result is some(found) {
-    found.is_in(scale) and found.turns_whole(part, phrase)
+    found.is_in(scale)
+      and found.turns_whole(part, phrase)
+      and found.applied(part, phrase[0].start) == phrase
   } else {
     not is_return_of(part, phrase, scale)
   }
@@ -262,5 +243,7 @@ fn change_into(part: [Note], phrase: [Note], scale: Scale) -> Change? {
     change.has_a_candidate(scale, other, part.size, part, phrase)
   }
 
-  candidates.first_where(candidate => candidate.turns_all(part, phrase))
+  found = try candidates.first_where(candidate => candidate.turns_all(part, phrase))
+  proof change.applies_exactly(found, part, phrase)
+  found
 }

@@ -31,8 +31,14 @@ spec fn is_in_scale(scale: Scale, pitch: Int) -> Bool {
   if scale.is_harmonic { (place < 7 and place != 2) or place == 2 + 7 } else { place < 7 }
 }
 
-// A key outside the scale is halfway, so it's half a step to leave a note of the scale, and half a
-// step to reach one.
+// A key outside the scale is halfway, but only if the keys on both sides of it are in the scale.
+// Any other can only be counted in semitones.
+spec fn is_counted(ruler: Ruler, pitch: Int) -> Bool {
+  :scale_steps(scale) = ruler else return true
+  is_in_scale(scale, pitch) or (is_in_scale(scale, pitch - 1) and is_in_scale(scale, pitch + 1))
+}
+
+// It's half a step to leave a note of the scale, and half a step to reach one.
 spec fn halves_into(scale: Scale, pitch: Int) -> Int {
   (if is_in_scale(scale, pitch - 1) { 1 } else { 0 })
     + (if is_in_scale(scale, pitch) { 1 } else { 0 })
@@ -75,6 +81,8 @@ spec fn goes_on_alike(notes: [Note], index: Int, echo_index: Int, change: Change
   step_into(notes, echo_index, change.ruler) == (if change.is_mirrored { -step } else { step })
     and is_in_ratio(rest_before(notes, index), rest_before(notes, echo_index), change.stretch)
     and is_in_ratio(notes[index].length, notes[echo_index].length, change.stretch)
+    and is_counted(change.ruler, notes[index].pitch)
+    and is_counted(change.ruler, notes[echo_index].pitch)
     and (change.is_mirrored or has_true_octaves(notes[index], notes[echo_index], change))
 }
 
@@ -94,6 +102,8 @@ pub spec fn is_true_echo(notes: [Note], found: Echo) -> Bool {
   Echo { first, second, size, change } = found
   if size < 1 or first + size > second or second + size > notes.size { return false }
   rise(change.ruler, notes[first].pitch, notes[second].pitch) == 2 * change.shift
+    and is_counted(change.ruler, notes[first].pitch)
+    and is_counted(change.ruler, notes[second].pitch)
     and has_true_octaves(notes[first], notes[second], change)
     and is_in_ratio(notes[first].length, notes[second].length, change.stretch)
     and every i in 1..size { goes_on_alike(notes, first + i, second + i, change) }

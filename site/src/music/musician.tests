@@ -69,11 +69,8 @@ pub fn plainest_change(scale: Scale, a: [Note], b: [Note]) -> Change? {
     for ruler in [Ruler.semitones, :scale_steps(scale)] {
       halves = interval(ruler, a[0].pitch, b[0].pitch)
 
-      // What's called the same, or octaves away, has to be so on the keyboard.
-      if ruler != :semitones and halves % 14 == 0 {
-        named = if sign < 0 { 1 } else { a.size }
-        if any i in 0..named { b[i].pitch != a[i].pitch + halves / 14 * 12 } { continue }
-      }
+      // A passage that has either of two keys in one step only matches in semitones.
+      if (a + b).any(note => keys_above(ruler, note.pitch, 0).size > 1) { continue }
 
       if halves % 2 == 0 and steps(ruler, a).map(step => sign * step) == steps(ruler, b) {
         return Change { ruler, is_mirrored: sign < 0, shift: i16(halves / 2), stretch }

@@ -39,13 +39,18 @@ const major_rungs = [0, 1, 2, 3, 4, 6, 7, 8, 9, 10, 11, 12]
 const harmonic_rungs = [0, 1, 2, 4, 5, 6, 7, 8, 10, 11, 11, 12]
 
 // A pitch's place on a ladder that has two rungs for each step of the scale. The scale's own notes
-// are on the even rungs, and any other note is on the odd rung between its neighbors. So the two
-// keys between a harmonic minor's sixth and seventh share a rung.
+// are on the even rungs, and any other note is on the odd rung between its neighbors. The two keys
+// that a harmonic minor leaps over share a rung, so no steps can be counted to them or from them.
 pub fn Scale.rung(self, pitch: Int) -> Int {
   above_tonic = pitch - @tonic
   semitone = above_tonic.floor_mod(12)
   in_octave = if @is_harmonic { harmonic_rungs[semitone] } else { major_rungs[semitone] }
   14 * above_tonic.floor_div(12) + in_octave
+}
+
+// Whether it's between a harmonic minor's sixth and seventh, as F♯ and G are in A.
+pub fn Scale.leaps_over(self, pitch: Int) -> Bool {
+  @is_harmonic and (pitch - @tonic).floor_mod(12) is 9 | 10
 }
 
 // The lowest key on a rung. It's none where the scale moves by a semitone, since there's no key

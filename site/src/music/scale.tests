@@ -7,10 +7,12 @@ test "a scale climbs two rungs at a time, with other notes in between" {
   expect notes.map(note => Scale.g.rung(note.pitch) - 70) == [0, 2, 4, 6, 7, 8, 10, 11, 12, 14]
 }
 
-test "a harmonic minor's sixth and seventh are a step apart, and both keys between are halfway" {
+test "a harmonic minor's sixth and seventh are a step apart, and it leaps over the keys between" {
   notes = score.read("A4 Bb B C5 C# D D# E F F# G G# A").notes
   expect notes.map(note => Scale.a_harmonic.rung(note.pitch) - 70)
     == [0, 1, 2, 4, 5, 6, 7, 8, 10, 11, 11, 12, 14]
+  expect notes.map(note => Int(note.pitch)).filter(key => Scale.a_harmonic.leaps_over(key))
+    == [78, 79]
 }
 
 test "the harmonic minors follow the other scales, in the same order of minor keys" {
