@@ -2,7 +2,8 @@
 // Listens to the built page. A Stet test can't, since its own lines run outside the browser.
 import assert from "node:assert/strict"
 import { after, test } from "node:test"
-import { close, record } from "./support/studio.mjs"
+import { close } from "./support/chromium.mjs"
+import { record } from "./support/studio.mjs"
 
 after(close)
 

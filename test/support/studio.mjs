@@ -1,83 +1,21 @@
-// Serves the built page, opens it in Chromium, and records what it sends to the speakers.
-import { spawn } from "node:child_process"
-import { once } from "node:events"
-import { mkdtemp, readFile, rm } from "node:fs/promises"
-import { createServer } from "node:http"
-import { tmpdir } from "node:os"
-import { join } from "node:path"
+// Records what the built page sends to the speakers.
+import { readFile } from "node:fs/promises"
+import { linkTo, openTab } from "./chromium.mjs"
 import { Sound, sampleRate } from "./ear.mjs"
 
 const recorder = await readFile(new URL("recorder.js", import.meta.url), "utf8")
 
-const server = createServer(async (request, response) => {
-  const file = join(process.env.SITE, request.url === "/" ? "index.html" : request.url)
-  const body = await readFile(file).catch(() => null)
-  const type = file.endsWith(".js") ? "text/javascript" : "text/html"
-  response.writeHead(body ? 200 : 404, { "content-type": type }).end(body)
-})
-await once(server.listen(0, "127.0.0.1"), "listening")
-
-// This goes by the same variables as `stet test` does.
-const profile = await mkdtemp(join(tmpdir(), "arches-"))
-const chromium = spawn(
-  process.env.CHROME_PATH ?? process.env.CHROME ?? "chromium",
-  [
-    "--headless",
-    "--remote-debugging-pipe",
-    "--disable-background-networking",
-    `--user-data-dir=${profile}`,
-    ...(process.env.STET_NO_BROWSER_SANDBOX === "1" ? ["--no-sandbox"] : []),
-  ],
-  { stdio: ["ignore", "ignore", "ignore", "pipe", "pipe"] },
-)
-const exit = once(chromium, "exit")
-
-// In the DevTools protocol, each message is JSON that ends with a zero byte.
-const [, , , commands, replies] = chromium.stdio
-let lastId = 0
-let unfinished = ""
-replies.setEncoding("utf8").on("data", chunk => {
-  const [rest, ...others] = chunk.split("\0")
-  const messages = [unfinished + rest, ...others]
-  unfinished = messages.pop()
-  for (const reply of messages.map(text => JSON.parse(text))) replies.emit(`#${reply.id}`, reply)
-})
-
-async function send(method, params, sessionId) {
-  const id = ++lastId
-  commands.write(`${JSON.stringify({ id, method, params, sessionId })}\0`)
-  const [reply] = await Promise.race([once(replies, `#${id}`), exit])
-  if (!reply?.result || reply.result.exceptionDetails) {
-    throw new Error(`${method} failed: ${JSON.stringify(reply)}`)
-  }
-  return reply.result
-}
-
 // Opens a link to the sheet, and records that many seconds. `steps` is sent to the page as text, so
 // it can't use the variables around it. recorder.js has the steps that it can take.
 export async function record(sheet, seconds, steps) {
-  const link = Buffer.from(JSON.stringify(sheet)).toString("base64url")
-  const url = `http://127.0.0.1:${server.address().port}/#${link}`
-  const { targetId } = await send("Target.createTarget", { url: "about:blank" })
+  const tab = await openTab({ script: recorder })
   try {
-    const { sessionId } = await send("Target.attachToTarget", { targetId, flatten: true })
-    await send("Page.enable", {}, sessionId)
-    await send("Page.addScriptToEvaluateOnNewDocument", { source: recorder }, sessionId)
-    await send("Page.navigate", { url }, sessionId)
-    const expression = `record(${seconds}, ${sampleRate}, ${steps})`
-    const call = { expression, awaitPromise: true, returnByValue: true }
-    const { result } = await send("Runtime.evaluate", call, sessionId)
-    return new Sound(...result.value.map(samplesOf))
+    await tab.visit(linkTo(sheet))
+    const sides = await tab.evaluate(`record(${seconds}, ${sampleRate}, ${steps})`)
+    return new Sound(...sides.map(samplesOf))
   } finally {
-    await send("Target.closeTarget", { targetId })
+    await tab.close()
   }
 }
 
 const samplesOf = base64 => new Float32Array(new Uint8Array(Buffer.from(base64, "base64")).buffer)
-
-export async function close() {
-  server.close()
-  chromium.kill()
-  await exit
-  await rm(profile, { recursive: true, maxRetries: 10 })
-}
