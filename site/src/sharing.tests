@@ -1,5 +1,6 @@
-import test_tabs { css, open_tab, role }
+import test_tabs { BrowserTab, css, open_blank_tab, open_tab, role, wait }
 import ./fixtures { open_tune, study_tune }
+import ./shelf { Shelf }
 
 with test_tabs
 
@@ -24,4 +25,54 @@ test "a damaged link says so, and leaves the tune alone" {
   tab = open_tab("/#eyJ0aXRsZSI6")
   expect tab.is_visible("That link has no tune in it. It may have been cut short.")
   expect tab.count(css(".note")) == 126
+}
+
+const mine = Sheet { title: "Mine", text: "E E G" }
+
+const linked: List<Sheet> = [
+  Sheet { title: "One", text: "C D E", tempo: 61, scale: :g },
+  Sheet { title: "Two", text: "G A B", shortest: 5 },
+  Sheet { title: "Three", text: "A B C", tempo: 63 },
+]
+
+// The page wrote this before it kept track of links.
+const old_shelf = `{"open":{"title":"Mine","text":"E E G","tempo":120,"shortest":4},"others":[]}`
+
+fn link_to(sheet: Sheet) -> Text { "/#{codec.base64_url(json.encode(sheet))}" }
+
+fn saved_text(tab: BrowserTab) -> Text { tab.stored(:local, "shelf") else panic("nothing's saved") }
+
+fn expect_kept(tab: BrowserTab, sheets: [Sheet]) {
+  saved = json.decode<Shelf>(saved_text(tab))
+  expect ([saved.open] + saved.others).sorted_by(sheet => sheet.title)
+    == sheets.sorted_by(sheet => sheet.title)
+  expect tab.value("Notes") == saved.open.text
+}
+
+// A tab hears of saves a moment late, so each may start from any shelf that there has been.
+test "whichever saves a link's tab has missed, every tune is kept once" {
+  set_time_limit(3m)
+  last_saves_seen = [0, each(0, 1), each(0, 1, 2)]
+  are_closed_at_once = each(false, true)
+  var shelves: List<Text> = [old_shelf], tabs = List<BrowserTab>()
+  for index, sheet in linked {
+    tab = open_blank_tab()
+    tab.store(:local, "shelf", shelves[last_saves_seen[index]], is_heard: false)
+    tab.visit(link_to(sheet))
+    shelves.push(saved_text(tab))
+    if are_closed_at_once { tab.close() } else { tabs.push(tab) }
+  }
+
+  if are_closed_at_once { tabs.push(open_tab("/")) }
+  wait(1s)
+  for tab in tabs { expect_kept(tab, linked + [mine]) }
+  expect tabs[0].value("Title") != "Mine"
+}
+
+test "a link's tune outlasts any other save that was made without hearing of it" {
+  tab = open_tab(link_to(linked[0]))
+  wait(each(0s, 10s))
+  tab.store(:local, "shelf", old_shelf)
+  wait(1s)
+  expect_kept(tab, [mine, linked[0]])
 }
