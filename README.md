@@ -7,7 +7,7 @@ It's written in Stet, whose pages are experimental, and has only been tried in C
     stet run --watch       # serves it at http://127.0.0.1:8080, and needs Node 22.15 or later
     stet prove             # proves the claims
     stet test              # runs the tests, and needs Chromium
-    stet test --scripts    # also listens to the built page, in Chromium 140 or later
+    stet test --scripts    # also listens to the built page, and opens links in it, in Chromium 140 or later
 
 ## Using it
 
@@ -25,6 +25,7 @@ It's written in Stet, whose pages are experimental, and has only been tried in C
 3. Unfolding either kit restores every note's pitch, length and start. A kit keeps no pitch that it doesn't show and count.
 4. Every note of a marked tune is in exactly one phrase, whose label is exactly true of it. A phrase gets a new letter only if it's neither a return nor a variant.
 5. Marks never change how the tune sounds, or its kit of figures. They only change its arches by settling where a run starts.
+6. Opening links never loses a tune, however close together they're opened.
 
 A semicolon ends a phrase, and the next note struck starts another. It takes no time and isn't a bar line, and octaves, lengths and ties carry over it. Marks with no note between them count once, and a mark counts only with a note struck on each side. From the left, each phrase is the first of these that fits, whatever the "shortest echo" is:
 
@@ -61,6 +62,7 @@ Where [the brief](SPEC.md) was silent, this is what was decided:
 - The sound stays within full scale, whatever the tune and tempo. Short notes are damped faster than long ones, so that they don't pile up. A limiter rounds off whatever still passes nine tenths of full scale, though no tune is known to.
 - An example whose title and notes are untouched opens with its own tempo, scale and shortest echo. The texts that the examples had before they were marked count as untouched too.
 - Deleting a tune leaves every other tune as it was.
+- Of links that are opened together, any one ends up open, and the others are in the menu. Each link's tune is also kept under a key of its own in the browser, until the page has been open for a minute. If another tab saves over it in that time, it's put back in the menu. Other changes have no such guard, so if two tabs save at the same moment, the later wins.
 
 ## What's proved
 
@@ -116,6 +118,7 @@ These hold for every input, in calls that return. Nothing proves that a call end
 **Your list of tunes.** That the menu acts on the right tune, and that the browser saves the list, is only tested.
 
 - Opening a tune keeps all your other tunes, though exact copies of the one that's opened become one. A tune isn't yours, and is never added to the menu, if its title and notes are both blank, or both an example's, with its marks or without.
+- Taking in the links that are waiting adds each new one's tune, if it's yours and isn't there already, and changes no other tune. That tabs do this when they save over each other is only tested.
 - Deleting a tune takes just that one from the list. Every other keeps its title, notes and settings.
 
 ## What's only tested
@@ -125,13 +128,14 @@ These hold for every input, in calls that return. Nothing proves that a call end
 - That a match which fits several transformations takes the plainest, and that no arch is listed twice. All the arches are compared with a slow model's, on generated tunes in every scale, around the raised seventh and with runs that overlap, with marks and without. So are the phrases' names, and the transformations in their labels.
 - That marks don't change the kit of figures, that it's small, that no two of its parts match, that the piece which is called "the original" is unchanged, and that its pieces count their steps in the page's scale. The cuts are a greedy guess, so it isn't always the smallest.
 - Ties between major scales in the guess, the scales' names, that the scale doesn't change the sound, the caption, an arch's color, the drawing and the stacks, the controls, the examples' old texts, links, typing into and saving tunes in the browser, opening those from before the harmonic minors, and which tones are sent to the synthesizer and when.
+- Links that are opened together. Page tests try each way in which three tabs can miss one another's saves, and test/links.mjs opens two and five at once in Chromium.
 - The sound. test/sound.mjs records the built page, and listens for each note's pitch, time and side, and for silence after a pause. It measures the examples' loudness, the peaks of notes that are repeated in phase, and what the limiter lets through. It renders into memory, so it says nothing of whether a device's speakers wake up.
 
 A saved or linked tune's tempo and shortest echo are checked at run time, as it's read. So is any index or range that the compiler couldn't prove safe. If what's saved can't be read, the page opens on the minuet without saying so, and the next save copies the old text to the browser's key "shelf.unread".
 
 ## The code
 
-In site/src, music/ has the rules, and analysis.stet gathers their results. study, player, folding and sharing hold the page's state, speaker makes the sound, and views/ draws. The other files are plain functions for layout, timing, words and saved tunes.
+In site/src, music/ has the rules, and analysis.stet gathers their results. study, player, folding, sharing and inbox hold the page's state, speaker makes the sound, and views/ draws. The other files are plain functions for layout, timing, words and saved tunes.
 
 Four files say things a second time, so that they can judge the code, and must never be merged with it: music/meaning.stet and wording.stet for the proofs, and music/musician.tests and student.tests for the tests. That goes for the spec functions in music/run.stet and music/form.stet too.
 

@@ -4,6 +4,7 @@ import codec
 import json
 import router
 import widgets/toasts
+import ./inbox
 import ./sheet { Sheet }
 import ./study
 
@@ -25,7 +26,7 @@ task open_link {
   fragment = router.fragment()
   if fragment.is_empty() { return }
   if sheet_in(fragment) is some(shared) {
-    study.open(shared)
+    inbox.open(shared)
   } else {
     toasts.show("That link has no tune in it. It may have been cut short.", kind: :error)
   }

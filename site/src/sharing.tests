@@ -5,6 +5,7 @@ import ./shelf { Shelf }
 with test_tabs
 
 test "a link opens the tune for a friend, whose own tune is kept" {
+  set_time_limit(120s)
   tab = open_tune(study_tune)
   tab.click("Copy link")
   (_, some(fragment)) = (tab.copied() else "").cut('#') else panic("no link was copied")
@@ -73,6 +74,46 @@ test "a link's tune outlasts any other save that was made without hearing of it"
   tab = open_tab(link_to(linked[0]))
   wait(each(0s, 10s))
   tab.store(:local, "shelf", old_shelf)
+  wait(1s)
+  expect_kept(tab, [mine, linked[0]])
+}
+
+test "a link that's opened twice at once is kept once" {
+  tabs = [open_blank_tab(), open_blank_tab()]
+  for tab in tabs {
+    tab.store(:local, "shelf", old_shelf, is_heard: false)
+    tab.visit(link_to(linked[0]))
+  }
+
+  wait(1s)
+  for tab in tabs { expect_kept(tab, [mine, linked[0]]) }
+}
+
+test "a link's tune doesn't come back once it's edited or deleted, and leaves no copy behind" {
+  set_time_limit(120s)
+  tab = open_tab(link_to(linked[0]))
+  tab.type("Notes", "C")
+  tab.visit(link_to(linked[1]))
+  tab.click("Tunes")
+  tab.click(role(:menuitem, "Delete this tune"))
+  tab.reload()
+  wait(2m)
+  expect tab.stored_keys(:local) == ["shelf"]
+  tab.visit(link_to(linked[2]))
+  wait(1s)
+  expect_kept(tab, [Sheet { ..linked[0], text: "C" }, linked[2]])
+  expect json.decode<Shelf>(saved_text(tab)).links.size == 1
+}
+
+test "a link opens when storage is full, and a tune that couldn't be put back goes on waiting" {
+  tab = open_tab(link_to(linked[0]))
+  tab.store(:local, "shelf", old_shelf)
+  tab.set_storage_full(true)
+  wait(2m)
+  tab.visit(link_to(linked[1]))
+  expect tab.value("Title") == "Two"
+  tab.set_storage_full(false)
+  tab.reload()
   wait(1s)
   expect_kept(tab, [mine, linked[0]])
 }

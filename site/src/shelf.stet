@@ -3,7 +3,9 @@ import json { Json }
 import ./examples
 import ./sheet { Sheet }
 
-pub data Shelf { open: Sheet, others: List<Sheet> = [] }
+// `links` has the keys of the links that it has lately taken in. A save that loses a link's tune
+// loses its key too, which an edit or a deletion doesn't.
+pub data Shelf { open: Sheet, others: List<Sheet> = [], links: List<Text> = [] }
 pub Shelf is Json
 
 const untouched = examples.all + examples.unmarked
@@ -43,6 +45,25 @@ pub fn Shelf.turn_to(edit self, next: Sheet) {
 // Someone can type the same tune twice.
 spec fn Shelf.copies(self, sheet: Sheet) -> Int {
   @others.count(other => other == sheet) + (if @open == sheet { 1 } else { 0 })
+}
+
+// `waiting` has all the links that were opened lately, each under its own key.
+pub fn Shelf.take_in(edit self, waiting: Map<Text, Sheet>) {
+  claim @open == old @open and @links == waiting.keys()
+
+  // Each new link's tune is kept, once, and nothing else changes. So a tune that was deleted or
+  // edited doesn't come back.
+  claim every sheet: Sheet {
+    is_new = any key, linked in waiting { linked == sheet and not (old @links).has(key) }
+    @copies(sheet) == max((old self).copies(sheet), if is_new and has_typing(sheet) { 1 } else { 0 })
+  }
+
+  for key, sheet in waiting {
+    is_held = @open == sheet or @others.has(sheet)
+    if not @links.has(key) and is_own(sheet) and not is_held { @others.push(sheet) }
+  }
+
+  @links = waiting.keys()
 }
 
 // The tune may no longer be the open one, if this tab has missed another's change.

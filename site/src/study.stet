@@ -26,6 +26,8 @@ fn follow_other_tab() {
 
 pub live sheet = @saved.value.open
 pub live other_sheets = @saved.value.others
+pub live links_taken_in = @saved.value.links
+pub live is_saved = not @saved.has_failed
 
 // A long tune takes a moment to search, so its picture waits for a pause in the typing.
 var text = @sheet.text
@@ -82,6 +84,12 @@ pub fn open(next: Sheet) {
   @grain = :phrases
   @hidden_kinds = Set()
   @last_chosen = none
+}
+
+// This only saves if it has to, since each save makes the other tabs start their fields afresh.
+pub fn take_in(links: Map<Text, Sheet>) {
+  if links.all((key, _) => @links_taken_in.has(key)) { return }
+  @saved.change(it => it.take_in(links))
 }
 
 pub fn discard() {
