@@ -55,7 +55,8 @@ pub fn Shelf.take_in(edit self, waiting: Map<Text, Sheet>) {
   // edited doesn't come back.
   claim every sheet: Sheet {
     is_new = any key, linked in waiting { linked == sheet and not (old @links).has(key) }
-    @copies(sheet) == max((old self).copies(sheet), if is_new and has_typing(sheet) { 1 } else { 0 })
+    @copies(sheet)
+      == max((old self).copies(sheet), if is_new and has_typing(sheet) { 1 } else { 0 })
   }
 
   for key, sheet in waiting {

@@ -30,7 +30,22 @@
     return found
   }
 
-  // Takes the steps, and gives each side's samples as base64.
+  // The browser works at every tone that's connected to the speakers, whether or not it's heard.
+  const outputs = new Map()
+  const { connect, disconnect } = AudioNode.prototype
+  AudioNode.prototype.connect = function (output) {
+    outputs.set(this, output)
+    return connect.call(this, output)
+  }
+  AudioNode.prototype.disconnect = function () {
+    outputs.delete(this)
+    disconnect.call(this)
+  }
+  const isConnected = node =>
+    node instanceof AudioDestinationNode || (node && isConnected(outputs.get(node)))
+  const tones = () => [...outputs.keys()].filter(node => node instanceof OscillatorNode)
+
+  // Takes the steps, and gives each side's samples as base64, and how much work they were.
   window.record = async (seconds, sampleRate, steps) => {
     // The page takes the tune out of its address once it has opened it.
     do await runTimers()
@@ -44,10 +59,24 @@
     const ready = context.suspend(0)
     const rendering = context.startRendering()
     await ready
+    let mostConnected = 0
     await steps({
       async click(selector, text) {
         find(selector, text).dispatchEvent(new PointerEvent("click", { bubbles: true }))
         await runTimers()
+      },
+      async press(key) {
+        find("main").dispatchEvent(new KeyboardEvent("keydown", { key, bubbles: true }))
+        await runTimers()
+      },
+      // No timer runs after this unless the steps wait, so it's the worst that a hidden tab can do.
+      async hide() {
+        Object.defineProperties(document, {
+          hidden: { value: true },
+          visibilityState: { value: "hidden" },
+        })
+        document.dispatchEvent(new Event("visibilitychange", { bubbles: true }))
+        await settle()
       },
       async setTempo(tempo) {
         const slider = find("[aria-label=Tempo]")
@@ -68,12 +97,14 @@
           await Promise.all([context.suspend(context.currentTime + frameSeconds), resume()])
           now = context.currentTime * 1000
           await runTimers()
+          mostConnected = Math.max(mostConnected, tones().filter(isConnected).length)
         }
       },
     })
 
     await resume()
     const sound = await rendering
-    return [0, 1].map(side => new Uint8Array(sound.getChannelData(side).buffer).toBase64())
+    const sides = [0, 1].map(side => new Uint8Array(sound.getChannelData(side).buffer).toBase64())
+    return { sides, work: { made: tones().length, mostConnected } }
   }
 }

@@ -11,8 +11,8 @@ export async function record(sheet, seconds, steps) {
   const tab = await openTab({ script: recorder })
   try {
     await tab.visit(linkTo(sheet))
-    const sides = await tab.evaluate(`record(${seconds}, ${sampleRate}, ${steps})`)
-    return new Sound(...sides.map(samplesOf))
+    const { sides, work } = await tab.evaluate(`record(${seconds}, ${sampleRate}, ${steps})`)
+    return Object.assign(new Sound(...sides.map(samplesOf)), { work })
   } finally {
     await tab.close()
   }
