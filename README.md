@@ -59,6 +59,7 @@ Where [the brief](SPEC.md) was silent, this is what was decided:
 - At most the longest 120 arches are drawn, and the page says when there are more.
 - Notes that are left over between repeats become parts too, however few they are. Any single note is a transformation of any other, so lone notes share a part.
 - When playing goes on partway through a note, after a pause or a new tempo, that note is struck at once, and lasts for what's left of it. That goes for each end of an arch. A note that has ended isn't struck again, and later notes keep their times. So every note that's lit has been struck, at its own pitch.
+- However fast you move through a tune, it sounds at once from the note you've reached, in time with the lit notes. A hidden tab plays on in time. So does a busy one, unless it's held up for half a second or more just after several quick moves.
 - The sound stays within full scale, whatever the tune and tempo. Short notes are damped faster than long ones, so that they don't pile up. A limiter rounds off whatever still passes nine tenths of full scale, though no tune is known to.
 - An example whose title and notes are untouched opens with its own tempo, scale and shortest echo. The texts that the examples had before they were marked count as untouched too.
 - Deleting a tune leaves every other tune as it was.
@@ -130,6 +131,7 @@ These hold for every input, in calls that return. Nothing proves that a call end
 - Ties between major scales in the guess, the scales' names, that the scale doesn't change the sound, the caption, an arch's color, the drawing and the stacks, the controls, the examples' old texts, links, typing into and saving tunes in the browser, opening those from before the harmonic minors, and which tones are sent to the synthesizer and when.
 - Links that are opened together. Page tests try each way in which three tabs can miss one another's saves, and test/links.mjs opens two and five at once in Chromium.
 - The sound. test/sound.mjs records the built page, and listens for each note's pitch, time and side, and for silence after a pause. It measures the examples' loudness, the peaks of notes that are repeated in phase, and what the limiter lets through. It renders into memory, so it says nothing of whether a device's speakers wake up.
+- Moving quickly through a tune. test/restarts.mjs counts the tones that a held key makes, and listens to a busy tab and a hidden one. slow/live_sound.mjs holds period and comma in real time, and compares the sound with the clock and the lit notes. It needs a quiet machine, so it's run by hand, as its top says.
 
 A saved or linked tune's tempo and shortest echo are checked at run time, as it's read. So is any index or range that the compiler couldn't prove safe. If what's saved can't be read, the page opens on the minuet without saying so, and the next save copies the old text to the browser's key "shelf.unread".
 

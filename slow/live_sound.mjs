@@ -57,7 +57,7 @@ function frequencies(text) {
 }
 
 // From half a second on, the audio clock keeps up with the wall's, and the lit note is heard. A note
-// that has only just lit may not be in the samples yet.
+// that has only just lit may not be in the samples yet, and a long one fades to about 0.02.
 async function assertKeepsTime(tab, text, before) {
   const letGo = performance.now()
   await sleep(400)
@@ -75,7 +75,7 @@ async function assertKeepsTime(tab, text, before) {
   const settled = heard.filter((now, index) => now.lit >= 0 && now.lit === heard[index - 1]?.lit)
   assert.ok(settled.length > 10, "the notes aren't lighting")
   for (const { lit, samples } of settled) {
-    assert.ok(new Sound(samples, samples).strength(hertz[lit]) > 0.05, `note ${lit} is silent`)
+    assert.ok(new Sound(samples, samples).strength(hertz[lit]) > 0.01, `note ${lit} is silent`)
   }
 }
 

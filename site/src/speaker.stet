@@ -25,22 +25,62 @@ data Room { context: AudioContext, input: GainNode, piano: PeriodicWave, music_b
 // A browser allows sound only after a click or a key press, so this is made for the first tone.
 var room: Room? = none
 
-// What's been scheduled, and the fader that it all goes through.
-var oscillators: List<OscillatorNode> = []
-var fader: GainNode? = none
+// What's being played, and the fader that it all goes through. A tone that's `waiting` has no
+// oscillator yet, and its delay counts from `start` on the audio clock.
+data Playing {
+  fader: GainNode,
+  start: F64,
+  waiting: List<Tone>,
+  oscillators: List<OscillatorNode> = [],
+}
 
-// It's all scheduled at once on the audio clock, so a busy or hidden page still keeps time.
+var playing: Playing? = none
+
+// Scheduling a long tune is so much work that the sound would stall if a held key did it at each
+// repeat. So it's done at most once in this time, and the opening, which is twice as long, goes
+// first.
+const settling = 400ms
+const opening_seconds = 2.0 * F64(settling.ms()) / 1000.0
+
 fn schedule(tones: [Tone]) {
   if @room is none and window.supports("AudioContext") { @room = build_room() }
   hall = @room else return
   context = hall.context
   fade_out()
   wake(context)
-  output = GainNode(context)
-  output.connect(hall.input)
-  now = context.current_time + lead_seconds
-  @oscillators = tones.map(tone => strike(hall, output, tone, now + tone.delay_seconds))
-  @fader = output
+  fader = GainNode(context)
+  fader.connect(hall.input)
+  @playing = Playing { fader, start: context.current_time + lead_seconds, waiting: tones }
+  strike_waiting(before_seconds: opening_seconds)
+  schedule_the_rest(if schedule_the_rest.running { settling } else { 0ms })
+}
+
+// Once it's all on the audio clock, a busy or hidden page still keeps time.
+action schedule_the_rest(delay: Duration) {
+  restart if running
+
+  // Even with no delay, this lets the caller note when the sound began before the long job.
+  if Window.is_visible() { await sleep(delay) }
+  strike_waiting()
+  await sleep(settling)
+}
+
+// A hidden tab's timers may be very late.
+task schedule_when_hidden {
+  loop {
+    await Window.wait_for(["visibilitychange"])
+    strike_waiting()
+  }
+}
+
+fn strike_waiting(before_seconds: F64 = F64.infinity()) {
+  hall = @room else return
+  edit current = @playing else return
+  for tone in current.waiting.filter(tone => tone.delay_seconds < before_seconds) {
+    current.oscillators.push(strike(hall, current.fader, tone, current.start + tone.delay_seconds))
+  }
+
+  current.waiting.retain(tone => tone.delay_seconds >= before_seconds)
 }
 
 // A phone suspends sound for a call, and doesn't always bring it back by itself.
@@ -51,12 +91,17 @@ action wake(context: AudioContext) {
 }
 
 // Cutting a tone off at once would click.
-fn fade_out() {
-  output = @fader.take() else return
-  now = output.context.current_time
-  output.gain.set_target_at_time(0.0, now, 0.03)
-  for oscillator in @oscillators { oscillator.stop(now + 0.2) }
-  @oscillators = []
+action fade_out() {
+  overlap if running
+
+  Playing { fader, oscillators, .. } = @playing.take() else return
+  now = fader.context.current_time
+  fader.gain.set_target_at_time(0.0, now, 0.03)
+  for oscillator in oscillators { oscillator.stop(now + 0.2) }
+
+  // The browser goes on working at silent tones for as long as they're connected.
+  await sleep(250ms)
+  fader.disconnect()
 }
 
 // The strength of each harmonic, from the zeroth.
