@@ -1,6 +1,7 @@
 // What the caption names, as the pointer, the focus and a finger come and go.
-import test_tabs { BrowserTab, css, open_blank_tab, open_tab }
-import ./fixtures { SilentSpeaker, attributes, click_at }
+import random
+import test_tabs { BrowserTab, css, open_blank_tab, open_tab, wait }
+import ./fixtures { SilentSpeaker, attributes, click_at, open_tune }
 import ./speaker { Speaker }
 
 with test_tabs, Speaker = SilentSpeaker {}
@@ -69,4 +70,80 @@ test "a phrase keeps the caption as the tune folds, and as the focus leaves anot
   tab.hover(d_prime)
   tab.press("shift+tab")
   expect tab.count(css(".piece:focus")) == 0 and caption(tab) == d_prime
+}
+
+// Each has one arch, which has no note in the other letter's phrases.
+const pairs = "C4/4 E D G ; C E D G ; A/8 B A F/2 ; A/8 B A F/2"
+const a_arch = "Notes 1–4 to notes 5–8: the same"
+const b_arch = "Notes 9–12 to notes 13–16: the same"
+
+type Move = point | point_away | tab_to | tab_away | click | tap | tap_away | fold
+
+// The ticket's rule. Each of `pointer` and `held` has a label, and the move at which it was
+// reached.
+data Student { pointer: (Int, Text)? = none, held: (Int, Text)? = none, focus: Text? = none }
+
+fn Student.named(self) -> Text? { [@pointer, @held].filter_map(reach => reach).max()?.1 }
+
+fn Student.make(edit self, tab: BrowserTab, move: Move, label: Str, time: Int) {
+  if move is :point | :click and @pointer?.1 != label { @pointer = (time, label) }
+  match move {
+    :point => tab.hover(label)
+    :point_away => {
+      tab.hover("Play")
+      @pointer = none
+    }
+    :tab_to => {
+      tab.focus(label)
+      if @focus != label { (@held, @focus) = ((time, label), label) }
+    }
+    :click => {
+      tab.click(label)
+      if @focus != label { (@held, @focus) = (none, label) }
+    }
+    :tap => {
+      tab.tap(label)
+      (@held, @focus) = ((time, label), label)
+    }
+    :tab_away | :tap_away => {
+      if move == :tab_away { tab.focus("Play") } else { tab.tap(css("h1")) }
+      (@held, @focus) = (none, none)
+    }
+    :fold => {
+      // Unfolding takes the stacks away, and might put an arch under the pointer.
+      if @pointer is some((_, under)) and is_stack(under) { @make(tab, :point_away, label, time) }
+      if @focus is some(focused) and is_stack(focused) { (@held, @focus) = (none, none) }
+      tab.press("f")
+    }
+  }
+}
+
+fn is_stack(label: Str) -> Bool { label.starts_with("Part") }
+
+test "after any moves, the caption and the dimming go by what was reached last and is still held" {
+  set_time_limit(3m)
+  var dice = random.new(each(1, 2, 3)), student = Student {}
+  tab = open_tune(pairs)
+  tab.set_reduced_motion(true)
+  tab.set_frame_rate(4)
+  tab.focus("Play")
+  for time in 0..80 {
+    // It's never a double click, which would zoom.
+    wait(1s)
+    stacks = attributes(tab, ".part", "aria-label")
+    labels = stacks + attributes(tab, ".piece", "aria-label")[1..3]
+    student.make(tab, Move.all[dice.below(Move.all.size)], labels[dice.below(labels.size)], time)
+    is_folded = tab.is_visible("Unfold")
+    at_rest = if is_folded {
+      "16 notes folded down to 8, in 2 parts"
+    } else {
+      "16 notes, 2 echoes. Form: a a b b"
+    }
+
+    expect caption(tab) == (student.named() else at_rest)
+    expect dimmed(tab) == match student.named() {
+      some(label) if not is_folded => [if label.contains("part a") { b_arch } else { a_arch }]
+      else => []
+    }
+  }
 }
