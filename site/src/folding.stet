@@ -11,7 +11,12 @@ pub var is_folded = false
 // This goes from 0 to 1 as the tune folds, and can turn back at any point.
 pub var progress = 0.0
 
-var target: Target? = none
+// Each of these can be on a target of its own, and the one that got there last counts.
+pub type Means = pointer | finger | focus
+data Reach { means: Means, target: Target }
+
+var reaches: List<Reach> = []
+live target: Target? = @reaches.last()?.target
 
 pub live shows_phrases = study.findings.form is not none and study.grain == :phrases
 
@@ -36,25 +41,29 @@ pub live pointed_phrase: Use? = if @shows_phrases and @target is some(:piece(_))
   none
 }
 
-pub fn point_at(pointed_target: Target?) { @target = pointed_target }
+pub fn reach(means: Means, reached: Target) {
+  leave(means)
+  @reaches.push(Reach { means, target: reached })
+}
+
+pub fn leave(means: Means) { @reaches.retain(held => held.means != means) }
 
 // A stack that goes while it has the focus never hears that it has lost it.
 task forget_stack {
   run while @progress == 0.0
 
-  if @target is some(:stack(_)) { @target = none }
+  @reaches.retain(held => held.target is not :stack(_))
 }
 
 // What was pointed at in one kit is something else in the other.
 task forget_target {
   restart on @shows_phrases
 
-  @target = none
+  @reaches = []
 }
 
 pub fn toggle() {
   @is_folded = not @is_folded
-  @target = none
   study.choose(none)
   study.point_at(none)
 }

@@ -1,5 +1,6 @@
 // The cards of the kit, and the strip of pieces that spells the tune with them.
-import ../folding
+import browser
+import ../folding { Means, Target }
 import ../kit_layout { Card, Use }
 import ../layout { Layout, strip_height, strip_top }
 import ../player
@@ -19,22 +20,13 @@ view PartCard(letter: Size, card: Card) {
   live uses = folding.uses.filter(use => use.name.letter == letter)
   live is_lit = @uses.any(use => player.is_sounding(use.notes))
 
-  fn play() { player.play_passage(@uses[0].notes) }
-
-  <g
+  <Pointable
+    target={:stack(letter)}
+    on.press={player.play_passage(@uses[0].notes)}
     class="part"
     class.lit={@is_lit}
     class.pointed={folding.pointed.any(use => use.name.letter == letter)}
-    role="button"
-    tabindex="0"
     aria-label={words.stack_summary(@uses)}
-    on.click={play()}
-    on.keydown.enter={play()}
-    on.keydown.space.prevent={play()}
-    on.pointerenter={folding.point_at(:stack(letter))}
-    on.pointerleave={folding.point_at(none)}
-    on.focus={folding.point_at(:stack(letter))}
-    on.blur={folding.point_at(none)}
   >
     <rect x={@frame.x} y={@frame.y} width={@frame.width} height={@frame.height} rx="9"/>
     <polyline class="thread" points={layout.outline(card.shapes[0])}/>
@@ -51,7 +43,7 @@ view PartCard(letter: Size, card: Card) {
     <text class="times" x={@frame.x + @frame.width - inset} y={y} font-size={@text_size * 0.6}>
       "×{card.layers}"
     </text>
-  </g>
+  </Pointable>
 }
 
 pub view Strip(frame: Layout) {
@@ -65,21 +57,15 @@ view StripPiece(frame: Layout, use: Use) {
   live name = words.part_name(use.name)
   live room = @span.width() / (10.0 * F64(@name.char_count()))
 
-  <g
+  <Pointable
+    target={:piece(use.first)}
+    on.press={player.play_passage(use.notes)}
     class="piece kind-{words.kind_of(use.change()).name}"
     class.original={use.layer == 0}
     class.lit={player.is_sounding(use.notes)}
     class.pointed={folding.pointed.any(other => other.first == use.first)}
-    role="button"
-    tabindex={if folding.is_folded or folding.shows_phrases { 0 } else { -1 }}
+    is_tab_stop={folding.is_folded or folding.shows_phrases}
     aria-label={words.use_name(study.tune, use)}
-    on.click={player.play_passage(use.notes)}
-    on.keydown.enter={player.play_passage(use.notes)}
-    on.keydown.space.prevent={player.play_passage(use.notes)}
-    on.pointerenter={folding.point_at(:piece(use.first))}
-    on.pointerleave={folding.point_at(none)}
-    on.focus={folding.point_at(:piece(use.first))}
-    on.blur={folding.point_at(none)}
   >
     <rect
       x={@span.left}
@@ -100,5 +86,41 @@ view StripPiece(frame: Layout, use: Use) {
         {@name}
       </text>
     }
+  </Pointable>
+}
+
+// A stack or a piece, which is named while it's pointed at, tabbed to or tapped.
+view Pointable(target: Target, on.press, children: view(), is_tab_stop: Bool = true, ...g) {
+  // A mouse's click gives it the focus too, but that doesn't keep it named.
+  var is_clicked = false
+
+  <g
+    ...
+    role="button"
+    tabindex={if is_tab_stop { 0 } else { -1 }}
+    on.click={
+      if is_tap(event) { folding.reach(:focus, target) }
+      on.press()
+    }
+    on.keydown.enter={on.press()}
+    on.keydown.space.prevent={on.press()}
+    on.pointerenter={folding.reach(means_of(event), target)}
+    on.pointerleave={folding.leave(means_of(event))}
+    on.pointerdown={@is_clicked = not is_tap(event)}
+    on.focus={if not @is_clicked { folding.reach(:focus, target) }}
+    on.blur={
+      folding.leave(:focus)
+
+      // If it's the window that has lost the focus, this gets it back later.
+      if document.has_focus() { @is_clicked = false }
+    }
+  >
+    children()
   </g>
+}
+
+fn is_tap(event: PointerEvent) -> Bool { event.touch or event.pen }
+
+fn means_of(event: PointerEvent) -> Means {
+  if event.touch { :finger } else { :pointer }
 }
