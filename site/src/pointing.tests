@@ -147,3 +147,28 @@ test "after any moves, the caption and the dimming go by what was reached last a
     }
   }
 }
+
+const one_echo = "C4/4 E D G ; C E D G ; A B A F"
+const its_headline = "12 notes, 1 echo. Form: a a b"
+const its_row = "Hear {a_arch}"
+const its_b = "Notes 9–12: part b, the original"
+
+fn point_at_arch(tab: BrowserTab) { tab.point_at(css(".picture"), 220.0, 230.0) }
+
+fn delete_notes(tab: BrowserTab) {
+  tab.press("ctrl+a")
+  tab.press("backspace")
+}
+
+test "an arch or a row that comes back after the pointer has left isn't named" {
+  tab = open_tune(one_echo)
+  tab.focus("Notes")
+  if each(true, false) { point_at_arch(tab) } else { tab.hover(its_row) }
+  expect caption(tab) == a_arch
+  delete_notes(tab)
+  tab.point_at(css("html"), 2.0, 400.0)
+  tab.press("ctrl+z")
+  expect caption(tab) == its_headline
+  tab.hover(its_b)
+  expect caption(tab) == its_b
+}
