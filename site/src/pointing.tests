@@ -1,7 +1,10 @@
 // What the caption names, as the pointer, the focus and a finger come and go.
+import json
 import random
 import test_tabs { BrowserTab, css, open_blank_tab, open_tab, wait }
 import ./fixtures { SilentSpeaker, attributes, click_at, open_tune }
+import ./sheet { Sheet }
+import ./shelf { Shelf }
 import ./speaker { Speaker }
 
 with test_tabs, Speaker = SilentSpeaker {}
@@ -152,6 +155,7 @@ const one_echo = "C4/4 E D G ; C E D G ; A B A F"
 const its_headline = "12 notes, 1 echo. Form: a a b"
 const its_row = "Hear {a_arch}"
 const its_b = "Notes 9–12: part b, the original"
+const its_stack = "Part b: 4 notes, used 1 time"
 
 fn point_at_arch(tab: BrowserTab) { tab.point_at(css(".picture"), 220.0, 230.0) }
 
@@ -171,4 +175,80 @@ test "an arch or a row that comes back after the pointer has left isn't named" {
   expect caption(tab) == its_headline
   tab.hover(its_b)
   expect caption(tab) == its_b
+}
+
+type Thing = arch | row | phrase | stack
+type Exit = deleted | from_another_tab | switched_off
+
+// Takes the thing away, or else brings it back, without the pointer.
+fn set_drawn(tab: BrowserTab, thing: Thing, exit: Exit, is_drawn: Bool) {
+  match (exit, thing) {
+    (:deleted, _) => {
+      tab.focus("Notes")
+      if is_drawn { tab.press("ctrl+z") } else { delete_notes(tab) }
+    }
+    (:from_another_tab, _) => {
+      saved = Shelf { open: Sheet { text: if is_drawn { one_echo } else { "C ; D" } } }
+      tab.store(:local, "shelf", json.encode(saved))
+    }
+    (_, :arch | :row) => tab.press_in("The same 1", "enter")
+    (_, :phrase) => tab.press_in(if is_drawn { "Phrases" } else { "Figures" }, "enter")
+    (_, :stack) => tab.press_in(css(".fold"), "enter")
+  }
+
+  wait(500ms)
+}
+
+test "whatever goes and comes back is named just if the pointer is on it" {
+  set_time_limit(3m)
+  thing = Thing.all[each(0..Thing.all.size)]
+  tab = open_tune(one_echo)
+  tab.set_reduced_motion(true)
+  tab.set_frame_rate(4)
+  tab.resize(1280, 1400)
+  if thing == :stack { tab.click("Fold") }
+  at_rest = caption(tab)
+  for exit in Exit.all {
+    for does_pointer_stay in [false, true] {
+      match thing {
+        :arch => point_at_arch(tab)
+        :row => tab.hover(its_row)
+        :phrase => tab.hover(its_b)
+        :stack => tab.hover(its_stack)
+      }
+
+      name = caption(tab)
+      expect name != at_rest
+      set_drawn(tab, thing, exit, false)
+      if not does_pointer_stay { tab.hover(css("h1")) }
+      set_drawn(tab, thing, exit, true)
+      expect caption(tab) == if does_pointer_stay { name } else { at_rest }
+      tab.hover(css("h1"))
+      expect caption(tab) == at_rest
+    }
+  }
+}
+
+test "a phrase or a stack that goes with the focus doesn't come back with the caption" {
+  (thing, label) = each((Thing.phrase, its_b), (Thing.stack, its_stack))
+  tab = open_tune(one_echo)
+  tab.set_reduced_motion(true)
+  tab.set_frame_rate(4)
+  if thing == :stack { tab.click("Fold") }
+  at_rest = caption(tab)
+  tab.focus(label)
+  expect caption(tab) == its_b
+  for is_drawn in [false, true] { set_drawn(tab, thing, :from_another_tab, is_drawn) }
+  expect caption(tab) == at_rest
+}
+
+test "what stays under the pointer as it changes goes on being named" {
+  tab = open_tune("C4/4 E D G F ; C E D G")
+  tab.hover(css(".hear"))
+  tab.press_in("Notes", "end")
+  for key in ["space", "F"] { tab.press(key) }
+  expect caption(tab) == "Notes 1–5 to notes 6–10: the same"
+  tab.hover(css(".piece:first-child"))
+  tab.press_in("Figures", "enter")
+  expect caption(tab) == "Notes 1–5: part a, the original"
 }
