@@ -53,6 +53,7 @@ Where [the brief](SPEC.md) was silent, this is what was decided:
 - A phrase doesn't dim an arch that's lit, or that's under the pointer.
 - While a phrase, piece or stack is pointed at or tabbed to, the caption names it, even if an arch is chosen. Afterward it names that arch again. If the pointer is on some other arch, the caption names that one.
 - If the pointer is on one and another is tabbed to, the one reached last is named, and once you leave that, the other is. A phrase's dimming of arches follows suit. One that's tapped, by a finger or a pen, stays named until you tap elsewhere or move the focus. One that's only clicked with a mouse gives up the caption when the pointer leaves.
+- An arch, row, phrase or stack that goes and comes back only counts as pointed at if the pointer is on it.
 - A phrase's name shrinks to fit its place in the strip. A form of more than two lines scrolls within the headline.
 - A first bar that's shorter than the second is an upbeat. Rests count toward a bar's length, and the tune's end closes its last bar. The bar after an upbeat is bar 1. The upbeat has no number under the notes, and the arches, table, captions and kit call it bar 0. There's no time signature, so a first bar that's mistyped short is taken for an upbeat.
 - A bar has the same number everywhere on the page.

@@ -28,11 +28,14 @@ pub live kit = if @shows_phrases and study.findings.form is some(form) {
 
 pub live uses = kit_layout.uses(@kit)
 
-// The uses in the stack that's pointed at, or just the one piece.
-pub live pointed: List<Use> = match @target {
-  some(:stack(letter)) => @uses.filter(use => use.name.letter == letter)
-  some(:piece(first)) => @uses.filter(use => use.first == first)
-  none => []
+pub live pointed: List<Use> = if @target is some(target) { uses_in(target) } else { [] }
+
+// The uses in a stack, or just the one piece.
+fn uses_in(sought: Target) -> List<Use> {
+  match sought {
+    :stack(letter) => @uses.filter(use => use.name.letter == letter)
+    :piece(first) => @uses.filter(use => use.first == first)
+  }
 }
 
 pub live pointed_phrase: Use? = if @shows_phrases and @target is some(:piece(_)) {
@@ -48,18 +51,15 @@ pub fn reach(means: Means, reached: Target) {
 
 pub fn leave(means: Means) { @reaches.retain(held => held.means != means) }
 
-// A stack that goes while it has the focus never hears that it has lost it.
-task forget_stack {
-  run while @progress == 0.0
+// What's taken out of the picture never hears the pointer or the focus leave it.
+task forget_what_has_gone {
+  run while not @reaches.all(held => is_drawn(held.target))
 
-  @reaches.retain(held => held.target is not :stack(_))
+  @reaches = @reaches.filter(held => is_drawn(held.target))
 }
 
-// What was pointed at in one kit is something else in the other.
-task forget_target {
-  restart on @shows_phrases
-
-  @reaches = []
+fn is_drawn(sought: Target) -> Bool {
+  not uses_in(sought).is_empty() and (sought is :piece(_) or @progress > 0.0)
 }
 
 pub fn toggle() {
