@@ -67,6 +67,15 @@ Where [the brief](SPEC.md) was silent, this is what was decided:
 - Deleting a tune leaves every other tune as it was.
 - Of links that are opened together, any one ends up open, and the others are in the menu. Each link's tune is also kept under a key of its own in the browser, until the page has been open for a minute. If another tab saves over it in that time, it's put back in the menu. Other changes have no such guard, so if two tabs save at the same moment, the later wins.
 
+These limits are known, and left as they are:
+
+- Just after a scale is chosen, its menu still has the focus. So F changes the scale to F major and doesn't fold, and P does nothing.
+- "New tune" doesn't unfold the picture, so no arch rises until you press Unfold.
+- A zoomed picture doesn't follow the focus, so a phrase that's tabbed to can be out of sight.
+- The page fits a screen 360 pixels wide. At 320, two of the legend's counts are cut off.
+- The caption says that no phrase has come back whenever there's no arch, even if a match was dropped as a slide.
+- If what's saved can't be read, the page opens on the minuet without saying so. The next save copies the old text to the browser's key "shelf.unread", which nothing on the page can open.
+
 ## What's proved
 
 These hold for every input, in calls that return. Nothing proves that a call ends, or doesn't panic. The proofs are about what the page works out from a tune's notes, marks, scale and shortest echo. That it uses the settings you chose, and shows and plays the answers faithfully, is only tested.
@@ -131,11 +140,12 @@ These hold for every input, in calls that return. Nothing proves that a call end
 - That a match which fits several transformations takes the plainest, and that no arch is listed twice. All the arches are compared with a slow model's, on generated tunes in every scale, around the raised seventh and with runs that overlap, with marks and without. So are the phrases' names, and the transformations in their labels.
 - That marks don't change the kit of figures, that it's small, that no two of its parts match, that the piece which is called "the original" is unchanged, and that its pieces count their steps in the page's scale. The cuts are a greedy guess, so it isn't always the smallest.
 - Ties between major scales in the guess, the scales' names, that the scale doesn't change the sound, the caption, an arch's color, the drawing and the stacks, the controls, the examples' old texts, links, typing into and saving tunes in the browser, opening those from before the harmonic minors, and which tones are sent to the synthesizer and when.
+- Which phrase or stack has the caption. Random runs of pointing, tabbing, clicking, tapping and folding are compared with the rule above, and each kind of thing is taken away and brought back under the pointer.
 - Links that are opened together. Page tests try each way in which three tabs can miss one another's saves, and test/links.mjs opens two and five at once in Chromium.
 - The sound. test/sound.mjs records the built page, and listens for each note's pitch, time and side, and for silence after a pause. It measures the examples' loudness, the peaks of notes that are repeated in phase, and what the limiter lets through. It renders into memory, so it says nothing of whether a device's speakers wake up.
 - Moving quickly through a tune. test/restarts.mjs counts the tones that a held key makes, and listens to a busy tab and a hidden one. slow/live_sound.mjs holds period and comma in real time, and compares the sound with the clock and the lit notes. It needs a quiet machine, so it's run by hand, as its top says.
 
-A saved or linked tune's tempo and shortest echo are checked at run time, as it's read. So is any index or range that the compiler couldn't prove safe. If what's saved can't be read, the page opens on the minuet without saying so, and the next save copies the old text to the browser's key "shelf.unread".
+A saved or linked tune's tempo and shortest echo are checked at run time, as it's read. So is any index or range that the compiler couldn't prove safe.
 
 ## The code
 
