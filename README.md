@@ -142,7 +142,7 @@ These hold for every input, in calls that return. Nothing proves that a call end
 - Ties between major scales in the guess, the scales' names, that the scale doesn't change the sound, the caption, an arch's color, the drawing and the stacks, the controls, the examples' old texts, links, typing into and saving tunes in the browser, opening those from before the harmonic minors, and which tones are sent to the synthesizer and when.
 - Which phrase or stack has the caption. Random runs of pointing, tabbing, clicking, tapping and folding are compared with the rule above, and each kind of thing is taken away and brought back under the pointer.
 - Links that are opened together. Page tests try each way in which three tabs can miss one another's saves, and test/links.mjs opens two and five at once in Chromium.
-- The sound. test/sound.mjs records the built page, and listens for each note's pitch, time and side, and for silence after a pause. It measures the examples' loudness, the peaks of notes that are repeated in phase, and what the limiter lets through. It renders into memory, so it says nothing of whether a device's speakers wake up.
+- The sound. test/sound.mjs records the built page, and listens for each note's pitch, time and side, and for silence after a pause. It also measures the examples' loudness. test/peaks.mjs measures the peaks of notes that are repeated in phase, and what the limiter lets through. They render into memory, so they say nothing of whether a device's speakers wake up.
 - Moving quickly through a tune. test/restarts.mjs counts the tones that a held key makes, and listens to a busy tab and a hidden one. slow/live_sound.mjs holds period and comma in real time, and compares the sound with the clock and the lit notes. It needs a quiet machine, so it's run by hand, as its top says.
 
 A saved or linked tune's tempo and shortest echo are checked at run time, as it's read. So is any index or range that the compiler couldn't prove safe.
