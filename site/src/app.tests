@@ -1,7 +1,7 @@
 import test_tabs { css, open_tab, wait }
 import ./examples
 import ./fixtures {
-  SilentSpeaker, attributes, higher, last_echo, numbers, open_tune, study_tune, upside_down,
+  SilentSpeaker, arches, attributes, higher, last_echo, numbers, open_tune, study_tune, upside_down,
 }
 import ./music/musician
 import ./music/scale { Scale }
@@ -58,7 +58,7 @@ test "phrases that are shorter than the setting get no arch" {
 test "the scale is guessed, and can be chosen" {
   tab = open_tune("D/8 E F# G/4 | E/8 F# G A/4")
   expect tab.texts(css("option"))[0] == "G major / E minor (guessed)"
-  expect attributes(tab, ".arch", "aria-label") == ["Bar 1 to bar 2: 1 scale step higher"]
+  expect arches(tab) == ["Bar 1 to bar 2: 1 scale step higher"]
   tab.type("Scale", "C major / A minor")
   expect tab.count(css(".arch")) == 0
 }
@@ -71,7 +71,7 @@ test "every label on the page is true of the typed notes, in the scale that's ch
   (tab, notes) = (open_tune(text), score.read(text).notes)
   for chosen in [Scale.c, :d] {
     tab.type("Scale", chosen.label)
-    labels = attributes(tab, ".arch", "aria-label")
+    labels = arches(tab)
     expect labels.size == musician.arches(notes, chosen, 4).size
     for label in labels { expect student.is_true(label, notes, chosen) }
   }

@@ -1,21 +1,13 @@
 import test_tabs { BrowserTab, css, open_tab, role, wait }
-import ./fixtures { SilentSpeaker, attributes, click_at, last_played }
+import ./fixtures { SilentSpeaker, attributes, caption, click_at, fold, last_played, pick }
 import ./speaker { Speaker }
 
 with test_tabs, Speaker = SilentSpeaker {}
 
-const caption = css(".caption strong")
-
-fn pick(tab: BrowserTab, title: Str) {
-  tab.click("Tunes")
-  tab.click(role(:menuitem, title))
-}
-
 test "the minuet has its form, and folds into five stacks" {
   set_time_limit(120s)
   tab = open_tab("/")
-  tab.set_reduced_motion(true)
-  expect tab.texts(caption) == ["126 notes, 22 echoes. Form: a b a b′ c d e d′"]
+  expect caption(tab) == "126 notes, 22 echoes. Form: a b a b′ c d e d′"
   expect attributes(tab, ".piece", "aria-label") == [
     "Bars 1–4: part a, the original",
     "Bars 5–8: part b, the original",
@@ -31,38 +23,38 @@ test "the minuet has its form, and folds into five stacks" {
   expect attributes(tab, ".arch:not(.dimmed)", "aria-label")
     == ["Bars 17–18 to bars 28–29: 1 octave lower"]
 
-  tab.click("Fold")
+  fold(tab)
   expect tab.texts(css(".part .letter")) == ["a", "b", "c", "d", "e"]
-  expect tab.texts(caption) == ["126 notes folded down to 91, in 7 parts"]
+  expect caption(tab) == "126 notes folded down to 91, in 7 parts"
   tab.click("Figures")
-  expect tab.texts(caption) == ["126 notes folded down to 76, in 10 parts"]
+  expect caption(tab) == "126 notes folded down to 76, in 10 parts"
 
   tab.click("Unfold")
   tab.type("Shortest echo", "16")
-  expect tab.texts(caption) == ["126 notes, 1 echo. Form: a b a b′ c d e d′"]
+  expect caption(tab) == "126 notes, 1 echo. Form: a b a b′ c d e d′"
 }
 
 test "the Ode to Joy ends with a return of its variant" {
   tab = open_tab("/")
   pick(tab, "Ode to Joy")
-  expect tab.texts(caption) == ["62 notes, 8 echoes. Form: a a′ b a′"]
+  expect caption(tab) == "62 notes, 8 echoes. Form: a a′ b a′"
   expect tab.is_visible("Bars 5–8: part a′, the first 12 notes of a, the same, then 3 of its own")
   tab.click("Bars 13–16: part a′, the same")
   wait(100ms)
   expect last_played().map(tone => tone.0)
     == [64, 64, 65, 67, 67, 65, 64, 62, 60, 60, 62, 64, 62, 60, 60]
   tab.click("Fold")
-  expect tab.texts(caption) == ["62 notes folded down to 35, in 3 parts"]
+  expect caption(tab) == "62 notes folded down to 35, in 3 parts"
 }
 
 test "Frère Jacques says everything twice, and the Invention and the waltz have no form" {
   tab = open_tab("/")
   pick(tab, "Frère Jacques")
-  expect tab.texts(caption) == ["32 notes, 13 echoes. Form: a a b b c c d d"]
+  expect caption(tab) == "32 notes, 13 echoes. Form: a a b b c c d d"
   expect tab.is_visible("Figures")
   for title in ["Bach’s Invention No. 1", "Looking-Glass Waltz"] {
     pick(tab, title)
-    expect not tab.has_text(caption, "Form") and not tab.is_visible("Figures")
+    expect not caption(tab).contains("Form") and not tab.is_visible("Figures")
   }
 }
 
@@ -72,9 +64,9 @@ test "a phrase takes the caption from a chosen arch, until the pointer leaves it
   tab = open_tab("/")
   tab.set_frame_rate(4)
   click_at(tab, 320.0, 120.0)
-  expect tab.texts(caption) == [arch]
+  expect caption(tab) == arch
   tab.hover(phrase)
-  expect tab.texts(caption) == [phrase] and tab.count(css(".caption button")) == 0
+  expect caption(tab) == phrase and tab.count(css(".caption button")) == 0
   tab.hover("Play")
-  expect tab.texts(caption) == [arch] and tab.is_visible("Together") and tab.is_visible("In turn")
+  expect caption(tab) == arch and tab.is_visible("Together") and tab.is_visible("In turn")
 }

@@ -1,5 +1,5 @@
 // What the page tests share.
-import test_tabs { BrowserTab, css, open_tab }
+import test_tabs { BrowserTab, css, open_tab, role }
 import ./performance { Tone }
 import ./speaker { Speaker }
 
@@ -22,6 +22,42 @@ pub fn open_tune(text: Str) -> BrowserTab {
   tab.type("Shortest echo", "4")
   tab.type("Tempo", "120")
   tab
+}
+
+// Chooses an item from the menu of tunes.
+pub fn pick(tab: BrowserTab, item: Str) {
+  tab.click("Tunes")
+  tab.click(role(:menuitem, item))
+}
+
+// Folds the tune at once. The tab has no animation after this.
+pub fn fold(tab: BrowserTab) {
+  tab.set_reduced_motion(true)
+  tab.click("Fold")
+}
+
+// Presses "Copy link", and gives the link as an address that a tab can open.
+pub fn copied_link(tab: BrowserTab) -> Text {
+  tab.click("Copy link")
+  (_, some(fragment)) = (tab.copied() else "").cut('#') else panic("no link was copied")
+  "/#{fragment}"
+}
+
+// The caption has a line in bold, and then a detail, such as a hint or a passage's notes.
+pub fn caption(tab: BrowserTab) -> Text { only_text(tab, ".caption strong") }
+pub fn caption_detail(tab: BrowserTab) -> Text { only_text(tab, ".caption p > :not(strong)") }
+
+fn only_text(tab: BrowserTab, selector: Str) -> Text {
+  [text] = tab.texts(css(selector)) else panic("there isn't just one {selector}")
+  text
+}
+
+// The arches' labels, from the back of the picture to the front.
+pub fn arches(tab: BrowserTab) -> List<Text> { attributes(tab, ".arch", "aria-label") }
+
+// The arches that are dimmed, whether all together or one by one.
+pub fn dimmed(tab: BrowserTab) -> List<Text> {
+  attributes(tab, ".dimmed > .arch, .arch.dimmed", "aria-label")
 }
 
 // One attribute of each element that matches. They have to be siblings.

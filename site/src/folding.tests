@@ -1,13 +1,11 @@
 import test_tabs { BrowserTab, css, wait }
 import ./fixtures {
-  SilentSpeaker, attributes, click_at, higher, last_played, numbers, open_tune, study_tune,
-  upside_down,
+  SilentSpeaker, attributes, caption, caption_detail, click_at, fold, higher, last_played, numbers,
+  open_tune, study_tune, upside_down,
 }
 import ./speaker { Speaker }
 
 with test_tabs, Speaker = SilentSpeaker {}
-
-const caption = css(".caption p > *")
 
 // The figure three times, and then an ending of two notes.
 const tune_with_ending = study_tune + " | E/2 C/4"
@@ -18,8 +16,7 @@ fn drawn_notes(tab: BrowserTab) -> List<List<F64>> {
 
 fn open_folded() -> BrowserTab {
   tab = open_tune(tune_with_ending)
-  tab.set_reduced_motion(true)
-  tab.click("Fold")
+  fold(tab)
   tab
 }
 
@@ -28,7 +25,7 @@ test "folding stacks each echo on its original, in the same shape" {
   expect attributes(tab, ".part", "aria-label")
     == ["Part a: 4 notes, used 3 times", "Part b: 2 notes, used 1 time"]
   expect tab.texts(css(".part text")) == ["a", "×3", "b", "×1"]
-  expect tab.texts(caption)[0] == "14 notes folded down to 6, in 2 parts"
+  expect caption(tab) == "14 notes folded down to 6, in 2 parts"
   expect tab.count(css(".arch")) == 0
 
   (xs, ys) = (numbers(tab, ".note", "x"), numbers(tab, ".note", "y"))
@@ -61,7 +58,8 @@ test "the strip spells the tune, and plays each piece as it's changed" {
   tab.click("Bar 2: part a, 2 semitones higher")
   wait(100ms)
   expect last_played() == [(62, 0.0), (66, 0.25), (64, 0.5), (69, 0.75)]
-  expect tab.texts(caption) == ["Bar 2: part a, 2 semitones higher", "D4 F♯4 E4 A4"]
+  expect caption(tab) == "Bar 2: part a, 2 semitones higher"
+  expect caption_detail(tab) == "D4 F♯4 E4 A4"
 }
 
 test "a part plays its original, and shows where it's used" {
@@ -78,10 +76,13 @@ test "a part plays its original, and shows where it's used" {
 test "a letter that has the focus says how its part is changed" {
   tab = open_folded()
   tab.focus("Bar 2: part a, 2 semitones higher")
-  expect tab.texts(caption) == ["Bar 2: part a, 2 semitones higher", "D4 F♯4 E4 A4"]
+  expect caption(tab) == "Bar 2: part a, 2 semitones higher"
+  expect caption_detail(tab) == "D4 F♯4 E4 A4"
 }
 
-fn explanation(tab: BrowserTab) -> List<Text> { tab.texts(caption) + tab.texts(css(".pointed")) }
+fn explanation(tab: BrowserTab) -> List<Text> {
+  [caption(tab), caption_detail(tab)] + tab.texts(css(".pointed"))
+}
 
 test "Tab shows all that the pointer does, for everything in the kit" {
   set_time_limit(120s)
@@ -129,11 +130,11 @@ test "Tab takes the caption from a clicked arch to each phrase, and goes on to t
   click_at(tab, 620.0, 20.0)
   for label in attributes(tab, ".piece", "aria-label") {
     tab.press("tab")
-    expect tab.texts(caption)[0] == label
+    expect caption(tab) == label
   }
 
   tab.press("tab")
-  expect tab.texts(caption)[0] == upside_down
+  expect caption(tab) == upside_down
   for _ in 0..3 {
     if not tab.is_focused("Together") { tab.press("tab") }
   }
@@ -146,10 +147,11 @@ test "a piece takes the caption from a chosen arch, but not from another that's 
   tab = open_tune(study_tune)
   tab.click("Hear {higher}")
   tab.hover(piece)
-  expect tab.texts(caption) == [piece, "C4 E4 D4 G4"]
+  expect caption(tab) == piece
+  expect caption_detail(tab) == "C4 E4 D4 G4"
   tab.focus(piece)
   tab.hover("Hear {upside_down}")
-  expect tab.texts(caption)[0] == upside_down
+  expect caption(tab) == upside_down
 }
 
 test "a stack is no longer pointed at once a chosen arch has unfolded it" {
@@ -157,7 +159,7 @@ test "a stack is no longer pointed at once a chosen arch has unfolded it" {
   tab = open_folded()
   tab.focus("Hear {higher}")
   tab.hover(stack)
-  expect tab.texts(caption)[0] == stack
+  expect caption(tab) == stack
   tab.press("enter")
   expect tab.count(css(".part, .pointed")) == 0
 }
@@ -169,7 +171,7 @@ test "a stack that's tabbed to as it unfolds has the caption until it's gone" {
   tab.set_frame_rate(4)
   tab.click("Hear {higher}")
   tab.focus(stack)
-  expect tab.texts(caption)[0] == stack
+  expect caption(tab) == stack
   wait(2s)
-  expect tab.count(css(".part")) == 0 and tab.texts(caption)[0] == higher
+  expect tab.count(css(".part")) == 0 and caption(tab) == higher
 }

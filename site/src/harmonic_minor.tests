@@ -1,21 +1,17 @@
 // The harmonic minor scales, as they're seen on the page.
 import test_tabs { BrowserTab, css, open_tab, role, wait }
-import ./fixtures { SilentSpeaker, attributes, last_played, last_tones, numbers, open_tune }
+import ./fixtures {
+  SilentSpeaker, arches, attributes, caption, copied_link, fold, last_played, last_tones, numbers,
+  open_tune, pick,
+}
 import ./speaker { Speaker }
 
 with test_tabs, Speaker = SilentSpeaker {}
 
-const caption = css(".caption strong")
 const sequence = "A4/8 B C5 A4/4 | G#4/8 A B G#/4 |"
 const step_lower = "Bar 1 to bar 2: 1 scale step lower"
 
 fn guessed(tab: BrowserTab) -> Text { tab.texts(css("option"))[0] }
-fn arches(tab: BrowserTab) -> List<Text> { attributes(tab, ".arch", "aria-label").sorted() }
-
-fn fold(tab: BrowserTab) {
-  tab.set_reduced_motion(true)
-  tab.click("Fold")
-}
 
 test "the menu ends with the twelve harmonic minors" {
   keys = ["A", "E", "D", "B", "G", "F♯", "C", "C♯", "F", "G♯", "B♭", "D♯"]
@@ -26,10 +22,10 @@ test "a sequence through the raised seventh has its arch and folds, but not in t
   tab = open_tune(sequence)
   expect guessed(tab) == "A harmonic minor (guessed)" and arches(tab) == [step_lower]
   fold(tab)
-  expect tab.texts(caption) == ["8 notes folded down to 4, in 1 part"]
+  expect caption(tab) == "8 notes folded down to 4, in 1 part"
   tab.click("Unfold")
   tab.type("Scale", "C major / A minor")
-  expect arches(tab) == [] and tab.texts(caption) == ["8 notes, 0 echoes"]
+  expect arches(tab) == [] and caption(tab) == "8 notes, 0 echoes"
 }
 
 test "it sounds the same in either scale" {
@@ -46,8 +42,8 @@ test "it sounds the same in either scale" {
 test "Hava Nagila opens with one phrase, played three times" {
   tab = open_tune("E4/4 E/4. G#/8 F E ; | G#/4 G#/4. B/8 A G# ; | A/4 A/4. C5/8 B4 A |")
   expect guessed(tab) == "A harmonic minor (guessed)"
-  expect tab.texts(caption) == ["15 notes, 3 echoes. Form: a a a"]
-  expect arches(tab) == [
+  expect caption(tab) == "15 notes, 3 echoes. Form: a a a"
+  expect arches(tab).sorted() == [
     "Bar 1 to bar 2: 2 scale steps higher",
     "Bar 1 to bar 3: 3 scale steps higher",
     "Bar 2 to bar 3: 1 scale step higher",
@@ -55,7 +51,7 @@ test "Hava Nagila opens with one phrase, played three times" {
 
   expect attributes(tab, ".piece", "aria-label")[2] == "Bar 3: part a, 3 scale steps higher"
   fold(tab)
-  expect tab.texts(caption) == ["15 notes folded down to 5, in 1 part"]
+  expect caption(tab) == "15 notes folded down to 5, in 1 part"
 
   // Each layer is lifted by 5.
   (xs, ys) = (numbers(tab, ".note", "x"), numbers(tab, ".note", "y"))
@@ -74,9 +70,8 @@ test "a chosen harmonic minor goes into the link, and outlasts a reload" {
   expect guessed(tab) == "A major / F♯ minor (guessed)" and arches(tab) == []
   tab.type("Scale", "A harmonic minor")
   expect arches(tab) == [step_lower]
-  tab.click("Copy link")
-  (_, some(link)) = (tab.copied() else "").cut('#') else panic("no link was copied")
-  friend = open_tab("/#{link}", browser: "friend")
+  link = copied_link(tab)
+  friend = open_tab(link, browser: "friend")
   expect friend.value("Scale") == "a_harmonic" and arches(friend) == [step_lower]
   tab.reload()
   expect tab.value("Scale") == "a_harmonic" and arches(tab) == [step_lower]
@@ -91,8 +86,7 @@ test "tunes that were saved before keep a chosen scale, and otherwise get the ne
   tab.store(:local, "shelf", old_shelf, is_heard: false)
   tab.reload()
   expect tab.value("Title") == "Chosen" and tab.value("Scale") == "f" and arches(tab) == []
-  tab.click("Tunes")
-  tab.click(role(:menuitem, "Guessed yours"))
+  pick(tab, "Guessed yours")
   expect tab.value("Scale") == "" and arches(tab) == [step_lower]
 }
 
@@ -121,15 +115,15 @@ fn open_in_a_harmonic(text: Str) -> BrowserTab {
 
 test "a repeated note doesn't pass for a rising one" {
   tab = open_in_a_harmonic("C#5/4 C# D E ; | F#4 G G# A |")
-  expect arches(tab) == [] and tab.texts(caption) == ["8 notes, 0 echoes. Form: a b"]
+  expect arches(tab) == [] and caption(tab) == "8 notes, 0 echoes. Form: a b"
 }
 
 test "phrases that differ between F and G♯ are different parts, and the kit counts all their notes" {
   tab = open_tune("E4/4 D# E G# ; | G# F# G# B ; | G# G G# B ; | C5 F F C | A4/1")
   expect guessed(tab) == "A harmonic minor (guessed)" and arches(tab) == []
-  expect tab.texts(caption) == ["17 notes, 0 echoes. Form: a b c d"]
+  expect caption(tab) == "17 notes, 0 echoes. Form: a b c d"
   fold(tab)
-  expect tab.texts(caption) == ["17 notes folded down to 17, in 4 parts"]
+  expect caption(tab) == "17 notes folded down to 17, in 4 parts"
 }
 
 test "a match in scale steps stops short of F♯, which is then a variant's own note" {
@@ -139,6 +133,6 @@ test "a match in scale steps stops short of F♯, which is then a variant's own 
   expect attributes(tab, ".piece", "aria-label")[1]
     == "Bar 2: part a′, the first 4 notes of a, 4 scale steps lower, then 2 of its own"
   fold(tab)
-  expect tab.texts(caption) == ["12 notes folded down to 8, in 2 parts"]
+  expect caption(tab) == "12 notes folded down to 8, in 2 parts"
   expect tab.count(css(".note")) == 12 and tab.count(css(".note.own")) == 2
 }

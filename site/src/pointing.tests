@@ -2,15 +2,12 @@
 import json
 import random
 import test_tabs { BrowserTab, css, open_blank_tab, open_tab, wait }
-import ./fixtures { SilentSpeaker, attributes, click_at, open_tune }
+import ./fixtures { SilentSpeaker, attributes, caption, click_at, dimmed, fold, open_tune }
 import ./sheet { Sheet }
 import ./shelf { Shelf }
 import ./speaker { Speaker }
 
 with test_tabs, Speaker = SilentSpeaker {}
-
-fn caption(tab: BrowserTab) -> Text { tab.texts(css(".caption strong"))[0] }
-fn dimmed(tab: BrowserTab) -> List<Text> { attributes(tab, ".arch.dimmed", "aria-label") }
 
 const minuet_arch = "Bars 1–6 to bars 9–14: the same"
 const first_a = "Bars 1–4: part a, the original"
@@ -206,7 +203,7 @@ test "whatever goes and comes back is named just if the pointer is on it" {
   tab.set_reduced_motion(true)
   tab.set_frame_rate(4)
   tab.resize(1280, 1400)
-  if thing == :stack { tab.click("Fold") }
+  if thing == :stack { fold(tab) }
   at_rest = caption(tab)
   for exit in Exit.all {
     for does_pointer_stay in [false, true] {
@@ -234,7 +231,7 @@ test "a phrase or a stack that goes with the focus doesn't come back with the ca
   tab = open_tune(one_echo)
   tab.set_reduced_motion(true)
   tab.set_frame_rate(4)
-  if thing == :stack { tab.click("Fold") }
+  if thing == :stack { fold(tab) }
   at_rest = caption(tab)
   tab.focus(label)
   expect caption(tab) == its_b

@@ -1,5 +1,5 @@
 import test_tabs { BrowserTab, css, open_blank_tab, open_tab, role, wait }
-import ./fixtures { open_tune, study_tune }
+import ./fixtures { copied_link, open_tune, pick, study_tune }
 import ./shelf { Shelf }
 
 with test_tabs
@@ -7,19 +7,17 @@ with test_tabs
 test "a link opens the tune for a friend, whose own tune is kept" {
   set_time_limit(120s)
   tab = open_tune(study_tune)
-  tab.click("Copy link")
-  (_, some(fragment)) = (tab.copied() else "").cut('#') else panic("no link was copied")
+  link = copied_link(tab)
 
   friend = open_tab("/", browser: "friend")
   friend.click("New tune")
   friend.type("Notes", "A B")
-  friend.visit("/#{fragment}")
+  friend.visit(link)
   expect friend.value("Notes") == study_tune and friend.count(css(".arch")) == 3
-  friend.click("Tunes")
-  friend.click(role(:menuitem, "Untitled yours"))
+  pick(friend, "Untitled yours")
   friend.reload()
   expect friend.value("Notes") == "A B"
-  expect open_tab("/#{fragment}", browser: "stranger").value("Notes") == study_tune
+  expect open_tab(link, browser: "stranger").value("Notes") == study_tune
 }
 
 test "a damaged link says so, and leaves the tune alone" {
@@ -94,8 +92,7 @@ test "a link's tune doesn't come back once it's edited or deleted, and leaves no
   tab = open_tab(link_to(linked[0]))
   tab.type("Notes", "C")
   tab.visit(link_to(linked[1]))
-  tab.click("Tunes")
-  tab.click(role(:menuitem, "Delete this tune"))
+  pick(tab, "Delete this tune")
   tab.reload()
   wait(2m)
   expect tab.stored_keys(:local) == ["shelf"]

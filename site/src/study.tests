@@ -1,23 +1,22 @@
 import test_tabs { css, wait }
 import ./examples
 import ./fixtures {
-  SilentSpeaker, attributes, click_at, higher, last_played, numbers, open_tune, study_tune,
-  upside_down,
+  SilentSpeaker, arches, attributes, caption, caption_detail, click_at, higher, last_played,
+  numbers, open_tune, study_tune, upside_down,
 }
 import ./speaker { Speaker }
 
 with test_tabs, Speaker = SilentSpeaker {}
 
-const caption = css(".caption p > *")
-
 test "pointing at an arch names it and marks its ends, without a sound" {
   tab = open_tune(study_tune)
   tab.point_at(css(".picture"), 620.0, 20.0)
-  expect tab.texts(caption) == [upside_down, "C4 E4 D4 G4 → C5 A♭4 B♭4 F4"]
+  expect caption(tab) == upside_down
+  expect caption_detail(tab) == "C4 E4 D4 G4 → C5 A♭4 B♭4 F4"
   expect numbers(tab, ".passage", "x") == [20, 740]
   expect numbers(tab, ".passage", "width") == [240, 480]
   tab.hover("Play")
-  expect tab.texts(caption)[0] == "12 notes, 3 echoes"
+  expect caption(tab) == "12 notes, 3 echoes"
   expect Speaker.play.calls.is_empty()
 }
 
@@ -40,7 +39,7 @@ test "clicking an arch plays both ends together, and then they can be heard in t
 
 test "a sequence has its arches on its bars, and the last plays the last two" {
   tab = open_tune("E5/4 F/8 E D C | D/4 E/8 D C B4 | C5/4 D/8 C B4 A | B/4 C5/8 B4 A G |")
-  expect attributes(tab, ".arch", "aria-label") == [
+  expect arches(tab) == [
     "Bars 1–2 to bars 3–4: 2 scale steps lower",
     "Bar 1 to bar 2: 1 scale step lower",
     "Bar 3 to bar 4: 1 scale step lower",
@@ -48,8 +47,8 @@ test "a sequence has its arches on its bars, and the last plays the last two" {
 
   click_at(tab, 1100.0, 230.0)
   wait(50ms)
-  expect tab.texts(caption)
-    == ["Bar 3 to bar 4: 1 scale step lower", "C5 D5 C5 B4 A4 → B4 C5 B4 A4 G4"]
+  expect caption(tab) == "Bar 3 to bar 4: 1 scale step lower"
+  expect caption_detail(tab) == "C5 D5 C5 B4 A4 → B4 C5 B4 A4 G4"
   expect last_played()[..5] == [(72, 0.0), (74, 0.5), (72, 0.75), (71, 1.0), (69, 1.25)]
   expect last_played()[5..] == [(71, 0.0), (72, 0.5), (71, 0.75), (69, 1.0), (67, 1.25)]
 }
@@ -58,7 +57,7 @@ test "an arch interrupts the tune, which keeps its place" {
   tab = open_tune(study_tune)
   tab.click("Play")
   wait(1.2s)
-  expect tab.texts(caption)[0] == higher
+  expect caption(tab) == higher
   click_at(tab, 620.0, 20.0)
   wait(200ms)
   tab.click("Play")
@@ -71,10 +70,10 @@ test "while several arches are lit, the caption names the newest" {
   tab.set_frame_rate(10)
   tab.click("Play")
   wait(3.2s)
-  expect tab.texts(caption)[0] == "Bars 1–2 to bars 4–5: the same"
+  expect caption(tab) == "Bars 1–2 to bars 4–5: the same"
   wait(1s)
   expect tab.count(css(".arch.lit")) == 2
-  expect tab.texts(caption)[0] == "Bar 4 to bar 5: 2 semitones higher"
+  expect caption(tab) == "Bar 4 to bar 5: 2 semitones higher"
 }
 
 test "an arch that's typed away while it plays is forgotten" {
@@ -82,8 +81,8 @@ test "an arch that's typed away while it plays is forgotten" {
   click_at(tab, 620.0, 20.0)
   wait(200ms)
   tab.type("Notes", "C D")
-  expect tab.texts(caption)
-    == ["2 notes, 0 echoes", "No phrase of 4 notes or more has come back yet."]
+  expect caption(tab) == "2 notes, 0 echoes"
+  expect caption_detail(tab) == "No phrase of 4 notes or more has come back yet."
   expect tab.count(css(".passage, .playhead")) == 0
 }
 
@@ -92,9 +91,9 @@ test "the legend counts each kind, and hides it" {
   expect tab.texts(css(".legend button"))
     == ["The same 0", "Higher or lower 1", "Slower or faster 0", "Upside down 2"]
   tab.click("Upside down 2")
-  expect attributes(tab, ".arch", "aria-label") == [higher]
+  expect arches(tab) == [higher]
   tab.click("Higher or lower 1")
-  expect tab.texts(caption)[1] == "They’re all hidden. Press a color above to show them."
+  expect caption_detail(tab) == "They’re all hidden. Press a color above to show them."
   tab.click("Upside down 2")
   expect tab.count(css(".arch")) == 2
 }
@@ -104,7 +103,7 @@ test "the page says when it leaves out the shorter arches" {
   tab.type("Shortest echo", "3")
   expect tab.count(css(".arch")) == 120
   expect tab.attribute(css(".arch:first-child"), "aria-label") == "Bars 1–6 to bars 9–14: the same"
-  expect tab.texts(caption)[1]
+  expect caption_detail(tab)
     == "Only the longest 120 are shown. Raise the shortest echo to thin them out."
 }
 

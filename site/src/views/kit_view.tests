@@ -1,13 +1,12 @@
 import test_tabs { BrowserTab, css, open_tab, role, wait }
 import ../fixtures {
-  SilentSpeaker, attributes, higher, last_echo, last_played, last_tones, numbers, open_tune,
-  upside_down, varied_tune,
+  SilentSpeaker, arches, attributes, caption, copied_link, dimmed, fold, higher, last_echo,
+  last_played, last_tones, numbers, open_tune, pick, upside_down, varied_tune,
 }
 import ../speaker { Speaker }
 
 with test_tabs, Speaker = SilentSpeaker {}
 
-const caption = css(".caption strong")
 const names = css(".piece text")
 
 const original = "Notes 1–6: part a, the original"
@@ -15,14 +14,7 @@ const variant = "Notes 7–11: part a′, the first 4 notes of a, the same, then
 const fragment = "Notes 12–15: part a′′, the first 4 notes of a, upside down in the scale, starting 1 octave higher, twice as fast"
 const variant_again = "Notes 16–20: part a′, 1 scale step higher, twice as slow"
 
-fn form(tab: BrowserTab) -> Text? {
-  tab.texts(caption)[0].cut_text(". Form: ").1.map(text => "{text}")
-}
-
-fn fold(tab: BrowserTab) {
-  tab.set_reduced_motion(true)
-  tab.click("Fold")
-}
+fn form(tab: BrowserTab) -> Text? { caption(tab).cut_text(". Form: ").1.map(text => "{text}") }
 
 test "the strip names each phrase, and plays the whole of it" {
   tab = open_tune(varied_tune)
@@ -32,7 +24,7 @@ test "the strip names each phrase, and plays the whole of it" {
   tab.click(variant)
   wait(100ms)
   expect last_played() == [(60, 0.0), (64, 0.5), (62, 1.0), (67, 1.5), (69, 2.0)]
-  expect tab.texts(caption) == [variant]
+  expect caption(tab) == variant
 }
 
 test "the form follows the typing" {
@@ -41,10 +33,10 @@ test "the form follows the typing" {
   tab.type("Notes", "C4/4 E D G F A G B C5 A4 F C D ; C E D G E/2")
   expect form(tab) == "a b"
   tab.type("Notes", "; C4/4 E D G~;G;; R C5 E D G/2 ;")
-  expect tab.texts(caption) == ["8 notes, 1 echo. Form: a a"] and tab.is_visible("Figures")
+  expect caption(tab) == "8 notes, 1 echo. Form: a a" and tab.is_visible("Figures")
   expect tab.count(css("#problems li")) == 0
   tab.type("Notes", "C4/4 E D G | C E D G ;")
-  expect tab.texts(caption) == ["8 notes, 1 echo"] and not tab.is_visible("Figures")
+  expect caption(tab) == "8 notes, 1 echo" and not tab.is_visible("Figures")
 }
 
 const birthday = "G4/8. G/16 | A/4 G C5 | B4/2 ; G/8. G/16 | A/4 G D5 | C/2 ; G4/8. G/16 | G5/4 E C | B4 A ; F5/8. F/16 | E/4 C D | C/2"
@@ -54,9 +46,8 @@ test "Happy Birthday has its form, by its link and after a reload too" {
   expect form(tab) == "a a′ b c"
   expect attributes(tab, ".piece", "aria-label").map(label => label.cut(':').0)
     == ["Bars 0–2", "Bars 2–4", "Bars 4–6", "Bars 6–8"]
-  tab.click("Copy link")
-  (_, some(link)) = (tab.copied() else "").cut('#') else panic("no link was copied")
-  expect form(open_tab("/#{link}", browser: "friend")) == "a a′ b c"
+  link = copied_link(tab)
+  expect form(open_tab(link, browser: "friend")) == "a a′ b c"
   tab.reload()
   expect form(tab) == "a a′ b c"
 }
@@ -65,7 +56,7 @@ test "variants fold onto their original's stack, and only their own notes are co
   tab = open_tune(varied_tune)
   fold(tab)
   stack = "Part a: 6 notes, used 1 time, and 2 variants, used 3 times"
-  expect tab.texts(caption) == ["20 notes folded down to 7, in 3 parts"]
+  expect caption(tab) == "20 notes folded down to 7, in 3 parts"
   expect attributes(tab, ".part", "aria-label") == [stack]
   expect tab.texts(css(".part text")) == ["a", "×4"]
 
@@ -79,7 +70,7 @@ test "variants fold onto their original's stack, and only their own notes are co
   tab.click(stack)
   wait(100ms)
   expect last_played().map(tone => tone.0) == [60, 64, 62, 67, 65, 60]
-  expect tab.texts(caption) == [stack] and tab.count(css(".piece.pointed")) == 4
+  expect caption(tab) == stack and tab.count(css(".piece.pointed")) == 4
 }
 
 test "a variant's own notes stand out, on a thread from the last note that it shares" {
@@ -113,7 +104,7 @@ test "the folded kit follows the typing, as variants and letters come and go" {
     ("C ;", "a", "1 note folded down to 1, in 1 part"),
   ] {
     tab.type("Notes", text)
-    expect tab.texts(css(".part .letter")).join(" ") == letters and tab.texts(caption) == [folded]
+    expect tab.texts(css(".part .letter")).join(" ") == letters and caption(tab) == folded
   }
 }
 
@@ -129,9 +120,7 @@ test "a marked tune is played just as it is without its marks" {
 fn chosen_grain(tab: BrowserTab) -> List<Text> { tab.texts(css(".grain [aria-pressed=true]")) }
 
 fn strip_and_kit(tab: BrowserTab) -> List<Text> {
-  attributes(tab, ".piece", "aria-label")
-    + attributes(tab, ".part", "aria-label")
-    + tab.texts(caption)
+  attributes(tab, ".piece", "aria-label") + attributes(tab, ".part", "aria-label") + [caption(tab)]
 }
 
 test "Figures brings back the strip and the kit of the unmarked tune" {
@@ -149,9 +138,9 @@ test "Figures brings back the strip and the kit of the unmarked tune" {
 
 test "the switch leaves the headline, the arches and the sound alone" {
   tab = open_tune(varied_tune)
-  before = tab.texts(caption) + attributes(tab, ".arch", "aria-label")
+  before = (caption(tab), arches(tab))
   tab.click("Figures")
-  expect tab.texts(caption) + attributes(tab, ".arch", "aria-label") == before
+  expect (caption(tab), arches(tab)) == before
   tab.click("Play")
   tab.click("Phrases")
   wait(200ms)
@@ -171,13 +160,11 @@ test "each tune opens on Phrases, but an edit or another tab's new tempo keeps F
   expect chosen_grain(tab) == ["Phrases"]
 
   tab.click("Figures")
-  other.click("Tunes")
-  other.click(role(:menuitem, "Minuet in G yours"))
+  pick(other, "Minuet in G yours")
   expect form(tab) != "a a" and chosen_grain(tab) == ["Phrases"]
 
   tab.click("Figures")
-  tab.click("Tunes")
-  tab.click(role(:menuitem, "Delete this tune"))
+  pick(tab, "Delete this tune")
   tab.type("Notes", "C ; D")
   expect chosen_grain(tab) == ["Phrases"]
 }
@@ -185,15 +172,11 @@ test "each tune opens on Phrases, but an edit or another tab's new tempo keeps F
 // The study tune, with its second figure in two phrases, and a lone note that's on no arch.
 const three_figures = "C4/8 E D G | ; D F# E ; A | R/4 ; B3 | ; C5/4 Ab4 Bb F"
 
-fn dimmed(tab: BrowserTab) -> List<Text> {
-  attributes(tab, ".dimmed > .arch, .arch.dimmed", "aria-label")
-}
-
 test "pointing at a phrase or tabbing to it dims the arches that have no note in it" {
   set_time_limit(120s)
   tab = open_tune(three_figures)
   labels = attributes(tab, ".piece", "aria-label")
-  everything = attributes(tab, ".arch", "aria-label")
+  everything = arches(tab)
   wanted: List<List<Text>> = [[last_echo], [upside_down], [upside_down], everything, [higher]]
   expect labels.size == 5 and everything.size == 3
   for index, label in labels {
@@ -204,8 +187,8 @@ test "pointing at a phrase or tabbing to it dims the arches that have no note in
   tab.hover("Play")
   expect dimmed(tab) == []
   tab.focus(labels[0])
-  for arches in wanted {
-    expect dimmed(tab) == arches
+  for others in wanted {
+    expect dimmed(tab) == others
     tab.press("tab")
   }
 

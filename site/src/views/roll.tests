@@ -1,34 +1,32 @@
 import test_tabs { css }
-import ../fixtures { attributes, numbers, open_tune }
+import ../fixtures { arches, attributes, caption, numbers, open_tune }
 
 with test_tabs
-
-const caption = css(".caption strong")
 
 test "Happy Birthday's bars are numbered as they're printed, all over the page" {
   tab = open_tune("G4/8. G/16 | A/4 G C5 | B4/2 G/8. G/16 | A/4 G D5 | C/2")
   arch = "Bars 0–1 to bars 2–3: the same"
-  expect attributes(tab, ".arch", "aria-label") == [arch]
+  expect arches(tab) == [arch]
   expect tab.texts(css(".bar-number")) == ["1", "2", "3", "4"]
   expect numbers(tab, ".bar-number", "x")[0] == numbers(tab, ".note", "x")[2] + 4.0
   expect tab.count(css(".bar-line")) == 5
   expect tab.texts(css("tbody tr:has(.hear)")) == ["The same bars 0–1 bars 2–3 4 notes"]
   tab.hover("Hear {arch}")
-  expect tab.texts(caption) == [arch]
+  expect caption(tab) == arch
 
   pieces = attributes(tab, ".piece", "aria-label")
   expect pieces.map(label => label.cut(':').0) == ["Bars 0–1", "Bars 1–2", "Bars 2–3", "Bars 3–4"]
   tab.hover(pieces[0])
-  expect tab.texts(caption) == ["Bars 0–1: part a, the original"]
+  expect caption(tab) == "Bars 0–1: part a, the original"
 }
 
 test "a first bar that's filled with a rest isn't an upbeat" {
   text = "G3/4 | C4/8 E D/4 G/2 | C/8 E D/4 G/2 |"
   tab = open_tune(text)
-  expect attributes(tab, ".arch", "aria-label") == ["Bar 1 to bar 2: the same"]
+  expect arches(tab) == ["Bar 1 to bar 2: the same"]
   expect attributes(tab, ".piece", "aria-label")[0] == "Bar 0: part a, the original"
   tab.type("Notes", "R/2. {text}")
-  expect attributes(tab, ".arch", "aria-label") == ["Bar 2 to bar 3: the same"]
+  expect arches(tab) == ["Bar 2 to bar 3: the same"]
 }
 
 test "a first bar becomes an upbeat as soon as the second is longer" {

@@ -1,14 +1,10 @@
 import codec
 import json
 import test_tabs { BrowserTab, css, open_tab, role }
+import ../fixtures { pick }
 import ../shelf { Shelf }
 
 with test_tabs
-
-fn pick(tab: BrowserTab, item: Str) {
-  tab.click("Tunes")
-  tab.click(role(:menuitem, item))
-}
 
 fn open_lullaby() -> BrowserTab {
   tab = open_tab("/")
