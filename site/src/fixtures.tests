@@ -11,6 +11,9 @@ pub const higher = "Bar 1 to bar 2: 2 semitones higher"
 pub const upside_down = "Bar 1 to bar 4: upside down, starting 1 octave higher, twice as slow"
 pub const last_echo = "Bar 2 to bar 4: upside down, starting 10 semitones higher, twice as slow"
 
+// The figure three times, and then an ending of two notes.
+pub const tune_with_ending = study_tune + " | E/2 C/4"
+
 // An original, two variants of it, and a return of the first variant.
 pub const varied_tune = "C4/4 E D G F C ; C E D G A/2 ; C5/8 A4 B F ; D4/2 F E A B/1"
 
@@ -34,6 +37,12 @@ pub fn pick(tab: BrowserTab, item: Str) {
 pub fn fold(tab: BrowserTab) {
   tab.set_reduced_motion(true)
   tab.click("Fold")
+}
+
+pub fn open_folded() -> BrowserTab {
+  tab = open_tune(tune_with_ending)
+  fold(tab)
+  tab
 }
 
 // Presses "Copy link", and gives the link as an address that a tab can open.

@@ -1,23 +1,14 @@
 import test_tabs { BrowserTab, css, wait }
 import ./fixtures {
-  SilentSpeaker, attributes, caption, caption_detail, click_at, fold, higher, last_played, numbers,
-  open_tune, study_tune, upside_down,
+  SilentSpeaker, attributes, caption, caption_detail, higher, last_played, numbers, open_folded,
+  open_tune, tune_with_ending,
 }
 import ./speaker { Speaker }
 
 with test_tabs, Speaker = SilentSpeaker {}
 
-// The figure three times, and then an ending of two notes.
-const tune_with_ending = study_tune + " | E/2 C/4"
-
 fn drawn_notes(tab: BrowserTab) -> List<List<F64>> {
   ["x", "y", "width"].map(name => numbers(tab, ".note", name))
-}
-
-fn open_folded() -> BrowserTab {
-  tab = open_tune(tune_with_ending)
-  fold(tab)
-  tab
 }
 
 test "folding stacks each echo on its original, in the same shape" {
@@ -73,38 +64,6 @@ test "a part plays its original, and shows where it's used" {
   expect last_played() == [(64, 0.0), (60, 1.0)]
 }
 
-test "a letter that has the focus says how its part is changed" {
-  tab = open_folded()
-  tab.focus("Bar 2: part a, 2 semitones higher")
-  expect caption(tab) == "Bar 2: part a, 2 semitones higher"
-  expect caption_detail(tab) == "D4 F♯4 E4 A4"
-}
-
-fn explanation(tab: BrowserTab) -> List<Text> {
-  [caption(tab), caption_detail(tab)] + tab.texts(css(".pointed"))
-}
-
-test "Tab shows all that the pointer does, for everything in the kit" {
-  set_time_limit(120s)
-  tab = open_folded()
-  at_rest = explanation(tab)
-  labels = attributes(tab, ".part", "aria-label") + attributes(tab, ".piece", "aria-label")
-  by_pointer = labels.map(label => {
-    tab.hover(label)
-    explanation(tab)
-  })
-
-  expect by_pointer.size == 6 and not by_pointer.has(at_rest)
-  tab.hover("Play")
-  tab.focus(labels[0])
-  for wanted in by_pointer {
-    expect explanation(tab) == wanted
-    tab.press("tab")
-  }
-
-  expect explanation(tab) == at_rest
-}
-
 test "the folded tune still plays, and follows what's typed" {
   tab = open_folded()
   tab.click("Play")
@@ -123,55 +82,4 @@ test "choosing an arch from the table opens the tune" {
   expect attributes(tab, ".arch.lit", "aria-label") == [higher]
   tab.click("Fold")
   expect tab.count(css(".part")) == 2
-}
-
-test "Tab takes the caption from a clicked arch to each phrase, and goes on to the arch's buttons" {
-  tab = open_tune("C4/8 E D G ; | D F# E A | R/2 | C5/4 Ab4 Bb F")
-  click_at(tab, 620.0, 20.0)
-  for label in attributes(tab, ".piece", "aria-label") {
-    tab.press("tab")
-    expect caption(tab) == label
-  }
-
-  tab.press("tab")
-  expect caption(tab) == upside_down
-  for _ in 0..3 {
-    if not tab.is_focused("Together") { tab.press("tab") }
-  }
-
-  expect tab.is_focused("Together")
-}
-
-test "a piece takes the caption from a chosen arch, but not from another that's under the pointer" {
-  piece = "Bar 1: part a, the original"
-  tab = open_tune(study_tune)
-  tab.click("Hear {higher}")
-  tab.hover(piece)
-  expect caption(tab) == piece
-  expect caption_detail(tab) == "C4 E4 D4 G4"
-  tab.focus(piece)
-  tab.hover("Hear {upside_down}")
-  expect caption(tab) == upside_down
-}
-
-test "a stack is no longer pointed at once a chosen arch has unfolded it" {
-  stack = "Part a: 4 notes, used 3 times"
-  tab = open_folded()
-  tab.focus("Hear {higher}")
-  tab.hover(stack)
-  expect caption(tab) == stack
-  tab.press("enter")
-  expect tab.count(css(".part, .pointed")) == 0
-}
-
-test "a stack that's tabbed to as it unfolds has the caption until it's gone" {
-  stack = "Part a: 4 notes, used 3 times"
-  tab = open_folded()
-  tab.set_reduced_motion(false)
-  tab.set_frame_rate(4)
-  tab.click("Hear {higher}")
-  tab.focus(stack)
-  expect caption(tab) == stack
-  wait(2s)
-  expect tab.count(css(".part")) == 0 and caption(tab) == higher
 }

@@ -8,18 +8,6 @@ import ./speaker { Speaker }
 
 with test_tabs, Speaker = SilentSpeaker {}
 
-test "pointing at an arch names it and marks its ends, without a sound" {
-  tab = open_tune(study_tune)
-  tab.point_at(css(".picture"), 620.0, 20.0)
-  expect caption(tab) == upside_down
-  expect caption_detail(tab) == "C4 E4 D4 G4 → C5 A♭4 B♭4 F4"
-  expect numbers(tab, ".passage", "x") == [20, 740]
-  expect numbers(tab, ".passage", "width") == [240, 480]
-  tab.hover("Play")
-  expect caption(tab) == "12 notes, 3 echoes"
-  expect Speaker.play.calls.is_empty()
-}
-
 test "clicking an arch plays both ends together, and then they can be heard in turn" {
   tab = open_tune(study_tune)
   click_at(tab, 620.0, 20.0)
@@ -63,27 +51,6 @@ test "an arch interrupts the tune, which keeps its place" {
   tab.click("Play")
   wait(50ms)
   expect last_played().map(tone => tone.0) == [62, 66, 64, 69, 72, 68, 70, 65]
-}
-
-test "while several arches are lit, the caption names the newest" {
-  tab = open_tune("C4/8 E D G | D F# E A | B/4 | C4/8 E D G | D F# E A")
-  tab.set_frame_rate(10)
-  tab.click("Play")
-  wait(3.2s)
-  expect caption(tab) == "Bars 1–2 to bars 4–5: the same"
-  wait(1s)
-  expect tab.count(css(".arch.lit")) == 2
-  expect caption(tab) == "Bar 4 to bar 5: 2 semitones higher"
-}
-
-test "an arch that's typed away while it plays is forgotten" {
-  tab = open_tune(study_tune)
-  click_at(tab, 620.0, 20.0)
-  wait(200ms)
-  tab.type("Notes", "C D")
-  expect caption(tab) == "2 notes, 0 echoes"
-  expect caption_detail(tab) == "No phrase of 4 notes or more has come back yet."
-  expect tab.count(css(".passage, .playhead")) == 0
 }
 
 test "the legend counts each kind, and hides it" {

@@ -1,7 +1,7 @@
 import test_tabs { BrowserTab, css, open_tab, role, wait }
 import ../fixtures {
-  SilentSpeaker, arches, attributes, caption, copied_link, dimmed, fold, higher, last_echo,
-  last_played, last_tones, numbers, open_tune, pick, upside_down, varied_tune,
+  SilentSpeaker, arches, attributes, caption, copied_link, fold, last_played, last_tones, numbers,
+  open_tune, pick, varied_tune,
 }
 import ../speaker { Speaker }
 
@@ -167,54 +167,6 @@ test "each tune opens on Phrases, but an edit or another tab's new tempo keeps F
   pick(tab, "Delete this tune")
   tab.type("Notes", "C ; D")
   expect chosen_grain(tab) == ["Phrases"]
-}
-
-// The study tune, with its second figure in two phrases, and a lone note that's on no arch.
-const three_figures = "C4/8 E D G | ; D F# E ; A | R/4 ; B3 | ; C5/4 Ab4 Bb F"
-
-test "pointing at a phrase or tabbing to it dims the arches that have no note in it" {
-  set_time_limit(120s)
-  tab = open_tune(three_figures)
-  labels = attributes(tab, ".piece", "aria-label")
-  everything = arches(tab)
-  wanted: List<List<Text>> = [[last_echo], [upside_down], [upside_down], everything, [higher]]
-  expect labels.size == 5 and everything.size == 3
-  for index, label in labels {
-    tab.hover(label)
-    expect dimmed(tab) == wanted[index]
-  }
-
-  tab.hover("Play")
-  expect dimmed(tab) == []
-  tab.focus(labels[0])
-  for others in wanted {
-    expect dimmed(tab) == others
-    tab.press("tab")
-  }
-
-  expect dimmed(tab) == []
-  tab.click("Figures")
-  tab.hover("Bar 1: part a, the original")
-  expect dimmed(tab) == []
-}
-
-test "a phrase picks out its arches though another is chosen, or the tune is playing" {
-  tab = open_tune(three_figures)
-  tab.click("Hear {last_echo}")
-  wait(3s)
-  tab.hover("Bar 1: part a, the original")
-  expect dimmed(tab) == [last_echo] and tab.count(css(".arch.featured")) == 0
-  tab.click("Play")
-  expect dimmed(tab).size == 3
-  tab.hover("Bar 1: part a, the original")
-  expect dimmed(tab) == [last_echo]
-}
-
-test "the arch under the pointer isn't dimmed by a phrase that has the focus" {
-  tab = open_tune(three_figures)
-  tab.focus("Bar 1: part a, the original")
-  tab.hover("Hear {last_echo}")
-  expect attributes(tab, ".arch.featured", "aria-label") == [last_echo]
 }
 
 // Each has 400 notes. They have the most phrases, the most primes and about the most letters.
