@@ -1,5 +1,9 @@
 import test_tabs { BrowserTab, css, open_tab, role, wait }
+import ./analysis { Analysis, describe }
 import ./fixtures { SilentSpeaker, attributes, caption, fold, last_played, pick }
+import ./music/musician
+import ./music/scale
+import ./music/score { Score }
 import ./speaker { Speaker }
 
 with test_tabs, Speaker = SilentSpeaker {}
@@ -56,4 +60,47 @@ test "Frère Jacques says everything twice, and the Invention and the waltz have
     pick(tab, title)
     expect not caption(tab).contains("Form") and not tab.is_visible("Figures")
   }
+}
+
+test "each example has its number of arches, and these are the ones whose ends touch" {
+  (index, count, touching) = each(
+    (0, 22, "16+5 48+5 53+5"),
+    (1, 14, "24+8 32+8"),
+    (2, 15, "0+7 7+7 22+7"),
+    (3, 8, "1+5 16+5 32+5 48+5"),
+    (4, 13, "0+4 8+3 14+6 26+3"),
+  )
+
+  example = all[index]
+  read = score.read(example.text)
+  found = Analysis(read, scale.guess(read.notes), example.shortest)
+  expect found.echoes.size == count and analysis.touching(found).join(" ") == touching
+}
+
+test "no example is guessed to be in a harmonic minor, though the waltz has a G♯" {
+  expect all.map(example => scale.guess(score.read(example.text).notes)) == [:g, :c, :c, :c, :f]
+}
+
+test "three examples are marked, every few bars, and keep their notes and their arches" {
+  (index, bars) = each((0, 4), (3, 4), (4, 1))
+  example = all[index]
+  (read, without_marks) = (score.read(example.text), example.text.replace(";", ""))
+  expect Score { ..read, marks: [] } == score.read(without_marks)
+  expect read.marks.map(mark => read.notes[mark].start)
+    == List.filled_by(read.bar_lines.size / bars - 1, i => read.bar_lines[(i + 1) * bars - 1])
+  expect describe(example.text, example.shortest) == describe(without_marks, example.shortest)
+}
+
+test "the examples have no mistakes, and their bars are all full" {
+  for example in all {
+    read = score.read(example.text)
+    expect read.problems == []
+    for index, line in read.bar_lines { expect line == (index + 1) * read.bar_lines[0] }
+  }
+}
+
+test "the examples get the musician's arches" {
+  read = score.read(all[each(0..all.size)].text)
+  key = scale.guess(read.notes)
+  expect Analysis(read, key, 3).echoes == musician.arches(read.notes, key, 3, marks: read.marks)
 }

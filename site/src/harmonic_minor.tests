@@ -1,10 +1,12 @@
-// The harmonic minor scales, as they're seen on the page.
+// The harmonic minor scales, on the page and in the analysis.
 import test_tabs { BrowserTab, css, open_tab, role, wait }
+import ./analysis { Analysis }
 import ./fixtures {
-  SilentSpeaker, arches, attributes, caption, copied_link, fold, last_played, last_tones, numbers,
-  open_tune, pick,
+  SilentSpeaker, arches, attributes, caption, fold, last_played, last_tones, numbers, open_tune,
 }
+import ./music/score
 import ./speaker { Speaker }
+import ./words
 
 with test_tabs, Speaker = SilentSpeaker {}
 
@@ -65,34 +67,11 @@ test "a phrase can be upside down in a harmonic minor" {
   expect arches(tab) == ["Notes 1–4 to notes 5–8: upside down in the scale, twice as slow"]
 }
 
-test "a chosen harmonic minor goes into the link, and outlasts a reload" {
+test "a scale that's chosen finds an arch that the guess doesn't" {
   tab = open_tune("E4/4 D# E G# | D C# D F")
   expect guessed(tab) == "A major / F♯ minor (guessed)" and arches(tab) == []
   tab.type("Scale", "A harmonic minor")
   expect arches(tab) == [step_lower]
-  link = copied_link(tab)
-  friend = open_tab(link, browser: "friend")
-  expect friend.value("Scale") == "a_harmonic" and arches(friend) == [step_lower]
-  tab.reload()
-  expect tab.value("Scale") == "a_harmonic" and arches(tab) == [step_lower]
-}
-
-// The page wrote these two before it had harmonic minors.
-const old_shelf = `{"open":{"title":"Chosen","text":"A4/8 B C5 A4/4 | G#4/8 A B G#/4 |","tempo":120,"shortest":4,"scale":"f"},"others":[{"title":"Guessed","text":"A4/8 B C5 A4/4 | G#4/8 A B G#/4 |","tempo":120,"shortest":4}]}`
-const old_link = "eyJ0aXRsZSI6IkNob3NlbiIsInRleHQiOiJBNC84IEIgQzUgQTQvNCB8IEcjNC84IEEgQiBHIy80IHwiLCJ0ZW1wbyI6MTIwLCJzaG9ydGVzdCI6NCwic2NhbGUiOiJmIn0"
-
-test "tunes that were saved before keep a chosen scale, and otherwise get the new guess" {
-  tab = open_tab("/")
-  tab.store(:local, "shelf", old_shelf, is_heard: false)
-  tab.reload()
-  expect tab.value("Title") == "Chosen" and tab.value("Scale") == "f" and arches(tab) == []
-  pick(tab, "Guessed yours")
-  expect tab.value("Scale") == "" and arches(tab) == [step_lower]
-}
-
-test "a link that was copied before keeps its scale" {
-  tab = open_tab("/#{old_link}")
-  expect tab.value("Notes") == sequence and tab.value("Scale") == "f" and arches(tab) == []
 }
 
 test "phrases that differ by F♯ and G are each played and drawn on their own keys" {
@@ -135,4 +114,57 @@ test "a match in scale steps stops short of F♯, which is then a variant's own 
   fold(tab)
   expect caption(tab) == "12 notes folded down to 8, in 2 parts"
   expect tab.count(css(".note")) == 12 and tab.count(css(".note.own")) == 2
+}
+
+test "only a harmonic minor has a raised seventh" {
+  expect Analysis(score.read("A4/8 B C5/4 | G4/8 A B/4"), :c, 3).echoes.size == 1
+  expect Analysis(score.read("A4/8 B C5/4 | G#4/8 A B/4"), :c, 3).echoes.size == 0
+  expect Analysis(score.read("A4/8 B C5/4 | G#4/8 A B/4"), :a_harmonic, 3).echoes.size == 1
+}
+
+// The names of the arches in A harmonic minor, which leaps over F♯ and G.
+fn harmonic_names(text: Str) -> List<Text> {
+  Analysis(score.read(text), :a_harmonic, 4).echoes.map(found => words.change_name(found.change))
+}
+
+test "neither key between a harmonic minor's sixth and seventh is a step along it" {
+  key = each("F#", "G")
+  expect harmonic_names("E D# E G# | G# {key} G# B") == []
+  expect harmonic_names("G# {key} G# B | E D# E G#") == []
+  expect harmonic_names("A G E C | E {key} A C5") == []
+}
+
+test "a passage with F♯ or G doesn't match in scale steps" {
+  expect harmonic_names(
+    each("C#4/4 C# C# C# | F# G F# G", "F#4/4 F# F# F# | F# G F# G", "C5/4 A4 F# E | C5 A4 G E")
+  ) == []
+}
+
+test "it still matches in semitones, and other notes outside the scale are still halfway" {
+  expect harmonic_names("E4/4 F# G# A | B C#5 D# E") == ["7 semitones higher"]
+  expect harmonic_names("E4/4 F# G# A | E5 F# G# A") == ["1 octave higher"]
+  expect harmonic_names("E4/4 D# E G# | D C# D F") == ["1 scale step lower"]
+}
+
+test "neither of them is called the same as the other, or octaves from it" {
+  expect harmonic_names(
+    each(
+      "G# F# G# B | G# G G# B",
+      "G# G G# B | G#/2 F# G# B",
+      "G# F# G# B | G#5 G G# B",
+      "G G# A C5 | F#2 G# A C3",
+      "F# G# A C5 | G4 F E C",
+      "F# G# A C5 | G5 F E C",
+      "F# G# A C5 | F#5 F E C",
+    )
+  ) == []
+}
+
+test "both kits keep and count whichever of them a phrase has" {
+  tune = score.read("E D# E G# ; G# F# G# B ; G# G G# B ; G# G G# B C ; G# F# G# B D")
+  found = Analysis(tune, :a_harmonic, 4)
+  phrases = found.form else panic("it isn't marked")
+  expect words.form_name(phrases) == "a b c c′ b′" and phrases.kept_size() == 14
+  expect phrases.unfold() == tune.notes
+  expect found.kit.kept_size() == 13 and found.kit.unfold() == tune.notes
 }

@@ -1,5 +1,5 @@
 import test_tabs { BrowserTab, css, open_blank_tab, open_tab, role, wait }
-import ./fixtures { copied_link, open_tune, pick, study_tune }
+import ./fixtures { arches, copied_link, open_tune, pick, study_tune }
 import ./shelf { Shelf }
 
 with test_tabs
@@ -18,6 +18,17 @@ test "a link opens the tune for a friend, whose own tune is kept" {
   friend.reload()
   expect friend.value("Notes") == "A B"
   expect open_tab(link, browser: "stranger").value("Notes") == study_tune
+}
+
+test "a chosen harmonic minor goes into the link, and outlasts a reload" {
+  step_lower = "Bar 1 to bar 2: 1 scale step lower"
+  tab = open_tune("E4/4 D# E G# | D C# D F")
+  tab.type("Scale", "A harmonic minor")
+  link = copied_link(tab)
+  friend = open_tab(link, browser: "friend")
+  expect friend.value("Scale") == "a_harmonic" and arches(friend) == [step_lower]
+  tab.reload()
+  expect tab.value("Scale") == "a_harmonic" and arches(tab) == [step_lower]
 }
 
 test "a damaged link says so, and leaves the tune alone" {

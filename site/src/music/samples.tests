@@ -1,7 +1,7 @@
 // Generated tunes.
 import ./change { Ruler }
 import ./musician
-import ./note { Note }
+import ./note { Length, Note }
 import ./scale { Scale }
 import ./score { Score }
 
@@ -22,6 +22,8 @@ pub type Phrasing = List<Figure> where it.size <= 14
 pub fn tune_of(phrasing: Phrasing) -> List<Note> {
   score.read(phrasing.map(figure => figure.text).join(" ")).notes
 }
+
+pub type Places = List<u8> where 1 <= it.size <= 8
 
 // Any numbers will do as the places of marks.
 pub fn marks_at(places: [u8], note_count: Int) -> List<Size> {
@@ -170,4 +172,82 @@ pub fn Song.score(self) -> Score {
   }
 
   tune
+}
+
+// Generated runs are built a playing at a time, so the tests know where each one starts. A figure
+// has just one long note, which keeps it from holding a run of some other figure by chance.
+pub type Step = Int where -2 <= it <= 2
+pub type Few = Int where 0 <= it <= 5
+pub type Times = Int where 2 <= it <= 12
+type Steps = List<Step> where 3 <= it.size <= 6
+pub data RunFigure { steps: Steps, long_note: Few }
+pub data Playing { shift: Step, is_mirrored: Bool }
+pub type Playings = List<Playing> where 2 <= it.size <= 9
+
+// `step` counts white keys from middle C.
+fn add_note(edit notes: List<Note>, step: Int, length: Length) {
+  pitch = 60 + 12 * step.floor_div(7) + [0, 2, 4, 5, 7, 9, 11][step.floor_mod(7)]
+  notes.push(Note { pitch, start: notes.sum(note => note.length), length })
+}
+
+pub fn add_playing(
+  edit notes: List<Note>,
+  figure: RunFigure,
+  shift: Int,
+  is_mirrored: Bool = false,
+) {
+  for index, step in figure.steps {
+    length = if index == figure.long_note % figure.steps.size { 96 } else { 48 }
+    add_note(edit notes, shift + (if is_mirrored { -step } else { step }), length)
+  }
+}
+
+// Each of these has a length of its own, so they match nothing.
+pub fn add_strays(edit notes: List<Note>, count: Int) {
+  for _ in 0..count { add_note(edit notes, 0, 100 + notes.size) }
+}
+
+// These runs begin in the middle of one another. Each takes the last few notes so far as its
+// figure, and goes on from there in sequence, for some notes that needn't end a playing.
+type NoteCount = Int where 1 <= it <= 12
+type Onset = mirrored | leaps(Step)
+type FigureSize = as_opening | doubled | one_more
+data Overlap { size: FigureSize, onset: Onset, notes: NoteCount }
+type Overlaps = List<Overlap> where 1 <= it.size <= 3
+pub type Overlapping { opening: Steps, extra: Few, overlaps: Overlaps }
+
+pub fn Overlapping.notes(self) -> List<Note> { walk(overlapping_runs(@opening, @extra, @overlaps)) }
+
+// These are the steps from each note to the next.
+fn overlapping_runs(opening: Steps, extra: Few, overlaps: Overlaps) -> List<Int> {
+  var steps = List.filled_by(2 * opening.size + extra, index => Int(opening[index % opening.size]))
+  for overlap in overlaps {
+    size = match overlap.size {
+      :as_opening => opening.size
+      :doubled => 2 * opening.size
+      :one_more => opening.size + 1
+    }
+
+    for index in 0..overlap.notes {
+      step = steps[steps.size - size]
+      steps.push(match overlap.onset {
+        :mirrored if 0 < index < size => -step
+        :leaps(leap) if index == 0 => leap
+        else => step
+      })
+    }
+  }
+
+  steps
+}
+
+// A tune that would run off the piano comes round again at its other end.
+fn walk(steps: [Int]) -> List<Note> {
+  var notes = List<Note>(), height = 0
+  for step in steps {
+    height += step
+    add_note(edit notes, (height + 21).floor_mod(49) - 21, 48)
+  }
+
+  notes
 }

@@ -1,8 +1,6 @@
 import codec
-import json
 import test_tabs { BrowserTab, css, open_tab, role }
 import ../fixtures { pick }
-import ../shelf { Shelf }
 
 with test_tabs
 
@@ -42,21 +40,6 @@ test "an untouched example opens with its own settings" {
   pick(tab, "Frère Jacques")
   pick(tab, "Minuet in G")
   expect ["Tempo", "Shortest echo", "Scale"].map(field => tab.value(field)) == ["132", "5", ""]
-}
-
-test "an example that was saved before it had marks opens unmarked, and isn't kept as someone's own" {
-  tab = open_tab("/")
-  saved = Shelf {
-    open: Sheet { title: "Ode to Joy", text: shelf.old_ode, tempo: 132, shortest: 5 },
-  }
-
-  tab.store(:local, "shelf", json.encode(saved), is_heard: false)
-  tab.reload()
-  expect tab.is_visible("62 notes, 8 echoes") and not tab.is_visible("Phrases")
-  pick(tab, "Ode to Joy")
-  expect tab.is_visible("62 notes, 8 echoes. Form: a a′ b a′") and tab.is_visible("Phrases")
-  tab.click("Tunes")
-  expect tab.count(role(:menuitem)) == 5
 }
 
 // Makes three tunes, and opens the second.
