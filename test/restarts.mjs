@@ -46,3 +46,24 @@ for (const [how, steps] of [
     assert.deepEqual(heard.map(time => Math.round(10 * (time - 0.08)) / 10 + 0), [0, 1, 2, 3, 4, 5])
   })
 }
+
+test("a pause straight after quick moves strikes nothing more, and keeps the place", async () => {
+  const sound = await record({ text: "C/8 E G B ".repeat(25) }, 28, `async page => {
+    for (const key of "p...p") {
+      await page.press(key)
+      await page.wait(0.01)
+    }
+    await page.wait(2.42)
+    await page.press("p")
+    await page.wait(0.1)
+  }`)
+
+  // The reverberation lasts for over a second.
+  assert.ok(sound.between(0.2, 2.5).peak < 0.01 && sound.between(1.3, 2.5).peak < 0.001)
+
+  // The 97 notes that are left are B, C, E and G in turn, at four a second from the last P.
+  for (const [place, hertz] of [493.88, 261.63, 329.63, 392].entries()) {
+    const heard = sound.strikes(hertz).map(time => Math.round(4 * (time - 2.5 - 0.08)) + 0)
+    assert.deepEqual(heard, [...Array(97).keys()].filter(index => index % 4 === place))
+  }
+})

@@ -1,7 +1,8 @@
 import test_tabs { css, open_tab, wait }
 import ./examples
 import ./fixtures {
-  SilentSpeaker, arches, attributes, higher, last_echo, numbers, open_tune, study_tune, upside_down,
+  SilentSpeaker, arches, attributes, caption, click_at, fold, higher, last_echo, last_played,
+  numbers, open_tune, study_tune, upside_down,
 }
 import ./music/musician
 import ./music/scale { Scale }
@@ -16,6 +17,28 @@ test "the page opens on the minuet, under its arches" {
   expect tab.count(css(".note")) == 126
   expect tab.is_visible("Bars 1–6 to bars 9–14: the same")
   expect tab.is_visible("Bar 5 to bar 6: 1 scale step lower")
+}
+
+const twinkle = """
+  C4/4 C G G | A A G/2 ; | F/4 F E E | D D C/2 ; |
+  G/4 G F F | E E D/2 ; | G/4 G F F | E E D/2 ; |
+  C/4 C G G | A A G/2 ; | F/4 F E E | D D C/2 |
+  """
+
+test "a newcomer can follow README.md through Twinkle, Twinkle" with Speaker = SilentSpeaker {} {
+  (longest, third) = ("Bars 1–4 to bars 9–12: the same", "Bars 5–6: part b, 1 scale step higher")
+  tab = open_tab("/")
+  tab.click("New tune")
+  tab.paste("Notes", twinkle)
+  expect caption(tab) == "42 notes, 20 echoes. Form: a b b b a b" and arches(tab)[0] == longest
+  click_at(tab, 620.0, 30.0)
+  expect caption(tab) == longest and last_played().size == 28 and tab.is_visible("In turn")
+  tab.hover(css(".piece:nth-child(3)"))
+  expect caption(tab) == third
+  fold(tab)
+  expect caption(tab) == "42 notes folded down to 14, in 2 parts"
+  tab.click("Figures")
+  expect caption(tab) == "42 notes folded down to 10, in 4 parts"
 }
 
 test "notes are drawn by their times and pitches" {

@@ -17,6 +17,11 @@ pub const tune_with_ending = study_tune + " | E/2 C/4"
 // An original, two variants of it, and a return of the first variant.
 pub const varied_tune = "C4/4 E D G F C ; C E D G A/2 ; C5/8 A4 B F ; D4/2 F E A B/1"
 
+// Its one arch joins the first two of its three phrases.
+pub const one_echo = "C4/4 E D G ; C E D G ; A B A F"
+pub const one_echo_headline = "12 notes, 1 echo. Form: a a b"
+pub const a_arch = "Notes 1–4 to notes 5–8: the same"
+
 // Opens the page on a tune, at 120 quarter notes a minute and with echoes of four notes or more.
 pub fn open_tune(text: Str) -> BrowserTab {
   tab = open_tab("/")

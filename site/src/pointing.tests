@@ -3,8 +3,9 @@ import json
 import random
 import test_tabs { BrowserTab, css, open_blank_tab, open_tab, wait }
 import ./fixtures {
-  SilentSpeaker, arches, attributes, caption, caption_detail, click_at, dimmed, fold, higher,
-  last_echo, numbers, open_folded, open_tune, study_tune, upside_down,
+  SilentSpeaker, a_arch, arches, attributes, caption, caption_detail, click_at, dimmed, fold,
+  higher, last_echo, numbers, one_echo, one_echo_headline, open_folded, open_tune, study_tune,
+  upside_down,
 }
 import ./sheet { Sheet }
 import ./shelf { Shelf }
@@ -174,6 +175,14 @@ test "a phrase keeps the caption as the tune folds, and as the focus leaves anot
   expect tab.count(css(".piece:focus")) == 0 and caption(tab) == d_prime
 }
 
+test "a finger's tap on an arch takes the caption from another that the mouse is on" {
+  tab = open_tune(study_tune)
+  tab.hover("Hear {higher}")
+  tab.finger_down(css(".picture"), 620.0, 20.0)
+  tab.finger_up()
+  expect caption(tab) == upside_down
+}
+
 // What's dimmed.
 
 // The study tune, with its second figure in two phrases, and a lone note that's on no arch.
@@ -228,7 +237,6 @@ test "the arch under the pointer isn't dimmed by a phrase that has the focus" {
 
 // Each has one arch, which has no note in the other letter's phrases.
 const pairs = "C4/4 E D G ; C E D G ; A/8 B A F/2 ; A/8 B A F/2"
-const a_arch = "Notes 1–4 to notes 5–8: the same"
 const b_arch = "Notes 9–12 to notes 13–16: the same"
 
 type Move = point | point_away | tab_to | tab_away | click | tap | tap_away | fold
@@ -305,8 +313,7 @@ test "after any moves, the caption and the dimming go by what was reached last a
 
 // Things that go, and come back.
 
-const one_echo = "C4/4 E D G ; C E D G ; A B A F"
-const its_headline = "12 notes, 1 echo. Form: a a b"
+// These are in `one_echo`.
 const its_row = "Hear {a_arch}"
 const its_b = "Notes 9–12: part b, the original"
 const its_stack = "Part b: 4 notes, used 1 time"
@@ -326,7 +333,7 @@ test "an arch or a row that comes back after the pointer has left isn't named" {
   delete_notes(tab)
   tab.point_at(css("html"), 2.0, 400.0)
   tab.press("ctrl+z")
-  expect caption(tab) == its_headline
+  expect caption(tab) == one_echo_headline
   tab.hover(its_b)
   expect caption(tab) == its_b
 }
@@ -351,6 +358,20 @@ fn set_drawn(tab: BrowserTab, thing: Thing, exit: Exit, is_drawn: Bool) {
   }
 
   wait(500ms)
+}
+
+test "a chosen arch comes back with its color, but not after a fold" {
+  tab = open_tune(one_echo)
+  click_at(tab, 220.0, 230.0)
+  tab.hover(css("h1"))
+  wait(3s)
+  tab.click("The same 1")
+  expect caption(tab) == one_echo_headline and tab.count(css(".caption button")) == 0
+  tab.click("The same 1")
+  expect caption(tab) == a_arch and tab.count(css(".caption button")) == 3
+  fold(tab)
+  tab.click("Unfold")
+  expect caption(tab) == one_echo_headline
 }
 
 test "whatever goes and comes back is named just if the pointer is on it" {

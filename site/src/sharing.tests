@@ -31,6 +31,18 @@ test "a chosen harmonic minor goes into the link, and outlasts a reload" {
   expect tab.value("Scale") == "a_harmonic" and arches(tab) == [step_lower]
 }
 
+test "a link to an untouched example has its settings, which aren't kept in the menu" {
+  tab = open_tab("/")
+  tab.type("Tempo", "80")
+  friend = open_tab(copied_link(tab), browser: "friend")
+  expect friend.value("Title") == "Minuet in G" and friend.value("Tempo") == "80"
+  pick(friend, "Ode to Joy")
+  pick(friend, "Minuet in G")
+  expect friend.value("Tempo") == "132"
+  friend.click("Tunes")
+  expect friend.count(role(:menuitem)) == 5
+}
+
 test "a damaged link says so, and leaves the tune alone" {
   tab = open_tab("/#eyJ0aXRsZSI6")
   expect tab.is_visible("That link has no tune in it. It may have been cut short.")

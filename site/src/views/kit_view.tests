@@ -27,6 +27,18 @@ test "the strip names each phrase, and plays the whole of it" {
   expect caption(tab) == variant
 }
 
+test "a longer opening beats a plainer one, and of equal ones the plainest wins" {
+  tab = open_tune("C4/4 C C C D E A ; G G G G F Eb B ; G G G G B C5")
+  expect attributes(tab, ".piece", "aria-label")[1..] == [
+    "Notes 8–14: part a′, the first 6 notes of a, upside down, starting 7 semitones higher, then 1 of its own",
+    "Notes 15–20: part a′′, the first 4 notes of a, 7 semitones higher, then 2 of its own",
+  ]
+
+  expect arches(tab).size == 3
+  fold(tab)
+  expect caption(tab) == "20 notes folded down to 10, in 3 parts"
+}
+
 test "the form follows the typing" {
   tab = open_tune("C4/4 E D G F A G B C5 A4 F C ; C E D G E/2")
   expect form(tab) == "a a′"
