@@ -1,4 +1,5 @@
 // What's playing, and how far it has got.
+import ./choice
 import ./music/echo { Echo }
 import ./music/note { Note }
 import ./performance { Performance }
@@ -21,12 +22,12 @@ pub live playheads: List<F64> = @playing?.playheads(@position) else []
 pub fn toggle_tune() {
   if @is_playing_tune { return pause() }
   if study.tune.notes.is_empty() { return }
-  study.choose(none)
+  choice.clear()
   perform(performance.whole(study.tune), @bookmark)
 }
 
 pub fn play_together(echo: Echo) {
-  study.choose(echo)
+  choice.choose(echo)
   interrupt_with(performance.together(study.tune.notes, echo))
 }
 
@@ -62,7 +63,7 @@ fn notes_begun() -> Int {
 }
 
 pub fn let_go() {
-  study.choose(none)
+  choice.clear()
   pause()
 }
 

@@ -1,4 +1,4 @@
-// Which of the echoes that were found are drawn, and which are dimmed.
+// Which of the echoes that were found are drawn, and which have a note in a phrase.
 import ./music/echo { Echo }
 import ./words { Kind }
 

@@ -1,8 +1,8 @@
 // The tune that's being studied, and what's been found in it.
 import storage
 import ./analysis { Analysis }
+import ./choice
 import ./examples
-import ./music/echo { Echo }
 import ./music/scale { Scale }
 import ./music/score
 import ./sheet { Sheet, Shortest, Tempo }
@@ -61,24 +61,6 @@ pub var hidden_kinds = Set<Kind>()
 pub live wanted_echoes = sky.without_kinds(@findings.echoes, @hidden_kinds)
 pub live shown_echoes = sky.longest(@wanted_echoes)
 
-// An arch can vanish with any key press, so these only count while it's shown. The pointer stays on
-// one that only grows or changes, so that's known by where its ends begin.
-var last_chosen: Echo? = none
-var pointed_ends: (Size, Size)? = none
-pub live chosen = @shown_echoes.first_where(echo => echo == @last_chosen)
-pub live pointed = @shown_echoes.first_where(echo => (echo.first, echo.second) == @pointed_ends)
-pub live featured: Echo? = if @pointed is none { @chosen } else { @pointed }
-
-pub fn choose(echo: Echo?) { @last_chosen = echo }
-pub fn point_at(echo: Echo?) { @pointed_ends = echo.map(it => (it.first, it.second)) }
-
-// An arch or a row that has gone never hears the pointer leave it.
-task forget_arch_that_has_gone {
-  run while @pointed_ends is not none and @pointed is none
-
-  @pointed_ends = none
-}
-
 pub fn toggle_kind(kind: Kind) {
   if @hidden_kinds.has(kind) { @hidden_kinds.swap_remove(kind) } else { @hidden_kinds.add(kind) }
 }
@@ -89,7 +71,7 @@ pub fn open(next: Sheet) {
   @text = next.text
   @grain = :phrases
   @hidden_kinds = Set()
-  @last_chosen = none
+  choice.clear()
 }
 
 // This only saves if it has to, since each save makes the other tabs start their fields afresh.

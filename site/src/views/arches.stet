@@ -1,17 +1,14 @@
 // The arches in the picture's sky.
-import ../folding
 import ../layout { Layout }
 import ../music/echo { Echo }
 import ../player
-import ../sky
+import ../pointing
 import ../study
 import ../words { Kind }
 
 pub view Arches(frame: Layout) {
   // Broad and tall arches go behind, so that the others can still be clicked.
   live back_to_front = study.shown_echoes.sorted_by(echo => (-echo.size, echo.first - echo.second))
-  live is_dimmed =
-    folding.pointed_phrase is none and (player.is_playing_tune or study.featured is not none)
 
   <defs>
     for kind in Kind.all {
@@ -21,7 +18,7 @@ pub view Arches(frame: Layout) {
       </linearGradient>
     }
   </defs>
-  <g class="arches" class.dimmed={@is_dimmed}>
+  <g class="arches" class.dimmed={pointing.is_sky_dimmed}>
     for echo in @back_to_front key (echo.first, echo.second) {
       <EchoArch frame={frame} echo={echo}/>
     }
@@ -38,25 +35,21 @@ pub view Arches(frame: Layout) {
 // Tab passes over the arches, since the table has a button for each.
 view EchoArch(frame: Layout, echo: Echo) {
   live arch = frame.arch(study.tune.notes, echo)
-
-  // The focus may have been left on a phrase, so the arch that's under the pointer isn't dimmed.
-  live is_dimmed = folding.pointed_phrase is some(phrase)
-    and not sky.has_note_in(echo, phrase.first, phrase.notes.size)
-    and study.pointed != echo
+  live emphasis = pointing.emphasis_of(echo)
 
   <path
     class="arch kind-{words.kind_of(echo.change).name}"
     class.lit={player.is_lit(echo)}
-    class.dimmed={@is_dimmed}
-    class.featured={study.featured == echo and not @is_dimmed}
+    class.dimmed={@emphasis == :outside_phrase}
+    class.featured={@emphasis == :featured}
     d={@arch.path()}
     role="button"
     tabindex="-1"
     aria-label={words.echo_name(study.tune, echo)}
     on.click={player.play_together(echo)}
     on.keydown.enter={player.play_together(echo)}
-    on.pointerenter={study.point_at(echo)}
-    on.pointerleave={study.point_at(none)}
+    on.pointerenter={pointing.reach_arch(echo)}
+    on.pointerleave={pointing.leave(:over_arch)}
   />
 }
 

@@ -1,37 +1,24 @@
 // The line under the picture, which names whatever is pointed at, chosen or lit.
 import icons { Icon }
+import ../choice
 import ../folding
 import ../kit_layout { Use }
 import ../music/echo { Echo }
 import ../player
+import ../pointing
 import ../sky
 import ../study
 import ../words
 
 pub view Caption() {
-  live newest_lit =
-    study.shown_echoes.filter(echo => player.is_lit(echo)).min_by(echo => -echo.second)
-
-  // The chosen arch gives way to the kit, even if the pointer still rests where it was clicked.
-  live arch: Echo? = if study.featured == study.chosen and not folding.pointed.is_empty() {
-    none
-  } else {
-    study.featured
-  }
-
   <div class="caption" class.marked={study.findings.form is not none}>
-    if @arch is some(echo) {
-      <EchoCaption echo={echo}/>
-    } else if not folding.pointed.is_empty() {
-      <PieceCaption uses={folding.pointed}/>
-    } else if folding.is_folded and not study.tune.notes.is_empty() {
-      <KitCaption/>
-    } else if @newest_lit is some(echo) {
-      <EchoCaption echo={echo}/>
-    } else {
-      <p><strong class="headline">{headline()}</strong> <span>{hint()}</span></p>
+    match pointing.named {
+      :arch(echo) => <EchoCaption echo={echo}/>
+      :pointed_uses => <PieceCaption uses={pointing.pointed_uses}/>
+      :kit => <KitCaption/>
+      :tune => <p><strong class="headline">{headline()}</strong> <span>{hint()}</span></p>
     }
-    if study.chosen is some(echo) and @arch == echo { <EchoButtons echo={echo}/> }
+    if choice.arch is some(echo) and pointing.named == :arch(echo) { <EchoButtons echo={echo}/> }
   </div>
 }
 

@@ -1,9 +1,11 @@
 // The arches as a table, which a keyboard or a screen reader can use, and what counts as an echo.
 import fields { Fields }
 import extra/data_table
+import ../choice
 import ../music/echo { Echo }
 import ../music/scale { Scale }
 import ../player
+import ../pointing
 import ../sheet
 import ../study
 import ../words
@@ -74,8 +76,10 @@ view EchoTable() {
         index={index}
         row={row}
         cell={Cell}
-        on.pointerenter={if not event.touch { study.point_at(echo_of(row.record)) }}
-        on.pointerleave={study.point_at(none)}
+        on.pointerenter={
+          if not event.touch and echo_of(row.record) is some(echo) { pointing.reach_arch(echo) }
+        }
+        on.pointerleave={pointing.leave(:over_arch)}
       />
     }
   </data_table.Table>
@@ -91,7 +95,7 @@ view Cell(row: Row, field: Text) {
     else => <button
       class="plain row-link hear kind-{words.kind_of(echo.change).name}"
       aria-label="Hear {words.echo_name(study.tune, echo)}"
-      aria-current={study.chosen == echo}
+      aria-current={choice.arch == echo}
       on.click={player.play_together(echo)}
     >
       <span class="swatch"></span>

@@ -1,9 +1,10 @@
 // The cards of the kit, and the strip of pieces that spells the tune with them.
 import browser
-import ../folding { Means, Target }
+import ../folding
 import ../kit_layout { Card, Use }
 import ../layout { Layout, strip_height, strip_top }
 import ../player
+import ../pointing { Device, Target }
 import ../study
 import ../words
 
@@ -25,7 +26,7 @@ view PartCard(letter: Size, card: Card) {
     on.press={player.play_passage(@uses[0].notes)}
     class="part"
     class.lit={@is_lit}
-    class.pointed={folding.pointed.any(use => use.name.letter == letter)}
+    class.pointed={pointing.pointed_uses.any(use => use.name.letter == letter)}
     aria-label={words.stack_summary(@uses)}
   >
     <rect x={@frame.x} y={@frame.y} width={@frame.width} height={@frame.height} rx="9"/>
@@ -63,7 +64,7 @@ view StripPiece(frame: Layout, use: Use) {
     class="piece kind-{words.kind_of(use.change()).name}"
     class.original={use.layer == 0}
     class.lit={player.is_sounding(use.notes)}
-    class.pointed={folding.pointed.any(other => other.first == use.first)}
+    class.pointed={pointing.pointed_uses.any(other => other.first == use.first)}
     is_tab_stop={folding.is_folded or folding.shows_phrases}
     aria-label={words.use_name(study.tune, use)}
   >
@@ -99,17 +100,17 @@ view Pointable(target: Target, on.press, children: view(), is_tab_stop: Bool = t
     role="button"
     tabindex={if is_tab_stop { 0 } else { -1 }}
     on.click={
-      if is_tap(event) { folding.reach(:focus, target) }
+      if device_of(event).is_click_a_tap { pointing.reach(:focus_or_tap, target) }
       on.press()
     }
     on.keydown.enter={on.press()}
     on.keydown.space.prevent={on.press()}
-    on.pointerenter={folding.reach(means_of(event), target)}
-    on.pointerleave={folding.leave(means_of(event))}
-    on.pointerdown={@is_clicked = not is_tap(event)}
-    on.focus={if not @is_clicked { folding.reach(:focus, target) }}
+    on.pointerenter={pointing.reach(device_of(event).means, target)}
+    on.pointerleave={pointing.leave(device_of(event).means)}
+    on.pointerdown={@is_clicked = not device_of(event).is_click_a_tap}
+    on.focus={if not @is_clicked { pointing.reach(:focus_or_tap, target) }}
     on.blur={
-      folding.leave(:focus)
+      pointing.leave(:focus_or_tap)
 
       // If it's the window that has lost the focus, this gets it back later.
       if document.has_focus() { @is_clicked = false }
@@ -119,8 +120,6 @@ view Pointable(target: Target, on.press, children: view(), is_tab_stop: Bool = t
   </g>
 }
 
-fn is_tap(event: PointerEvent) -> Bool { event.touch or event.pen }
-
-fn means_of(event: PointerEvent) -> Means {
-  if event.touch { :finger } else { :pointer }
+fn device_of(event: PointerEvent) -> Device {
+  if event.touch { :finger } else if event.pen { :pen } else { :mouse }
 }

@@ -4,6 +4,7 @@ import ../kit_layout { Card, Use }
 import ../layout { Layout, horizon, roll_bottom }
 import ../music/note { Note }
 import ../player
+import ../pointing
 import ../study
 import ../words
 
@@ -90,7 +91,7 @@ pub view Playheads(frame: Layout) {
 
 // Marks the two ends of the featured arch, and traces their outlines for the eye to compare.
 pub view Ends(frame: Layout) {
-  echo = study.featured else return
+  echo = pointing.featured_arch else return
 
   <g class="ends kind-{words.kind_of(echo.change).name}">
     <Passage frame={frame} notes={echo.first_end(study.tune.notes)}/>
@@ -100,7 +101,7 @@ pub view Ends(frame: Layout) {
 
 // Marks the pieces that are being pointed at.
 pub view PointedPieces(frame: Layout) {
-  for use in folding.pointed key use.first {
+  for use in pointing.pointed_uses key use.first {
     <g class="ends kind-{words.kind_of(use.change()).name}" class.original={use.layer == 0}>
       <Passage frame={frame} notes={use.notes}/>
     </g>
