@@ -2,10 +2,10 @@
 import widgets/shortcuts { Command }
 import widgets/toasts { ToastList }
 import widgets/tooltips { Tooltips }
+import ./changeover
 import ./folding
 import ./player
 import ./speaker { Speaker, Synthesizer }
-import ./study
 import ./views/caption { Caption }
 import ./views/controls { Controls }
 import ./views/echo_list { EchoList }
@@ -50,8 +50,7 @@ view Page() {
     </header>
     <section class="theater"><Controls/><Stage/><Caption/></section>
     <div class="desk">
-      // Each tune gets new fields, or the browser's Undo would replay another tune's edits in it.
-      <Editor key={study.sitting}/>
+      <Editor key={changeover.editor_key}/>
       <EchoList/>
     </div>
     <ToastList/>

@@ -3,6 +3,7 @@ import ./choice
 import ./kit_layout
 import ./pointing
 import ./study
+import ./switches
 
 const fold_milliseconds = 1800.0
 
@@ -11,7 +12,7 @@ pub var is_folded = false
 // This goes from 0 to 1 as the tune folds, and can turn back at any point.
 pub var progress = 0.0
 
-pub live shows_phrases = study.findings.form is not none and study.grain == :phrases
+pub live shows_phrases = study.findings.form is not none and switches.grain == :phrases
 
 pub live kit = if @shows_phrases and study.findings.form is some(form) {
   form

@@ -4,19 +4,30 @@
 import json
 import page
 import storage
+import ./changeover
+import ./library
 import ./sheet { Sheet }
-import ./study
 
 const prefix = "link/"
 
 var outside_changes = 0
 live other_tabs = storage.watch(prefix, on.outside_change: @outside_changes += 1)
+live taken_in = library.saved.value.links
 
 pub fn open(shared: Sheet) {
   // If storage is full or blocked, the shelf's own save says so.
   _ = Storage.set(:local, "{prefix}{page.uuid()}", json.encode(shared))
-  study.take_in(waiting())
-  study.open(shared)
+
+  // Taking it in puts its key on the shelf, or it would look lost and be put back after an edit.
+  // But that only adds its tune to the menu, so it still has to be opened.
+  take_in(waiting())
+  changeover.open(shared)
+}
+
+// This only saves if it has to, since each save makes the other tabs start their fields afresh.
+fn take_in(links: Map<Text, Sheet>) {
+  if links.all((key, _) => @taken_in.has(key)) { return }
+  library.saved.change(it => it.take_in(links))
 }
 
 fn waiting() -> Map<Text, Sheet> {
@@ -30,16 +41,16 @@ fn waiting() -> Map<Text, Sheet> {
 }
 
 task put_back_lost_tunes {
-  restart on @outside_changes, study.links_taken_in
+  restart on @outside_changes, @taken_in
 
   // A tab that has been busy or asleep has to hear of the others' saves before it makes its own.
   await sleep(50ms)
   links = waiting()
   if links.is_empty() { return }
-  study.take_in(links)
+  take_in(links)
 
   // By then every tab has long since heard of these.
   await sleep(1m)
-  if not study.is_saved { return }
+  if library.saved.has_failed { return }
   for key, _ in links { _ = Storage.set(:local, key, none) }
 }

@@ -1,5 +1,6 @@
 // What's playing, and how far it has got.
 import ./choice
+import ./library
 import ./music/echo { Echo }
 import ./music/note { Note }
 import ./performance { Performance }
@@ -79,8 +80,8 @@ action perform(piece: Performance, from: F64) {
   restart if running
 
   (@playing, @position) = (piece, from)
-  rate = performance.ticks_per_second(study.sheet.tempo)
-  Speaker.play(piece.tones(from, study.sheet.tempo))
+  rate = performance.ticks_per_second(library.sheet.tempo)
+  Speaker.play(piece.tones(from, library.sheet.tempo))
   @pace = Pace { began: Clock.monotonic(), from, rate }
   while @position < F64(piece.length()) {
     _ = await Window.next_frame()
@@ -106,7 +107,7 @@ task stop_when_tune_changes {
 }
 
 task follow_tempo {
-  restart on study.sheet.tempo
+  restart on library.sheet.tempo
 
   // This waits for the slider to settle, since each new start strikes the held notes again.
   if @playing is none { return }

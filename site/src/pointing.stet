@@ -6,6 +6,7 @@ import ./music/echo { Echo }
 import ./player
 import ./sky
 import ./study
+import ./switches
 
 // An arch and its row in the table are one target. It's known by where its ends begin, so the
 // pointer stays on one that only grows or changes.
@@ -58,7 +59,7 @@ fn target_of(echo: Echo) -> Target { :arch(first: echo.first, second: echo.secon
 
 fn echo_at(target: Target?) -> Echo? {
   if target is not some(:arch(_, _)) { return none }
-  study.shown_echoes.first_where(echo => target_of(echo) == target)
+  switches.shown_echoes.first_where(echo => target_of(echo) == target)
 }
 
 // The uses in a stack, or just the one piece.
@@ -87,7 +88,7 @@ live pointed_phrase: Use? = if folding.shows_phrases and @kit_target is some(:pi
 pub live featured_arch: Echo? = if @pointed_arch is none { choice.arch } else { @pointed_arch }
 
 live newest_lit_arch =
-  study.shown_echoes.filter(echo => player.is_lit(echo)).min_by(echo => -echo.second)
+  switches.shown_echoes.filter(echo => player.is_lit(echo)).min_by(echo => -echo.second)
 
 pub type Subject = arch(Echo) | pointed_uses | kit | tune
 

@@ -5,14 +5,14 @@ import json
 import router
 import widgets/toasts
 import ./inbox
+import ./library
 import ./sheet { Sheet }
-import ./study
 
 pub action copy_link() {
   skip if running
 
   page_address = window.location.href
-  link = "{page_address.cut('#').0}#{codec.base64_url(json.encode(study.sheet))}"
+  link = "{page_address.cut('#').0}#{codec.base64_url(json.encode(library.sheet))}"
   if await Clipboard.write(link) {
     toasts.show("Copied a link to this tune.", kind: :success)
   } else {

@@ -4,11 +4,13 @@ import ../music/echo { Echo }
 import ../player
 import ../pointing
 import ../study
+import ../switches
 import ../words { Kind }
 
 pub view Arches(frame: Layout) {
   // Broad and tall arches go behind, so that the others can still be clicked.
-  live back_to_front = study.shown_echoes.sorted_by(echo => (-echo.size, echo.first - echo.second))
+  live back_to_front =
+    switches.shown_echoes.sorted_by(echo => (-echo.size, echo.first - echo.second))
 
   <defs>
     for kind in Kind.all {
@@ -25,7 +27,7 @@ pub view Arches(frame: Layout) {
   </g>
   if player.is_playing_tune and player.playheads.first() is some(tick) {
     <g class="sparks">
-      for echo in study.shown_echoes key (echo.first, echo.second) {
+      for echo in switches.shown_echoes key (echo.first, echo.second) {
         <Spark frame={frame} echo={echo} tick={tick}/>
       }
     </g>

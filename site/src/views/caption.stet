@@ -3,11 +3,13 @@ import icons { Icon }
 import ../choice
 import ../folding
 import ../kit_layout { Use }
+import ../library
 import ../music/echo { Echo }
 import ../player
 import ../pointing
 import ../sky
 import ../study
+import ../switches
 import ../words
 
 pub view Caption() {
@@ -31,14 +33,14 @@ fn headline() -> Text {
 fn hint() -> Text {
   if study.tune.notes.is_empty() { return "Type some notes below, such as C D E C." }
   if study.findings.echoes.is_empty() {
-    return "No phrase of {study.sheet.shortest} notes or more has come back yet."
+    return "No phrase of {library.sheet.shortest} notes or more has come back yet."
   }
 
-  if study.shown_echoes.is_empty() {
+  if switches.shown_echoes.is_empty() {
     return "They’re all hidden. Press a color above to show them."
   }
 
-  if study.wanted_echoes.size > sky.most_arches {
+  if switches.wanted_echoes.size > sky.most_arches {
     return "Only the longest {sky.most_arches} are shown. Raise the shortest echo to thin them out."
   }
 

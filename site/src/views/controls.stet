@@ -1,9 +1,11 @@
 // The row of buttons above the picture.
 import icons { Icon }
 import ../folding
+import ../library
 import ../player
 import ../sheet
-import ../study { Grain }
+import ../study
+import ../switches { Grain }
 import ../words { Kind }
 
 pub view Controls() {
@@ -33,14 +35,14 @@ pub view Controls() {
       <Icon name={icons.skip_back}/>
     </button>
     <label class="tempo">
-      <span>"♩ = {study.sheet.tempo}"</span>
+      <span>"♩ = {library.sheet.tempo}"</span>
       <input
         type="range"
         aria-label="Tempo"
         min={sheet.slowest}
         max={sheet.fastest}
-        value={study.sheet.tempo}
-        on.input={study.set_tempo(value)}
+        value={library.sheet.tempo}
+        on.input={library.set_tempo(value)}
       />
     </label>
     <Legend/>
@@ -64,7 +66,7 @@ pub view Controls() {
 view GrainSwitch() {
   <div class="segmented grain" role="group" aria-label="What the strip and the kit show">
     for grain in Grain.all {
-      <button aria-pressed={study.grain == grain} on.click={study.set_grain(grain)}>
+      <button aria-pressed={switches.grain == grain} on.click={switches.set_grain(grain)}>
         {grain.label}
       </button>
     }
@@ -77,8 +79,8 @@ view Legend() {
     for kind in Kind.all {
       <button
         class="ghost small kind-{kind.name}"
-        aria-pressed={not study.hidden_kinds.has(kind)}
-        on.click={study.toggle_kind(kind)}
+        aria-pressed={not switches.hidden_kinds.has(kind)}
+        on.click={switches.toggle_kind(kind)}
       >
         <span class="swatch"></span>
         "{kind.label} "

@@ -2,12 +2,14 @@
 import fields { Fields }
 import extra/data_table
 import ../choice
+import ../library
 import ../music/echo { Echo }
 import ../music/scale { Scale }
 import ../player
 import ../pointing
 import ../sheet
 import ../study
+import ../switches
 import ../words
 
 pub view EchoList() {
@@ -21,19 +23,19 @@ pub view EchoList() {
 view Settings() {
   <div class="settings">
     <label>
-      <span>"Shortest echo: {study.sheet.shortest} notes"</span>
+      <span>"Shortest echo: {library.sheet.shortest} notes"</span>
       <input
         type="range"
         aria-label="Shortest echo"
         min={sheet.least_shortest}
         max={sheet.most_shortest}
-        value={study.sheet.shortest}
-        on.input={study.set_shortest(value)}
+        value={library.sheet.shortest}
+        on.input={library.set_shortest(value)}
       />
     </label>
     <label>
       "Scale"
-      <select value={study.sheet.scale} on.change={study.set_scale(value)}>
+      <select value={library.sheet.scale} on.change={library.set_scale(value)}>
         <option value="">"{study.guessed_scale.label} (guessed)"</option>
         for scale in Scale.all { <option value={scale.name}>{scale.label}</option> }
       </select>
@@ -51,7 +53,7 @@ fn row_of(echo: Echo) -> Row {
 }
 
 fn echo_of(row: Row) -> Echo? {
-  study.shown_echoes.first_where(echo => echo.first == row.first and echo.second == row.second)
+  switches.shown_echoes.first_where(echo => echo.first == row.first and echo.second == row.second)
 }
 
 view EchoTable() {
@@ -61,7 +63,7 @@ view EchoTable() {
     data_table.column("second", "Echo", width: 108, cell_class: "wrap"),
     data_table.column("size", "Length", width: 92, cell_class: "wrap"),
   ]
-  live rows = study.shown_echoes.map(row_of)
+  live rows = switches.shown_echoes.map(row_of)
   live table = data_table.table(@rows, row => "{row.first}-{row.second}", @columns, is_paged: false)
 
   <data_table.Table

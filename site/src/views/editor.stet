@@ -1,12 +1,13 @@
 // Where the tune is typed.
 import extra/code_view { CodeField, Mark }
+import ../library
 import ../music/score { Token }
 import ../study
 
 const most_problems_listed = 3
 
 pub view Editor() {
-  var draft = study.sheet.text
+  var draft = library.sheet.text
 
   live problems = study.tune.problems
 
@@ -16,8 +17,8 @@ pub view Editor() {
       <input
         aria-label="Title"
         placeholder="Give it a title"
-        value={study.sheet.title}
-        on.input={study.set_title(value)}
+        value={library.sheet.title}
+        on.input={library.set_title(value)}
       />
     </header>
     <CodeField
@@ -27,7 +28,7 @@ pub view Editor() {
       placeholder="C4/4 D E C | C D E C | E F G/2 | E/4 F G/2"
       value={edit @draft}
       marks={@problems.map(problem => mark(problem.token))}
-      on.input={study.set_text(value)}
+      on.input={library.set_text(value)}
     />
     <ul id="problems" aria-live="polite">
       for index, problem in @problems[..min(@problems.size, most_problems_listed)] key index {

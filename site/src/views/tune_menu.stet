@@ -2,29 +2,30 @@
 import icons { Icon }
 import widgets/menus { Menu, MenuItem }
 import widgets/toasts
+import ../changeover
 import ../examples
+import ../library
 import ../sharing
 import ../sheet { Sheet }
 import ../shelf
-import ../study
 
 pub view TuneMenu() {
   <Menu aria-label="Tunes">
     view label() {
       <Icon name={icons.music}/>
-      <span class="title">{study.sheet.name()}</span>
+      <span class="title">{library.sheet.name()}</span>
       <Icon name={icons.chevron_down}/>
     }
     for index, example in examples.all key index {
-      <MenuItem on.click={study.open(example)}>{example.name()}</MenuItem>
+      <MenuItem on.click={changeover.open(example)}>{example.name()}</MenuItem>
     }
-    if not study.other_sheets.is_empty() { <hr/> }
-    for index, other in study.other_sheets key index {
-      <MenuItem on.click={study.open(other)}>
+    if not library.other_sheets.is_empty() { <hr/> }
+    for index, other in library.other_sheets key index {
+      <MenuItem on.click={changeover.open(other)}>
         <span class="title">{other.name()}</span>" " <small class="muted">"yours"</small>
       </MenuItem>
     }
-    if shelf.is_own(study.sheet) {
+    if shelf.is_own(library.sheet) {
       <hr/>
       <MenuItem on.click={delete_tune()}>"Delete this tune"</MenuItem>
     }
@@ -34,14 +35,16 @@ pub view TuneMenu() {
 }
 
 fn start_tune() {
-  study.open(Sheet {})
+  changeover.open(Sheet {})
   Window.focus("notes")
 }
 
 action delete_tune() {
   overlap if running
 
-  deleted = study.sheet
-  study.discard()
-  if await toasts.show_with_button("Deleted “{deleted.name()}”", "Undo") { study.open(deleted) }
+  deleted = library.sheet
+  changeover.discard()
+  if await toasts.show_with_button("Deleted “{deleted.name()}”", "Undo") {
+    changeover.open(deleted)
+  }
 }
