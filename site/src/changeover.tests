@@ -3,11 +3,12 @@ import json
 import test_tabs { BrowserTab, css, open_tab, wait }
 import ./fixtures {
   SilentSpeaker, a_arch, arches, caption, caption_detail, one_echo, one_echo_headline, open_tune,
-  pick,
+  pick, varied_tune,
 }
 import ./sheet { Sheet }
 import ./shelf { Shelf }
 import ./speaker { Speaker }
+import ./switches { chosen_grain }
 
 with test_tabs, Speaker = SilentSpeaker {}
 
@@ -53,7 +54,7 @@ test "each changeover keeps its own share of the switches and the chosen arch" {
   change_over(tab, way)
   tab.hover(css("h1"))
   tab.type("Notes", one_echo)
-  expect tab.texts(css(".grain [aria-pressed=true]")) == [grain] and caption(tab) == named
+  expect chosen_grain(tab) == [grain] and caption(tab) == named
   expect tab.count(css(".legend [aria-pressed=false]")) == colors_off
 }
 
@@ -69,4 +70,26 @@ test "only a tune that's opened replaces a long one's picture without a wait" {
   expect tab.count(css(".note")) == notes_at_first
   wait(300ms)
   expect tab.count(css(".note")) == 0
+}
+
+test "each tune opens on Phrases, but an edit or another tab's new tempo keeps Figures" {
+  set_time_limit(120s)
+  (tab, other) = (open_tune(varied_tune), open_tab("/"))
+  tab.click("Figures")
+  tab.type("Notes", "{varied_tune} C")
+  other.type("Tempo", "80")
+  expect tab.value("Tempo") == "80" and chosen_grain(tab) == ["Figures"]
+
+  tab.click("New tune")
+  tab.type("Notes", "C ; D")
+  expect chosen_grain(tab) == ["Phrases"]
+
+  tab.click("Figures")
+  pick(other, "Minuet in G yours")
+  expect not caption(tab).ends_with("Form: a a") and chosen_grain(tab) == ["Phrases"]
+
+  tab.click("Figures")
+  pick(tab, "Delete this tune")
+  tab.type("Notes", "C ; D")
+  expect chosen_grain(tab) == ["Phrases"]
 }

@@ -1,4 +1,4 @@
-import test_tabs { BrowserTab, css, open_tab, role, wait }
+import test_tabs { css, open_tab, wait }
 import ./analysis { Analysis, describe }
 import ./fixtures { SilentSpeaker, attributes, caption, fold, last_played, pick }
 import ./music/musician

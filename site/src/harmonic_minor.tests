@@ -1,5 +1,5 @@
 // The harmonic minor scales, on the page and in the analysis.
-import test_tabs { BrowserTab, css, open_tab, role, wait }
+import test_tabs { BrowserTab, css, wait }
 import ./analysis { Analysis }
 import ./fixtures {
   SilentSpeaker, arches, attributes, caption, fold, last_played, last_tones, numbers, open_tune,

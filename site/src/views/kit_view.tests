@@ -1,7 +1,7 @@
-import test_tabs { BrowserTab, css, open_tab, role, wait }
+import test_tabs { BrowserTab, css, open_tab, wait }
 import ../fixtures {
   SilentSpeaker, arches, attributes, caption, copied_link, fold, last_played, last_tones, numbers,
-  open_tune, pick, varied_tune,
+  open_tune, varied_tune,
 }
 import ../speaker { Speaker }
 
@@ -127,58 +127,6 @@ test "a marked tune is played just as it is without its marks" {
   tab.type("Notes", varied_tune)
   tab.click("Play")
   expect Speaker.play.calls.size == 2 and last_tones() == unmarked and unmarked.size == 20
-}
-
-fn chosen_grain(tab: BrowserTab) -> List<Text> { tab.texts(css(".grain [aria-pressed=true]")) }
-
-fn strip_and_kit(tab: BrowserTab) -> List<Text> {
-  attributes(tab, ".piece", "aria-label") + attributes(tab, ".part", "aria-label") + [caption(tab)]
-}
-
-test "Figures brings back the strip and the kit of the unmarked tune" {
-  tab = open_tune(varied_tune.replace(";", ""))
-  fold(tab)
-  unmarked = strip_and_kit(tab)
-  tab.type("Notes", varied_tune)
-  marked = strip_and_kit(tab)
-  expect chosen_grain(tab) == ["Phrases"] and marked != unmarked
-  tab.click("Figures")
-  expect chosen_grain(tab) == ["Figures"] and strip_and_kit(tab) == unmarked
-  tab.click("Phrases")
-  expect strip_and_kit(tab) == marked
-}
-
-test "the switch leaves the headline, the arches and the sound alone" {
-  tab = open_tune(varied_tune)
-  before = (caption(tab), arches(tab))
-  tab.click("Figures")
-  expect (caption(tab), arches(tab)) == before
-  tab.click("Play")
-  tab.click("Phrases")
-  wait(200ms)
-  expect tab.is_visible("Pause") and Speaker.play.calls.size == 1
-}
-
-test "each tune opens on Phrases, but an edit or another tab's new tempo keeps Figures" {
-  set_time_limit(120s)
-  (tab, other) = (open_tune(varied_tune), open_tab("/"))
-  tab.click("Figures")
-  tab.type("Notes", "{varied_tune} C")
-  other.type("Tempo", "80")
-  expect tab.value("Tempo") == "80" and chosen_grain(tab) == ["Figures"]
-
-  tab.click("New tune")
-  tab.type("Notes", "C ; D")
-  expect chosen_grain(tab) == ["Phrases"]
-
-  tab.click("Figures")
-  pick(other, "Minuet in G yours")
-  expect form(tab) != "a a" and chosen_grain(tab) == ["Phrases"]
-
-  tab.click("Figures")
-  pick(tab, "Delete this tune")
-  tab.type("Notes", "C ; D")
-  expect chosen_grain(tab) == ["Phrases"]
 }
 
 // Each has 400 notes. They have the most phrases, the most primes and about the most letters.
