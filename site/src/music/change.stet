@@ -173,3 +173,48 @@ pub fn between(ruler: Ruler, is_mirrored: Bool, head: Note, echo_head: Note) -> 
   shift = i16((ruler.height(echo_head.pitch) - ruler.height(head.pitch)) / ruler.step())
   Change { ruler, is_mirrored, shift, stretch: Stretch { from: head.length, to: echo_head.length } }
 }
+
+// How many of two phrases' first notes match, and the plainest change under which that many do.
+pub fn longest_match(phrase: [Note], echo: [Note], scale: Scale) -> (Size, Change) {
+  require not phrase.is_empty() and not echo.is_empty()
+  claim result.1.is_in(scale) and result.1.turns_first(result.0, phrase, echo)
+  claim every other: Change {
+    every size: Size {
+      if other.is_in(scale) and other.turns_first(size, phrase, echo) { size <= result.0 }
+    }
+  }
+
+  changes = candidates(scale, phrase[0], echo[0])
+  prove every other: Change {
+    every size: Size {
+      if size >= 1 and other.is_in(scale) and other.turns_first(size, phrase, echo) {
+        any candidate in changes { size <= candidate.match_size(phrase, echo) }
+      }
+    }
+  } by {
+    has_a_candidate(scale, other, size, phrase, echo)
+  }
+
+  var longest: Size = 0, best = Change {}
+  for tried, candidate in changes {
+    invariant every earlier in changes[..tried] { earlier.match_size(phrase, echo) <= longest }
+
+    if longest == min(phrase.size, echo.size) { break }
+    size = candidate.match_size(phrase, echo)
+    if size > longest { (longest, best) = (size, candidate) }
+  }
+
+  (longest, best)
+}
+
+// How many of their first notes match under this change.
+fn Change.match_size(self, phrase: [Note], echo: [Note]) -> Size {
+  claim every size: Size { @turns_first(size, phrase, echo) == (size <= result) }
+
+  most = min(phrase.size, echo.size)
+  for i in 0..most {
+    if not @turns(phrase[0], phrase[i], echo[0], echo[i]) { return i }
+  }
+
+  most
+}

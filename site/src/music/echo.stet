@@ -122,61 +122,7 @@ pub fn longest_at(notes: [Note], scale: Scale, first: Size, second: Size) -> Ech
     }
   }
 
-  candidates = change.candidates(scale, notes[first], notes[second])
-  prove every other: Echo {
-    if other.first == first and other.second == second and is_match(notes, scale, 1, other) {
-      any candidate in candidates { is_exact(notes, Echo { ..other, change: candidate }) }
-    }
-  } by {
-    is_a_candidate(notes, scale, other)
-  }
-
-  var best = Echo { first, second, size: 0, change: Change {} }
-  for tried, candidate in candidates {
-    invariant every earlier in candidates[..tried] {
-      reach(notes, first, second, earlier) <= best.size
-    }
-
-    if best.size == room(notes, first, second) { return best }
-    size = reach(notes, first, second, candidate)
-    if size > best.size { best = Echo { first, second, size, change: candidate } }
-  }
-
-  best
-}
-
-// Two first notes settle the shift and the stretch, so the search needn't try any others.
-proof fn is_a_candidate(notes: [Note], scale: Scale, echo: Echo) {
-  require is_match(notes, scale, 1, echo)
-  claim any candidate in change.candidates(scale, notes[echo.first], notes[echo.second]) {
-    is_exact(notes, Echo { ..echo, change: candidate })
-  }
-
-  (head, echo_head) = (notes[echo.first], notes[echo.second])
-  tried = change.between(echo.change.ruler, echo.change.is_mirrored, head, echo_head)
-  prove every i in 0..echo.size {
-    tried.turns(head, notes[echo.first + i], echo_head, notes[echo.second + i])
-  }
-}
-
-// How many notes match under one change.
-fn reach(notes: [Note], first: Size, second: Size, under: Change) -> Size {
-  require first < second < notes.size
-  claim every size: Size {
-    is_exact(notes, Echo { first, second, size, change: under }) == (size <= result)
-  }
-
-  most = room(notes, first, second)
-  for i in 0..most {
-    if not under.turns(notes[first], notes[first + i], notes[second], notes[second + i]) {
-      return i
-    }
-  }
-
-  most
-}
-
-// A longer match would run into its own echo, or off the end of the tune.
-fn room(notes: [Note], first: Size, second: Size) -> Int {
-  min(second - first, notes.size - second)
+  // The first end stops short of the second, so that they can't overlap.
+  (size, under) = change.longest_match(notes[first..second], notes[second..], scale)
+  Echo { first, second, size, change: under }
 }

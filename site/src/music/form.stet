@@ -138,7 +138,7 @@ fn opening_for(parts: [Part], phrase: [Note], scale: Scale) -> Opening? {
     }
 
     if part.opening is not none { continue }
-    (size, under) = longest_shared(part.own, phrase, scale)
+    (size, under) = change.longest_match(part.own, phrase, scale)
     is_enough = size >= shortest_opening and 3 * size >= max(part.own.size, phrase.size)
     if is_enough and size > (best?.size else 0) {
       best = Opening { original, size, change: under, start: phrase[0].start }
@@ -146,51 +146,4 @@ fn opening_for(parts: [Part], phrase: [Note], scale: Scale) -> Opening? {
   }
 
   best
-}
-
-// How many of their first notes match, and the plainest change under which that many do.
-fn longest_shared(original: [Note], phrase: [Note], scale: Scale) -> (Size, Change) {
-  require not original.is_empty() and not phrase.is_empty()
-  claim result.1.is_in(scale) and result.1.turns_first(result.0, original, phrase)
-  claim every other: Change {
-    every size: Size {
-      if other.is_in(scale) and other.turns_first(size, original, phrase) { size <= result.0 }
-    }
-  }
-
-  candidates = change.candidates(scale, original[0], phrase[0])
-  prove every other: Change {
-    every size: Size {
-      if size >= 1 and other.is_in(scale) and other.turns_first(size, original, phrase) {
-        any candidate in candidates { size <= shared_size(original, phrase, candidate) }
-      }
-    }
-  } by {
-    change.has_a_candidate(scale, other, size, original, phrase)
-  }
-
-  var longest: Size = 0, best = Change {}
-  for tried, candidate in candidates {
-    invariant every earlier in candidates[..tried] {
-      shared_size(original, phrase, earlier) <= longest
-    }
-
-    size = shared_size(original, phrase, candidate)
-    if size > longest { (longest, best) = (size, candidate) }
-  }
-
-  (longest, best)
-}
-
-fn shared_size(original: [Note], phrase: [Note], under: Change) -> Size {
-  claim every size: Size {
-    under.turns_first(size, original, phrase) == (size <= result)
-  }
-
-  most = min(original.size, phrase.size)
-  for i in 0..most {
-    if not under.turns(original[0], original[i], phrase[0], phrase[i]) { return i }
-  }
-
-  most
 }
