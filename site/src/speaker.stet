@@ -1,7 +1,7 @@
-// The page's sound, which is synthesized with Web Audio.
+// When each tone is struck, and when it's hushed. instrument.stet has how it sounds.
 import browser
-import random
-import ./performance { Tone, Voice }
+import ./instrument { Instrument }
+import ./performance { Tone }
 
 // Tones are scheduled this far ahead, so that the first isn't clipped.
 pub const lead_seconds = 0.08
@@ -19,11 +19,8 @@ pub Synthesizer is Speaker {
   fn hush(self) { fade_out() }
 }
 
-// A wave takes over a millisecond to make, so every tone shares these two.
-data Room { context: AudioContext, input: GainNode, piano: PeriodicWave, music_box: PeriodicWave }
-
 // A browser allows sound only after a click or a key press, so this is made for the first tone.
-var room: Room? = none
+var built_instrument: Instrument? = none
 
 // What's being played, and the fader that it all goes through. A tone that's `waiting` has no
 // oscillator yet, and its delay counts from `start` on the audio clock.
@@ -36,33 +33,46 @@ data Playing {
 
 var playing: Playing? = none
 
-// Scheduling a long tune is so much work that the sound would stall if a held key did it at each
-// repeat. So it's done at most once in this time, and the opening, which is twice as long, goes
-// first.
+// Scheduling a whole tune is so much work that the sound would stall if a held key did it at each
+// repeat. So a start that closely follows another only schedules its opening at once. The rest
+// waits until this long has passed with no newer start.
 const settling = 400ms
+
+// The opening outlasts that wait, with as long again to spare for a late timer.
 const opening_seconds = 2.0 * F64(settling.ms()) / 1000.0
 
+// This is true from each start until `settling` after the last of its tones was scheduled.
+var has_started_lately = false
+
 fn schedule(tones: [Tone]) {
-  if @room is none and window.supports("AudioContext") { @room = build_room() }
-  hall = @room else return
-  context = hall.context
+  if @built_instrument is none and window.supports("AudioContext") {
+    @built_instrument = Instrument()
+  }
+
+  Instrument { context, input, .. } = @built_instrument else return
   fade_out()
   wake(context)
   fader = GainNode(context)
-  fader.connect(hall.input)
+  fader.connect(input)
   @playing = Playing { fader, start: context.current_time + lead_seconds, waiting: tones }
   strike_waiting(before_seconds: opening_seconds)
-  schedule_the_rest(if schedule_the_rest.running { settling } else { 0ms })
+  schedule_the_rest()
 }
 
 // Once it's all on the audio clock, a busy or hidden page still keeps time.
-action schedule_the_rest(delay: Duration) {
+action schedule_the_rest() {
   restart if running
+
+  delay = if @has_started_lately { settling } else { 0ms }
+  @has_started_lately = true
 
   // Even with no delay, this lets the caller note when the sound began before the long job.
   if Window.is_visible() { await sleep(delay) }
   strike_waiting()
+
+  // A newer start restarts this action, so only the last of a burst gets past here.
   await sleep(settling)
+  @has_started_lately = false
 }
 
 // A hidden tab's timers may be very late.
@@ -74,10 +84,10 @@ task schedule_when_hidden {
 }
 
 fn strike_waiting(before_seconds: F64 = F64.infinity()) {
-  hall = @room else return
+  built = @built_instrument else return
   edit current = @playing else return
   for tone in current.waiting.filter(tone => tone.delay_seconds < before_seconds) {
-    current.oscillators.push(strike(hall, current.fader, tone, current.start + tone.delay_seconds))
+    current.oscillators.push(built.strike(current.fader, tone, current.start + tone.delay_seconds))
   }
 
   current.waiting.retain(tone => tone.delay_seconds >= before_seconds)
@@ -102,87 +112,4 @@ action fade_out() {
   // The browser goes on working at silent tones for as long as they're connected.
   await sleep(250ms)
   fader.disconnect()
-}
-
-// The strength of each harmonic, from the zeroth.
-const piano_harmonics: List<F32> = [0.0, 1.0, 0.55, 0.26, 0.18, 0.1, 0.06, 0.02, 0.02]
-const music_box_harmonics: List<F32> = [0.0, 1.0, 0.03, 0.22, 0.0, 0.09]
-
-table pan(voice: Voice) -> F64 {
-  :solo   => 0.0
-  :call   => -0.6
-  :answer => 0.6
-}
-
-// A struck string: it starts at once, and grows softer and duller until it's damped.
-fn strike(hall: Room, output: GainNode, tone: Tone, start: F64) -> OscillatorNode {
-  context = hall.context
-  frequency = 440.0 * 2.0.pow(F64(tone.pitch - 69) / 12.0)
-  attack = min(0.006, tone.seconds / 2.0)
-  release = start + tone.seconds * 0.94
-
-  // A short note is damped faster, or the tails of many would pile up past full scale.
-  damping = min(0.06, tone.seconds / 8.0)
-
-  oscillator = OscillatorNode(context, frequency: frequency)
-  oscillator.set_periodic_wave(if tone.voice == :answer { hall.music_box } else { hall.piano })
-  filter = BiquadFilterNode(context, type: :lowpass, frequency: min(frequency * 9.0, 12_000.0))
-  filter.frequency.set_target_at_time(frequency * 2.0, start, 0.35)
-  volume = GainNode(context, gain: 0.0)
-  volume.gain.set_value_at_time(0.0, start)
-  volume.gain.linear_ramp_to_value_at_time(0.36, start + attack)
-  volume.gain.set_target_at_time(0.04, start + attack, 0.45)
-  volume.gain.set_target_at_time(0.0, release, damping)
-  panner = StereoPannerNode(context, pan: pan(tone.voice))
-
-  oscillator.connect(filter)
-  filter.connect(volume)
-  volume.connect(panner)
-  panner.connect(output)
-  oscillator.start(start)
-  oscillator.stop(release + 0.5)
-  oscillator
-}
-
-// Sound is mixed with a little reverberation, and limited on its way to the speakers.
-fn build_room() -> Room {
-  context = AudioContext()
-  input = GainNode(context)
-  reverberation = ConvolverNode(context, buffer: fading_noise(context))
-  wetness = GainNode(context, gain: 0.3)
-  limiter = WaveShaperNode(context, curve: limiter_curve)
-  input.connect(limiter)
-  input.connect(reverberation)
-  reverberation.connect(wetness)
-  wetness.connect(limiter)
-  limiter.connect(context.destination)
-  Room {
-    context,
-    input,
-    piano: PeriodicWave(context, imag: piano_harmonics),
-    music_box: PeriodicWave(context, imag: music_box_harmonics),
-  }
-}
-
-// What each sample from -1 to 1 becomes. One that's further out becomes the nearer end of this.
-const limiter_curve = List.filled_by(201, i => limited(F64(i - 100) / 100.0))
-
-// A sample is untouched up to 0.9 of full scale, and from there levels off smoothly at 0.95.
-fn limited(sample: F64) -> F64 {
-  excess = sample - sample.clamp(-0.9, 0.9)
-  sample - excess * excess.abs() / 0.2
-}
-
-// This is roughly how a hall answers a clap.
-fn fading_noise(context: AudioContext) -> AudioBuffer {
-  size = (context.sample_rate * 1.4).to_int_clamped(1, 1_000_000)
-  buffer = context.create_buffer(2, size, context.sample_rate)
-  var noise = random.new(1)
-  for channel in 0..2 {
-    samples =
-      List.filled_by(size, i => F32((noise.float() - 0.5) * (1.0 - F64(i) / F64(size)).pow(4.0)))
-    buffer.copy_to_channel(Float32Array(samples), channel)
-  }
-
-  buffer
 }
