@@ -1,6 +1,6 @@
 // Whether the tune is folded, and which kit it folds into.
 import ./choice
-import ./kit_layout
+import ./music/usage
 import ./pointing
 import ./study
 import ./switches
@@ -20,7 +20,7 @@ pub live kit = if @shows_phrases and study.findings.form is some(form) {
   study.findings.kit
 }
 
-pub live uses = kit_layout.uses(@kit)
+pub live uses = usage.uses(@kit)
 
 // No arch keeps the caption through a fold, even if its row is still under the pointer.
 pub fn toggle() {

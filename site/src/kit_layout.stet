@@ -1,66 +1,13 @@
 // Where things go when the tune is folded. Each letter has a card, and its pieces stack up on it.
 import ./layout { Rect, blend }
-import ./music/change { Change, Ruler }
-import ./music/kit { Kit, Name, Opening, Piece, unfolded }
-import ./music/note { Note }
+import ./music/kit { Kit }
+import ./music/overlay { Spot }
+import ./music/usage { Use }
 
 const margin = 14.0
 const top = 46.0
 const gap = 6.0
 const label_height = 42.0
-
-// A piece with its notes. `first` is its first note's index in the tune, and `layer` counts the
-// earlier pieces that have the same letter. `name` and `opening` are its part's.
-pub data Use {
-  piece: Piece,
-  notes: List<Note>,
-  first: Int,
-  layer: Int,
-  name: Name,
-  opening: Opening?,
-  is_return: Bool,
-}
-
-// Whether this is one of the notes in which a variant parts from its original.
-pub fn Use.has_as_own(self, index: Int) -> Bool {
-  @opening is some(opening) and index >= opening.size
-}
-
-// The change that its label names.
-pub fn Use.change(self) -> Change {
-  if not @is_return and @opening is some(opening) { opening.change } else { @piece.change }
-}
-
-pub fn uses(kit: Kit) -> List<Use> {
-  // The roll and the strip are drawn from these, so they have to spell the whole tune.
-  claim result.flat_map(use => use.notes) == unfolded(kit)
-  claim result.map(use => use.piece) == kit.pieces
-
-  // Each one knows its place in the tune.
-  claim every index, use in result {
-    use.first == result[..index].sum(earlier => earlier.notes.size)
-  }
-
-  var found = List<Use>(), first = 0
-  for piece in kit.pieces {
-    invariant first == found.sum(earlier => earlier.notes.size)
-
-    name = kit.name_of(piece.part)
-    found.push(Use {
-      piece,
-      notes: kit.notes_of(piece),
-      first,
-      layer: found.count(earlier => earlier.name.letter == name.letter),
-      name,
-      opening: kit.parts[piece.part].opening,
-      is_return: found.any(earlier => earlier.piece.part == piece.part),
-    })
-
-    first += kit.parts[piece.part].size()
-  }
-
-  found
-}
 
 // `shapes` has the original's notes and then each variant's, as they'd lie at the bottom of the
 // stack. Each of the other `layers` is `lift` above the last.
@@ -82,7 +29,12 @@ pub fn cards(kit: Kit, width: F64) -> List<Card> {
       height: room - thickness,
     }
 
-    Card { frame, shapes: fit(stacks[letter].map(part => spots(kit, part)), area), layers, lift }
+    Card {
+      frame,
+      shapes: fit(stacks[letter].map(part => overlay.spots(kit, part)), area),
+      layers,
+      lift,
+    }
   })
 }
 
@@ -95,45 +47,6 @@ fn parts_by_letter(kit: Kit) -> List<List<Size>> {
   }
 
   stacks
-}
-
-// A note in its original's key and speed, where it may fall between two keys or two ticks.
-data Spot { pitch: F64, delay: F64, length: F64 }
-
-// A variant's change is undone, so its shared notes lie on the original's, and its own go on from
-// there.
-fn spots(kit: Kit, part: Size) -> List<Spot> {
-  notes = kit.notes_in(part)
-  opening = kit.parts[part].opening
-  Change { ruler, is_mirrored, stretch, .. } = (opening?.change else Change {})
-  home = ruler.height(kit.parts[opening?.original else part].own[0].pitch)
-  notes.map(note => {
-    rise = ruler.height(note.pitch) - ruler.height(notes[0].pitch)
-    (height, share) =
-      (if is_mirrored { home - rise } else { home + rise }, share_of(ruler, note.pitch))
-    Spot {
-      pitch: pitch_near(ruler, height, if is_mirrored { 1.0 - share } else { share }),
-      delay: F64((note.start - notes[0].start) * stretch.from) / F64(stretch.to),
-      length: F64(note.length * stretch.from) / F64(stretch.to),
-    }
-  })
-}
-
-// How far a note outside the scale is from the one below it to the one above. That's halfway,
-// except for the two that a harmonic minor leaps over, which would then look like one.
-fn share_of(ruler: Ruler, pitch: Int) -> F64 {
-  :scale_steps(scale) = ruler else return 0.5
-  if not scale.leaps_over(pitch) { return 0.5 }
-  if scale.has(pitch - 1) { 1.0 / 3.0 } else { 2.0 / 3.0 }
-}
-
-// A note outside the scale lies that share of the way between its neighbors.
-fn pitch_near(ruler: Ruler, height: Int, share: F64) -> F64 {
-  :scale_steps(scale) = ruler else return F64(height)
-  odd = height.floor_mod(2)
-  (some(below), some(above)) = (scale.pitch_on(height - odd), scale.pitch_on(height + odd))
-    else panic("even rungs are in the scale")
-  blend(F64(below), F64(above), share)
 }
 
 // One of `count` cells in a grid, which are about half as wide again as they're tall.

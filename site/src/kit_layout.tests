@@ -1,6 +1,5 @@
 import ./music/form
 import ./music/samples { Phrasing, Song, Winding, tune_of }
-import ./music/score
 
 fn holds(outer: Rect, inner: Rect) -> Bool {
   outer.x <= inner.x <= inner.x + inner.width <= outer.x + outer.width
@@ -25,7 +24,7 @@ test "every note of the tune lands on its part's card" (phrasing: Phrasing, cuts
   notes = tune_of(phrasing)
   folded = kit.fold(notes, :c, Set.of(cuts.map(cut => Int(cut))))
   laid_out = cards(folded, 420.0)
-  for use in uses(folded) {
+  for use in usage.uses(folded) {
     expect use.notes == notes[use.first..use.first + use.notes.size]
     card = laid_out[use.piece.part]
     for index in 0..use.notes.size { expect holds(card.frame, card.place(use, index)) }
@@ -38,7 +37,7 @@ test "a variant's shared notes lie on its original's, and its own follow them on
   folded = form.fold(song.score(), :c)
   laid_out = cards(folded, 420.0)
   expect laid_out.size == folded.parts.count(part => part.opening is none)
-  for use in uses(folded) {
+  for use in usage.uses(folded) {
     card = laid_out[use.name.letter]
     (shape, shared) = (card.shapes[use.name.primes], use.opening?.size else 0)
     expect use.layer < card.layers and shape.size == use.notes.size
@@ -48,38 +47,13 @@ test "a variant's shared notes lie on its original's, and its own follow them on
   }
 }
 
-test "a variant's own notes are turned back into its original's key and speed" {
-  // The second phrase is upside down in the scale, so its C♯ lands between E and F.
-  folded = form.fold(score.read("C4/4 E D G F C ; F5/8 D E B4 A/4 C#5/8"), :c)
-  expect spots(folded, 1)[4..] == [
-    Spot { pitch: 69.0, delay: 384.0, length: 192.0 },
-    Spot { pitch: 64.5, delay: 576.0, length: 96.0 },
-  ]
-}
-
 test "a shared note lies on its original's, whichever key that has between F and G♯" (
   winding: Winding,
 ) {
   folded = form.fold(winding.score(), :a_harmonic)
   laid_out = cards(folded, 420.0)
-  for use in uses(folded) {
+  for use in usage.uses(folded) {
     (card, shared) = (laid_out[use.name.letter], use.opening?.size else 0)
     expect card.shapes[use.name.primes][..shared] == card.shapes[0][..shared]
   }
-}
-
-test "a variant's own note that's turned back to between F and G♯ lies halfway" {
-  folded = form.fold(score.read("G# A G# B ; E F E G# D#"), :a_harmonic)
-  expect spots(folded, 1).map(spot => spot.pitch) == [68.0, 69.0, 68.0, 71.0, 66.5]
-}
-
-test "a variant's own F♯ and G are both on its stack, a third of a step apart" {
-  // The step from F to G♯ is turned back to C and D, or upside down to G♯ and F.
-  (text, thirds) = each(
-    ("A4 B C5 D ; D4 E F G# F# G", [3 * 72 + 2, 3 * 72 + 4]),
-    ("A4 B C5 D ; E4 D C B3 F#4 G", [3 * 67, 3 * 66]),
-  )
-
-  own = spots(form.fold(score.read(text), :a_harmonic), 1)[4..]
-  expect own.map(spot => (3.0 * spot.pitch).round()) == thirds.map(third => F64(third))
 }

@@ -1,8 +1,8 @@
 // What's pointed at, and so what the caption names and which arches are dimmed.
 import ./choice
 import ./folding
-import ./kit_layout { Use }
 import ./music/echo { Echo }
+import ./music/usage { Use }
 import ./player
 import ./sky
 import ./study

@@ -1,9 +1,9 @@
 // What the page calls things.
-import ./kit_layout { Use }
 import ./music/change { Change, Ruler, Stretch }
 import ./music/echo { Echo }
 import ./music/kit { Kit, Name }
 import ./music/score { Score }
+import ./music/usage { Use }
 import ./wording
 
 // An arch's color goes by the most surprising thing that its change does.

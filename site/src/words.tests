@@ -53,7 +53,7 @@ test "that goes for the examples too, whichever scale is chosen" {
 test "a piece's label is enough to work it out from its part" (variations: Variations) {
   (tune, scale) = (Score { notes: variations.notes() }, variations.scale)
   kit = Analysis(tune, scale, 3).kit
-  rebuilt = kit_layout.uses(kit).flat_map(use => {
+  rebuilt = usage.uses(kit).flat_map(use => {
     label = use_name(tune, use)
     (_, some(how)) = label.cut_text(": part {part_name(use.name)}, ") else panic("no part")
     part = kit.notes_in(use.piece.part)
@@ -66,7 +66,7 @@ test "a piece's label is enough to work it out from its part" (variations: Varia
 
 fn phrase_labels(tune: Score, scale: Scale = :c) -> List<Text> {
   form = Analysis(tune, scale, 4).form else panic("it isn't marked")
-  kit_layout.uses(form).map(use => use_name(tune, use))
+  usage.uses(form).map(use => use_name(tune, use))
 }
 
 test "a variant's label says what it shares, and how many notes are its own" {

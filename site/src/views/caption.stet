@@ -2,9 +2,9 @@
 import icons { Icon }
 import ../choice
 import ../folding
-import ../kit_layout { Use }
 import ../library
 import ../music/echo { Echo }
+import ../music/usage { Use }
 import ../player
 import ../pointing
 import ../sky

@@ -1,12 +1,13 @@
 // The cards of the kit, and the strip of pieces that spells the tune with them.
 import browser
 import ../folding
-import ../kit_layout { Card, Use }
+import ../kit_layout { Card }
 import ../layout { Layout, strip_height, strip_top }
 import ../player
 import ../pointing { Device, Target }
 import ../study
 import ../words
+import ../music/usage { Use }
 
 pub view Cards(cards: [Card]) {
   <g class="cards" opacity={(folding.progress * 2.0 - 0.4).clamp(0.0, 1.0)}>

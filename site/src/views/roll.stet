@@ -1,8 +1,9 @@
 // The notes of the tune, on a roll that's ruled into bars.
 import ../folding
-import ../kit_layout { Card, Use }
+import ../kit_layout { Card }
 import ../layout { Layout, horizon, roll_bottom }
 import ../music/note { Note }
+import ../music/usage { Use }
 import ../player
 import ../pointing
 import ../study
